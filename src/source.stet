@@ -1,0 +1,57 @@
+// The rules of a source, which reads one input in order and says how far its time has come.
+import ./windows { Event, Window, Windowing }
+
+// The watermark of a source that has read all of its input. It's past the end of every window.
+pub const end_of_time = Int.max_value()
+
+// All that a source knows, so going back to an earlier Position rewinds it exactly.
+pub data Position {
+  offset: Size = 0,    // how many events it has read
+  late: Size = 0,      // how many of those it turned away
+  watermark: Int = 0,  // it will accept nothing more for a window that ends at or before this
+}
+
+pub fn Position.is_finished(self) -> Bool { @watermark == end_of_time }
+
+// Reads the next event, and returns the window to count it in. Returns none if the event is late,
+// or if the input has ended.
+pub fn Position.advance(edit self, input: [Event], windowing: Windowing) -> Window? {
+  // A source never takes back a declaration, or accepts an event that would break one.
+  claim @watermark >= old @watermark
+  claim if result is some(window) { window.end > old @watermark }
+
+  // Each event is read once, and is accepted unless the source was already past its window.
+  claim if input.get(old @offset) is some(event) {
+    @offset == old @offset + 1
+      and @late == old @late + (if result is none { 1 } else { 0 })
+      and if windowing.window_of(event).end > old @watermark {
+        result == windowing.window_of(event)
+      } else {
+        result is none
+      }
+  } else {
+    result is none and @is_finished() and @offset == old @offset and @late == old @late
+  }
+
+  // It declares no more than the event that it read allows.
+  claim if input.get(old @offset) is some(event) {
+    @watermark <= max(old @watermark, event.time - windowing.lateness)
+  }
+
+  event = input.get(@offset) else {
+    @watermark = end_of_time
+    return none
+  }
+
+  @offset += 1
+  window = windowing.window_of(event)
+  if window.end <= @watermark {
+    @late += 1
+    return none
+  }
+
+  // Only a window's end matters to a worker, so rounding down to one saves declarations.
+  passed = (event.time - windowing.lateness).floor_div(windowing.width) * windowing.width
+  @watermark = max(@watermark, passed)
+  window
+}

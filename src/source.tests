@@ -1,0 +1,37 @@
+import ./windows { Time }
+
+const tens = Windowing { width: 10, lateness: 3 }
+
+fn events_at(times: [Time]) -> List<Event> { times.map(time => Event { customer: 0, time }) }
+
+// Returns the ends of the windows of the events that are accepted from here on.
+fn read_rest(edit position: Position, input: [Event]) -> List<Int> {
+  var ends = List<Int>()
+  while not position.is_finished() {
+    if position.advance(input, tens) is some(window) { ends.push(window.end) }
+  }
+
+  ends
+}
+
+test "an event may trail the newest one by the lateness" {
+  var position = Position {}
+  expect read_rest(edit position, events_at([12, 9, 0])) == [20, 10, 10]
+  expect position == Position { offset: 3, late: 0, watermark: end_of_time }
+}
+
+test "an event is late once the watermark reaches the end of its window" {
+  var position = Position {}
+  expect read_rest(edit position, events_at([13, 9, 10])) == [20, 20]
+  expect position.late == 1
+}
+
+test "one event far in the future makes the rest late" {
+  var position = Position {}
+  expect read_rest(edit position, events_at([1_000_000, 5, 6])) == [1_000_010]
+}
+
+test "a source with no events finishes at once" {
+  var position = Position {}
+  expect position.advance([], tens) is none and position.is_finished()
+}
