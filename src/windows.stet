@@ -21,6 +21,11 @@ pub Window is Ordered
 
 pub data Tally { window: Window, count: Int }
 
+// How many of a window's events these tallies count.
+pub spec fn total(tallies: [Tally], window: Window) -> Int {
+  tallies.sum(tally => if tally.window == window { tally.count } else { 0 })
+}
+
 // `lateness` is how far a source's declarations stay behind the newest time that it has read.
 pub data Windowing { width: Width, lateness: Time }
 

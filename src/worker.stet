@@ -1,0 +1,77 @@
+// The rules of a worker, which counts its customers' events and closes their windows.
+import sorted { SortedMap }
+import ./windows { Tally, Window, total }
+
+pub type Worker {
+  pub readonly watermarks: List<Int>,  // the latest declaration of each source
+  pub readonly open: SortedMap<Window, Int>,
+  pub readonly closed: List<Tally>,  // hidden here until the next checkpoint
+}
+  claim @open.is_valid()
+
+  // A window is closed only if every source has declared that it's past its end.
+  claim every tally in @closed { is_passed(tally.window, @watermarks) }
+
+  // The others are open, so no window is both, and none is closed twice.
+  claim every entry in @open.entries() { not is_passed(entry.key, @watermarks) }
+  claim every window: Window { @closed.count(tally => tally.window == window) <= 1 }
+
+pub spec fn is_passed(window: Window, watermarks: [Int]) -> Bool {
+  every watermark in watermarks { window.end <= watermark }
+}
+
+// How many of a window's events the worker has counted and not handed over.
+pub spec fn Worker.held(self, window: Window) -> Int {
+  @open.entries().sum(entry => if entry.key == window { entry.value } else { 0 })
+    + total(@closed, window)
+}
+
+pub fn Worker.new(take watermarks: List<Int>, open: [Tally]) -> Worker {
+  require open.all(tally => watermarks.any(watermark => watermark < tally.window.end))
+  claim result.watermarks == old watermarks and result.closed.is_empty()
+  claim every window: Window { result.held(window) == total(open, window) }
+
+  var counts = SortedMap.new<Window, Int>()
+  for tally in open { counts.get_or_insert(tally.window, 0) += tally.count }
+  Worker { watermarks, open: counts, closed: [] }
+}
+
+// Counts one event.
+pub fn Worker.count(edit self, source: Size, window: Window) {
+  // A source keeps its word, so a closed window is never opened again.
+  require window.end > @watermarks[source]
+  claim every other: Window {
+    @held(other) == (old self).held(other) + (if other == window { 1 } else { 0 })
+  }
+
+  claim @closed == old @closed and @watermarks == old @watermarks
+
+  @open.get_or_insert(window, 0) += 1
+}
+
+// Notes that a source is past this time, and closes the windows that all sources are now past.
+pub fn Worker.declare(edit self, source: Size, watermark: Int) {
+  require watermark >= @watermarks[source]
+  claim @watermarks == (old @watermarks).with_item_at(source, watermark)
+  claim every window: Window { @held(window) == (old self).held(window) }
+
+  // A window that was due to close before this call doesn't close again.
+  claim every tally in @closed {
+    (old @closed).has(tally) or not is_passed(tally.window, old @watermarks)
+  }
+
+  @watermarks[source] = watermark
+  slowest = @watermarks.min() else panic("there's a source")
+  while @open.first() is some(first) and first.key.end <= slowest {
+    invariant @open.is_valid()
+    invariant every tally in @closed { not @open.has(tally.window) }
+    invariant every window: Window { @closed.count(tally => tally.window == window) <= 1 }
+    invariant every entry in @open.entries() { not is_passed(entry.key, old @watermarks) }
+    invariant every tally in @closed {
+      (old @closed).has(tally) or not is_passed(tally.window, old @watermarks)
+    }
+
+    entry = @open.pop_first() else panic("there's a first entry")
+    @closed.push(Tally { window: entry.key, count: entry.value })
+  }
+}
