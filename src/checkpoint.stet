@@ -1,0 +1,75 @@
+// Checkpoints: how one is put together, and how its open windows are dealt out again.
+import ./source { Position }
+import ./windows { Positive, Tally, Window, owner, total }
+import ./worker { Part }
+
+// A complete checkpoint. Other modules can get one only from `initial` and `Draft.complete`, so
+// they have no way to recover from, or publish, one that lacks a part.
+pub type Checkpoint {
+  pub readonly number: Size,
+  pub readonly positions: List<Position>,  // one for each source
+  pub readonly open: List<Tally>,
+  pub readonly closed: List<Tally>,  // the results that this checkpoint releases
+}
+
+// The state before anything has been read.
+pub fn Checkpoint.initial(sources: Size) -> Checkpoint {
+  claim result.positions.size == sources and result.open.is_empty() and result.closed.is_empty()
+  claim every position in result.positions { position == Position {} }
+
+  Checkpoint { number: 0, positions: List.filled(sources, Position {}), open: [], closed: [] }
+}
+
+pub fn Checkpoint.is_final(self) -> Bool { @positions.all(position => position.is_finished()) }
+
+// Returns each worker's share of the open windows.
+pub fn Checkpoint.deal(self, workers: Positive) -> List<List<Tally>> {
+  claim result.size == workers
+
+  // The worker that will get a customer's events gets all of its counts, and no other gets any.
+  claim every index, share in result {
+    every window: Window {
+      total(share, window)
+        == if index == owner(window.customer, workers) { total(@open, window) } else { 0 }
+    }
+  }
+
+  var shares = List.filled(workers, List<Tally>())
+  for tally in @open { shares[owner(tally.window.customer, workers)].push(tally) }
+  shares
+}
+
+// A checkpoint whose parts are still coming in. It has a place for each source and each worker.
+pub data Draft { number: Size, positions: List<Position?>, parts: List<Part?> }
+
+pub fn Draft.new(number: Size, sources: Size, workers: Positive) -> Draft {
+  claim result.number == number
+  claim result.positions.size == sources and result.parts.size == workers
+  claim result.positions.all(slot => slot is none) and result.parts.all(slot => slot is none)
+
+  Draft { number, positions: List.filled(sources, none), parts: List.filled(workers, none) }
+}
+
+pub spec fn Draft.is_full(self) -> Bool {
+  @positions.all(slot => slot is not none) and @parts.all(slot => slot is not none)
+}
+
+// Returns none while any part is missing.
+pub fn Draft.complete(self) -> Checkpoint? {
+  claim (result is not none) == @is_full()
+  claim if result is some(checkpoint) {
+    checkpoint.number == @number
+      and checkpoint.positions.map(position => some(position)) == @positions
+      and checkpoint.open == @parts.flat_map(slot => slot?.open else [])
+      and checkpoint.closed == @parts.flat_map(slot => slot?.closed else [])
+  }
+
+  if @positions.any(slot => slot is none) or @parts.any(slot => slot is none) { return none }
+
+  Checkpoint {
+    number: @number,
+    positions: @positions.map(slot => slot else panic("every source has reported")),
+    open: @parts.flat_map(slot => (slot else panic("every worker has reported")).open),
+    closed: @parts.flat_map(slot => (slot else panic("every worker has reported")).closed),
+  }
+}
