@@ -1,0 +1,51 @@
+// A simulated network, which delays, loses and repeats packets as its seed decides.
+import random
+import sorted { SortedMap }
+import ./link { Tick }
+import ./protocol { Packet }
+import ./windows { Positive }
+
+// It stops short of 100, since a run could never end if every packet were lost.
+pub type Percent = Int where 0 <= it <= 99
+
+// The defaults describe a perfect network.
+pub data Faults { max_delay: Positive = 1, loss: Percent = 0, repeats: Percent = 0 }
+
+// The longest that a packet and its prompt answer can take.
+pub fn Faults.round_trip(self) -> Positive { 2 * @max_delay }
+
+pub data Traffic { sent: Size = 0, lost: Size = 0, repeated: Size = 0 }
+
+pub type Network {
+  faults: Faults,
+  rng: random.Rng,
+  in_flight: SortedMap<Tick, List<Packet>> = SortedMap.new(),  // by the tick of arrival
+  pub readonly traffic: Traffic = Traffic {},
+}
+
+pub fn Network.new(faults: Faults, seed: Int) -> Network {
+  Network { faults, rng: random.new(seed) }
+}
+
+pub fn Network.send(edit self, take packet: Packet, now: Tick) {
+  @traffic.sent += 1
+  if @rng.below(100) < @faults.loss {
+    @traffic.lost += 1
+    return
+  }
+
+  if @rng.below(100) < @faults.repeats {
+    @traffic.repeated += 1
+    @carry(packet, now)
+  }
+
+  @carry(packet, now)
+}
+
+fn Network.carry(edit self, take packet: Packet, now: Tick) {
+  arrival = now + 1 + @rng.below(@faults.max_delay)
+  @in_flight.get_or_insert(arrival, []).push(packet)
+}
+
+// Returns the packets that arrive at this tick. Call it for every tick.
+pub fn Network.arrivals(edit self, now: Tick) -> List<Packet> { @in_flight.remove(now) else [] }

@@ -1,0 +1,35 @@
+// The nodes of a pipeline, and all that they say to each other.
+import ./link { Batch }
+import ./source { Position }
+import ./windows { Positive, Tally, Window }
+import ./worker { Part }
+
+pub type Node = coordinator | publisher | source(Size) | worker(Size)
+
+// The coordinator begins a new epoch each time that it starts the pipeline from a checkpoint. All
+// messages of earlier epochs are void from then on.
+pub type Epoch = Size
+
+pub type Message =
+  // From the coordinator. One of the first two opens each of its links.
+  | start_reading(Position, workers: Positive)
+  | start_counting(watermarks: List<Int>, open: List<Tally>)
+  | send_markers(checkpoint: Size)
+  // From a source to a worker.
+  | event(Window)
+  | watermark(Int)
+  | marker(checkpoint: Size)
+  // To the coordinator.
+  | source_saved(checkpoint: Size, Position)
+  | worker_saved(checkpoint: Size, Part)
+  | input_ended
+
+pub type Payload =
+  | messages(Epoch, Batch<Message>)
+  | messages_received(Epoch, Size)
+  | lost_memory(Epoch)  // the sender crashed in this epoch
+  // The link to the publisher is kept on disk at both ends, so it outlasts the epochs.
+  | results(Batch<Tally>)
+  | results_received(Size)
+
+pub data Packet { sender: Node, receiver: Node, payload: Payload }
