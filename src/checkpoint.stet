@@ -7,6 +7,7 @@ import ./worker { Part }
 // they have no way to recover from, or publish, one that lacks a part.
 pub type Checkpoint {
   pub readonly number: Size,
+  pub readonly parts: Size,                // how many workers saved it
   pub readonly positions: List<Position>,  // one for each source
   pub readonly open: List<Tally>,
   pub readonly closed: List<Tally>,  // the results that this checkpoint releases
@@ -17,7 +18,13 @@ pub fn Checkpoint.initial(sources: Size) -> Checkpoint {
   claim result.positions.size == sources and result.open.is_empty() and result.closed.is_empty()
   claim every position in result.positions { position == Position {} }
 
-  Checkpoint { number: 0, positions: List.filled(sources, Position {}), open: [], closed: [] }
+  Checkpoint {
+    number: 0,
+    parts: 0,
+    positions: List.filled(sources, Position {}),
+    open: [],
+    closed: [],
+  }
 }
 
 pub fn Checkpoint.is_final(self) -> Bool { @positions.all(position => position.is_finished()) }
@@ -59,6 +66,7 @@ pub fn Draft.complete(self) -> Checkpoint? {
   claim (result is not none) == @is_full()
   claim if result is some(checkpoint) {
     checkpoint.number == @number
+      and checkpoint.parts == @parts.size
       and checkpoint.positions.map(position => some(position)) == @positions
       and checkpoint.open == @parts.flat_map(slot => slot?.open else [])
       and checkpoint.closed == @parts.flat_map(slot => slot?.closed else [])
@@ -68,6 +76,7 @@ pub fn Draft.complete(self) -> Checkpoint? {
 
   Checkpoint {
     number: @number,
+    parts: @parts.size,
     positions: @positions.map(slot => slot else panic("every source has reported")),
     open: @parts.flat_map(slot => (slot else panic("every worker has reported")).open),
     closed: @parts.flat_map(slot => (slot else panic("every worker has reported")).closed),

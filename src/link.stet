@@ -23,6 +23,8 @@ pub fn Outbox.new<T>() -> Outbox<T> { Outbox {} }
 
 pub fn Outbox.push(edit self, take message: T) { @pending.push(message) }
 
+pub spec fn Outbox.pushed(self) -> Int { @acknowledged + @pending.size }
+
 pub fn Outbox.is_full(self) -> Bool { @pending.size >= capacity }
 
 // Returns what to send now. After a batch, it waits for an acknowledgment, for up to `timeout`.

@@ -1,0 +1,161 @@
+// The coordinator, which takes checkpoints, releases their results, and starts the pipeline again
+// from the latest one after a crash or a resize.
+import ./checkpoint { Checkpoint, Draft }
+import ./link { Outbox, Tick }
+import ./mailbox { Mailbox }
+import ./protocol { Node, Packet, Payload }
+import ./windows { Positive, Tally }
+
+// What the coordinator keeps in memory about the current epoch.
+pub data Attempt { draft: Draft? = none, checkpoint_at: Tick, unfinished_sources: Size }
+
+// All but `attempt` and the mailbox's links is on disk.
+pub type Coordinator {
+  interval: Positive,  // ticks from one checkpoint's end to the next one's start
+  pub readonly workers: Positive,
+  pub readonly latest: Checkpoint,
+  pub readonly results: Outbox<Tally> = Outbox.new(),  // on their way to the publisher
+  pub readonly attempt: Attempt? = none,               // none if the pipeline has to be started
+  mailbox: Mailbox = Mailbox(:coordinator),
+}
+  // A checkpoint waits for every source and every worker.
+  claim if @attempt?.draft is some(draft) {
+    draft.parts.size == @workers
+      and draft.positions.size == @latest.positions.size
+      and draft.number == @latest.number + 1
+  }
+
+  // The checkpoint to recover from gives way only to the next, saved by every worker and source.
+  // That's the one moment when results are released, and they're that checkpoint's.
+  claim every pub method {
+    if @latest == old @latest {
+      @results.pushed() == (old @results).pushed()
+    } else {
+      @latest.number == (old @latest).number + 1
+        and @latest.parts == old @workers
+        and @latest.positions.size == (old @latest).positions.size
+        and @results.pending == (old @results).pending + @latest.closed
+    }
+  }
+
+pub type Progress = started | checkpoint_begun | checkpoint_completed
+
+pub fn Coordinator.new(sources: Size, workers: Positive, interval: Positive) -> Coordinator {
+  Coordinator { interval, workers, latest: Checkpoint.initial(sources) }
+}
+
+pub fn Coordinator.is_done(self) -> Bool { @latest.is_final() and @results.pending.is_empty() }
+
+pub fn Coordinator.crash(edit self) {
+  @mailbox.crash()
+  @attempt = none
+}
+
+pub fn Coordinator.resize(edit self, workers: Positive) {
+  @attempt = none
+  @workers = workers
+}
+
+pub fn Coordinator.receive(edit self, sender: Node, payload: Payload) {
+  match payload {
+    // A node that crashed in an earlier epoch is already being started again.
+    :lost_memory(epoch) => if epoch == @mailbox.epoch { @attempt = none }
+    :results_received(count) => @results.acknowledge(count)
+    :messages(_, _) | :messages_received(_, _) => @mailbox.receive(sender, payload)
+    :results(_) => panic("results go to the publisher")
+  }
+}
+
+// Does one tick's work.
+pub fn Coordinator.work(edit self, now: Tick) -> Progress? {
+  edit attempt = @attempt else {
+    @attempt = Attempt {
+      checkpoint_at: now + @interval,
+      unfinished_sources: @latest.positions.count(position => not position.is_finished()),
+    }
+
+    start_from(@latest, @workers, edit @mailbox)
+    return :started
+  }
+
+  sources = @latest.positions.size
+  read_reports(edit attempt, edit @mailbox, sources, @workers)
+  if attempt.draft is some(draft) {
+    checkpoint = try draft.complete()
+    attempt.draft = none
+    attempt.checkpoint_at = now + @interval
+
+    // This is one write to disk, so no crash can release results and then recompute them.
+    for tally in checkpoint.closed { @results.push(tally) }
+    @latest = checkpoint
+    return :checkpoint_completed
+  }
+
+  // Once the inputs have ended, the last results needn't wait for the interval.
+  is_due = now >= attempt.checkpoint_at or attempt.unfinished_sources == 0
+  if @latest.is_final() or not is_due { return none }
+
+  number = @latest.number + 1
+  attempt.draft = Draft(number, sources, @workers)
+  for index in 0..sources { @mailbox.send(:source(index), :send_markers(number)) }
+  :checkpoint_begun
+}
+
+pub fn Coordinator.flush(edit self, now: Tick, timeout: Positive) -> List<Packet> {
+  var packets = @mailbox.flush(now, timeout)
+  if @results.next_batch(now, timeout) is some(batch) {
+    packets.push(Packet { sender: :coordinator, receiver: :publisher, payload: :results(batch) })
+  }
+
+  packets
+}
+
+// Begins a new epoch, in which the inputs and the windows both go back to the checkpoint.
+fn start_from(checkpoint: Checkpoint, workers: Positive, edit mailbox: Mailbox) {
+  claim mailbox.epoch == old mailbox.epoch + 1
+  claim before Mailbox.send(_, receiver, message) {
+    match (receiver, message) {
+      (:source(index), :start_reading(position, count)) =>
+        position == checkpoint.positions[index] and count == workers
+      (:worker(index), :start_counting(watermarks, open)) => open == checkpoint.deal(workers)[index]
+        and watermarks == checkpoint.positions.map(position => position.watermark)
+      else => false
+    }
+  }
+
+  mailbox.enter(mailbox.epoch + 1)
+  for index, position in checkpoint.positions {
+    mailbox.send(:source(index), :start_reading(position, workers))
+  }
+
+  watermarks = checkpoint.positions.map(position => position.watermark)
+  for index, share in checkpoint.deal(workers) {
+    mailbox.send(:worker(index), :start_counting(watermarks, share))
+  }
+}
+
+// Puts each node's report in that node's own place in the draft.
+fn read_reports(edit attempt: Attempt, edit mailbox: Mailbox, sources: Size, workers: Positive) {
+  for index in 0..sources {
+    while mailbox.pop(:source(index)) is some(message) {
+      match message {
+        :input_ended => attempt.unfinished_sources -= 1
+        :source_saved(number, position) => attempt.draft_of(number).positions[index] = position
+        else => panic("a source reports only its position and its end")
+      }
+    }
+  }
+
+  for index in 0..workers {
+    if mailbox.pop(:worker(index)) is some(message) {
+      :worker_saved(number, part) = message else panic("a worker reports only its part")
+      attempt.draft_of(number).parts[index] = part
+    }
+  }
+}
+
+fn Attempt.draft_of(self, number: Size) -> edit Draft {
+  edit draft = @draft else panic("a node saves only when it's asked to")
+  if draft.number != number { panic("an epoch takes one checkpoint at a time") }
+  draft
+}
