@@ -1,0 +1,52 @@
+// What a job should publish, worked out slowly from the rules' words, and random jobs to try.
+import random
+import ./cluster { Job }
+import ./network { Faults }
+import ./windows { Event, Tally, Window, Windowing }
+
+// The counts of the first `offsets[source]` events of each source, in order of window.
+pub fn counts_up_to(job: Job, offsets: [Size]) -> List<Tally> {
+  Windowing { width, lateness } = job.windowing
+  var counts = Map<Window, Int>()
+  for source, input in job.inputs {
+    for index, event in input[..offsets[source]] {
+      end = event.time - event.time % width + width
+      is_late = input[..index].any(earlier => earlier.time - lateness >= end)
+      if not is_late { counts.increment(Window { end, customer: event.customer }) }
+    }
+  }
+
+  in_order(counts.map((window, count) => Tally { window, count }))
+}
+
+pub fn all_counts(job: Job) -> List<Tally> {
+  counts_up_to(job, job.inputs.map(input => input.size))
+}
+
+pub fn in_order(tallies: [Tally]) -> List<Tally> { tallies.sorted_by(tally => tally.window) }
+
+// The sources' clocks run at different speeds, and their events are out of order.
+pub fn random_job(edit rng: random.Rng) -> Job {
+  customers = rng.between(1, 9)
+  var inputs = List<List<Event>>()
+  for _ in 0..rng.between(1, 4) {
+    pace = rng.between(1, 4)
+    var input = List<Event>()
+    for index in 0..rng.below(300) {
+      input.push(Event { customer: rng.below(customers), time: index / pace + rng.below(15) })
+    }
+
+    inputs.push(input)
+  }
+
+  Job {
+    inputs,
+    windowing: Windowing { width: rng.between(1, 40), lateness: rng.below(15) },
+    workers: rng.between(1, 5),
+    checkpoint_interval: rng.between(1, 15),
+  }
+}
+
+pub fn random_faults(edit rng: random.Rng) -> Faults {
+  Faults { max_delay: rng.between(1, 6), loss: rng.below(30), repeats: rng.below(50) }
+}
