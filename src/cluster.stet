@@ -1,11 +1,14 @@
 // The simulation: all the nodes and the network between them, moved on one tick at a time.
-import ./coordinator { Coordinator }
+import ./coordinator { Coordinator, Progress }
 import ./link { Tick }
 import ./machine { Machine }
 import ./network { Faults, Network }
-import ./protocol { Packet }
+import ./protocol { Node, Packet }
 import ./publisher { Publisher }
 import ./windows { Event, Positive, Windowing }
+
+// How many ticks a node that crashes takes to come back.
+pub const downtime = 10
 
 pub data Job {
   inputs: List<List<Event>>,  // one for each source
@@ -22,7 +25,8 @@ pub type Cluster {
   pub readonly coordinator: Coordinator,
   pub readonly publisher: Publisher = Publisher(),
   sources: List<Machine>,
-  workers: List<Machine>,
+  workers: List<Machine>,            // including those that a resize has switched off
+  back_at: Map<Node, Tick> = Map(),  // for each node that has crashed
 }
 
 pub fn Cluster.new(job: Job, faults: Faults, seed: Int) -> Cluster {
@@ -38,9 +42,40 @@ pub fn Cluster.new(job: Job, faults: Faults, seed: Int) -> Cluster {
 
 pub fn Cluster.is_done(self) -> Bool { @coordinator.is_done() }
 
-pub fn Cluster.tick(edit self) {
-  var sent = List<Packet>()
+pub fn Cluster.is_running(self, node: Node) -> Bool {
+  is_switched_off = node is :worker(index) and index >= @coordinator.workers
+  not is_switched_off and @now >= (@back_at.get(node) else 0)
+}
+
+// The node loses its memory, and the packets that reach it before it's back.
+pub fn Cluster.crash(edit self, node: Node) {
+  require @is_running(node)
+
+  @back_at[node] = @now + downtime
+  match node {
+    :coordinator => @coordinator.crash()
+    :publisher => {}  // It has nothing in memory.
+    :source(index) => @sources[index].crash()
+    :worker(index) => @workers[index].crash()
+  }
+}
+
+// The number of workers is a setting on the coordinator's disk, so it can be changed even while
+// the coordinator is down.
+pub fn Cluster.resize(edit self, workers: Positive) {
+  // A worker that's switched off keeps its disk. If it came back blank, it could take the middle
+  // of an old epoch's stream for the start of a new one.
+  for index in workers..@coordinator.workers { @workers[index].crash() }
+  for index in @workers.size..workers { @workers.push(Machine(:worker(index))) }
+  @coordinator.resize(workers)
+}
+
+// Returns what the coordinator achieved, if anything.
+pub fn Cluster.tick(edit self) -> Progress? {
+  var sent = List<Packet>(), progress: Progress? = none
   for packet in @network.arrivals(@now) {
+    if not @is_running(packet.receiver) { continue }
+
     match packet.receiver {
       :coordinator => @coordinator.receive(packet.sender, packet.payload)
       :publisher => sent.push(@publisher.receive(packet.payload))
@@ -49,19 +84,24 @@ pub fn Cluster.tick(edit self) {
     }
   }
 
-  _ = @coordinator.work(@now)
-  sent.append(@coordinator.flush(@now, @timeout))
-
-  for index, edit machine in @sources {
-    machine.work(@now, @job.inputs[index], @job.windowing)
-    sent.append(machine.flush(@now, @timeout))
+  if @is_running(:coordinator) {
+    progress = @coordinator.work(@now)
+    sent.append(@coordinator.flush(@now, @timeout))
   }
 
-  for edit machine in @workers {
-    machine.work(@now, [], @job.windowing)
-    sent.append(machine.flush(@now, @timeout))
+  for index in 0..@sources.size {
+    if not @is_running(:source(index)) { continue }
+    @sources[index].work(@now, @job.inputs[index], @job.windowing)
+    sent.append(@sources[index].flush(@now, @timeout))
+  }
+
+  for index in 0..@workers.size {
+    if not @is_running(:worker(index)) { continue }
+    @workers[index].work(@now, [], @job.windowing)
+    sent.append(@workers[index].flush(@now, @timeout))
   }
 
   for packet in take sent { @network.send(packet, @now) }
   @now += 1
+  progress
 }

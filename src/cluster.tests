@@ -2,15 +2,15 @@ import random
 import ./model { all_counts, counts_up_to, in_order, random_faults, random_job }
 import ./windows { Tally }
 
-// Runs to the end, and checks the whole pipeline against the model at every checkpoint.
-fn Cluster.finish_checked(edit self) {
-  var checked = @coordinator.latest.number, released = List<Tally>()
+// Runs to the end, calling `disturb` before each tick. It checks the whole pipeline against the
+// model at every checkpoint.
+fn Cluster.finish_checked(edit self, disturb: fn(edit Cluster)) {
+  var released = List<Tally>()
   while not @is_done() {
     expect @now < 100_000
-    @tick()
-    latest = @coordinator.latest
-    if latest.number != checked {
-      checked = latest.number
+    disturb(edit self)
+    if @tick() == :checkpoint_completed {
+      latest = @coordinator.latest
       released.extend(latest.closed)
 
       // Each accepted event before the markers is in one window, which is either open or released.
@@ -29,18 +29,89 @@ fn Cluster.finish_checked(edit self) {
   expect in_order(released) == all_counts(@job)
 }
 
+fn Cluster.running_nodes(self) -> List<Node> {
+  var nodes: List<Node> = [:coordinator, :publisher]
+  for index in 0..@sources.size { nodes.push(:source(index)) }
+  for index in 0..@workers.size { nodes.push(:worker(index)) }
+  nodes.filter(node => @is_running(node))
+}
+
 test "a pipeline publishes the model's counts over a faulty network" (seed: u32) {
   var rng = random.new(seed)
   job = random_job(edit rng)
   var cluster = Cluster(job, random_faults(edit rng), seed)
-  cluster.finish_checked()
+  cluster.finish_checked((edit _) => {})
+}
+
+test "crashes and resizes at random, even several at once, change nothing" (seed: u32) {
+  var rng = random.new(seed)
+  job = random_job(edit rng)
+  one_in = rng.between(2, 80)
+  var cluster = Cluster(job, random_faults(edit rng), seed)
+  cluster.finish_checked((edit running) => {
+    while running.now < 500 and rng.below(one_in) == 0 {
+      if rng.below(3) == 0 {
+        running.resize(rng.between(1, 6))
+      } else if rng.choice(running.running_nodes()) is some(node) {
+        running.crash(node)
+      }
+    }
+  })
+}
+
+// Two sources and two workers, with several checkpoints and a few late events.
+fn small_job() -> Job {
+  inputs = List.filled_by(2, source => List.filled_by(400, index => Event {
+    customer: (index + source) % 5,
+    time: index + index * 7 % 11,
+  }))
+
+  Job {
+    inputs,
+    windowing: Windowing { width: 12, lateness: 4 },
+    workers: 2,
+    checkpoint_interval: 2,
+  }
+}
+
+// Tries a disturbance at each tick of the small job, in a run of its own.
+fn try_at_every_tick(disturb: fn(edit Cluster)) {
+  job = small_job()
+  faults = Faults { max_delay: 3, loss: 5, repeats: 20 }
+  var calm = Cluster(job, faults, 1)
+  calm.finish_checked((edit _) => {})
+  expect calm.coordinator.latest.number >= 3
+
+  for tick in 0..calm.now {
+    var cluster = Cluster(job, faults, 1)
+    cluster.finish_checked((edit running) => if running.now == tick { disturb(edit running) })
+  }
+}
+
+test "any node can crash at any tick" {
+  node: Node = each(:coordinator, :publisher, :source(0), :source(1), :worker(0), :worker(1))
+  try_at_every_tick((edit cluster) => cluster.crash(node))
+}
+
+test "every node can crash at the same tick" {
+  try_at_every_tick((edit cluster) => for node in cluster.running_nodes() { cluster.crash(node) })
+}
+
+test "a pipeline can shrink or grow at any tick" {
+  workers = each(1, 2, 3, 7)
+  try_at_every_tick((edit cluster) => cluster.resize(workers))
+}
+
+test "a worker that's dropped and taken back isn't misled by packets still on their way" {
+  try_at_every_tick((edit cluster) => {
+    cluster.resize(1)
+    cluster.resize(2)
+  })
 }
 
 test "a job with no sources, or with empty ones, publishes nothing" {
-  inputs = List.filled(each(0..3), List<Event>())
-  windowing = Windowing { width: 10, lateness: 0 }
-  job = Job { inputs, windowing, workers: 2, checkpoint_interval: 1_000_000 }
+  job = Job { ..small_job(), inputs: List.filled(each(0..3), []), checkpoint_interval: 1_000_000 }
   var cluster = Cluster(job, Faults {}, 1)
-  cluster.finish_checked()
+  cluster.finish_checked((edit _) => {})
   expect cluster.publisher.published == []
 }

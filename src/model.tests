@@ -9,9 +9,11 @@ pub fn counts_up_to(job: Job, offsets: [Size]) -> List<Tally> {
   Windowing { width, lateness } = job.windowing
   var counts = Map<Window, Int>()
   for source, input in job.inputs {
-    for index, event in input[..offsets[source]] {
+    var newest = 0
+    for event in input[..offsets[source]] {
       end = event.time - event.time % width + width
-      is_late = input[..index].any(earlier => earlier.time - lateness >= end)
+      is_late = newest - lateness >= end
+      newest = max(newest, event.time)
       if not is_late { counts.increment(Window { end, customer: event.customer }) }
     }
   }
@@ -32,7 +34,7 @@ pub fn random_job(edit rng: random.Rng) -> Job {
   for _ in 0..rng.between(1, 4) {
     pace = rng.between(1, 4)
     var input = List<Event>()
-    for index in 0..rng.below(300) {
+    for index in 0..rng.below(800) {
       input.push(Event { customer: rng.below(customers), time: index / pace + rng.below(15) })
     }
 
