@@ -1,0 +1,80 @@
+// One run of a job from start to end, with its disturbances and a timeline of what happened.
+import ./cluster { Cluster, Job }
+import ./coordinator { Coordinator, Progress }
+import ./link { Tick }
+import ./network { Faults, Traffic }
+import ./protocol { Node }
+import ./windows { Positive, Tally }
+
+pub type Action = crash(Node) | resize(Positive)
+pub data Disturbance { at: Tick, action: Action }
+
+pub type Happening =
+  | disturbed(Action)
+  | not_running(Node)  // so it couldn't crash
+  | started(checkpoint: Size, offsets: List<Size>, shares: List<Size>)
+  | checkpoint_begun(Size)
+  | checkpoint_completed(number: Size, open: Size, released: Size)
+  | published(Size)
+
+pub data Outcome {
+  published: List<Tally>,
+  late: Size,
+  ticks: Tick,
+  traffic: Traffic,
+  timeline: List<(Tick, Happening)>,
+  unreached: List<Disturbance>,  // those set for after the run had ended
+}
+
+pub fn undisturbed(job: Job) -> Outcome { disturbed(job, [], Faults {}, 0) }
+
+pub fn disturbed(job: Job, disturbances: [Disturbance], faults: Faults, seed: Int) -> Outcome {
+  var cluster = Cluster(job, faults, seed), timeline = List<(Tick, Happening)>()
+  var upcoming = Deque.of(disturbances.sorted_by(disturbance => disturbance.at))
+  while not cluster.is_done() {
+    now = cluster.now
+    while upcoming.first() is some(next) and next.at == now {
+      timeline.push((now, apply(edit cluster, next.action)))
+      upcoming.pop_front()
+    }
+
+    published_before = cluster.publisher.published.size
+    progress = cluster.tick()
+    newly_published = cluster.publisher.published.size - published_before
+    if newly_published > 0 { timeline.push((now, :published(newly_published))) }
+    if progress is some(made) { timeline.push((now, describe(made, cluster.coordinator))) }
+  }
+
+  Outcome {
+    published: cluster.publisher.published,
+    late: cluster.coordinator.latest.positions.sum(position => position.late),
+    ticks: cluster.now,
+    traffic: cluster.network.traffic,
+    timeline,
+    unreached: upcoming.into_list(),
+  }
+}
+
+fn apply(edit cluster: Cluster, action: Action) -> Happening {
+  match action {
+    :crash(node) if not cluster.is_running(node) => return :not_running(node)
+    :crash(node) => cluster.crash(node)
+    :resize(workers) => cluster.resize(workers)
+  }
+
+  :disturbed(action)
+}
+
+fn describe(progress: Progress, coordinator: Coordinator) -> Happening {
+  latest = coordinator.latest
+  match progress {
+    :started => :started(
+      latest.number,
+      latest.positions.map(position => position.offset),
+      latest.deal(coordinator.workers).map(share => share.size),
+    )
+    :checkpoint_begun => :checkpoint_begun(latest.number + 1)
+    :checkpoint_completed =>
+      :checkpoint_completed(latest.number, latest.open.size, latest.closed.size)
+  }
+}

@@ -1,0 +1,36 @@
+import ./model { all_counts, in_order }
+import ./windows { Event, Windowing }
+
+// Three sources, which two workers can't keep up with.
+fn busy_job() -> Job {
+  input = List.filled_by(2000, index => Event { customer: index % 12, time: index })
+  windowing = Windowing { width: 100, lateness: 0 }
+  Job { inputs: List.filled(3, input), windowing, workers: 2, checkpoint_interval: 20 }
+}
+
+test "more workers publish the same results sooner" {
+  job = busy_job()
+  grown = disturbed(job, [Disturbance { at: 100, action: :resize(6) }], Faults {}, 1)
+  expect in_order(grown.published) == all_counts(job)
+  expect grown.ticks < undisturbed(job).ticks * 2 / 3
+}
+
+test "disturbances happen in order of time, and those that can't happen are reported" {
+  crash: Action = :crash(:worker(1))
+  too_late = Disturbance { at: 1_000_000, action: crash }
+  disturbances = [
+    too_late,
+    Disturbance { at: 5, action: crash },
+    Disturbance { at: 3, action: crash },
+  ]
+  outcome = disturbed(busy_job(), disturbances, Faults {}, 1)
+  expect outcome.timeline[1..3] == [(3, :disturbed(crash)), (5, :not_running(:worker(1)))]
+  expect outcome.unreached == [too_late]
+}
+
+test "the same seed gives the same run" {
+  job = busy_job()
+  faults = Faults { max_delay: 4, loss: 10, repeats: 10 }
+  expect disturbed(job, [], faults, 1) == disturbed(job, [], faults, 1)
+  expect disturbed(job, [], faults, 1) != disturbed(job, [], faults, 2)
+}
