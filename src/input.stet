@@ -1,0 +1,39 @@
+// Reads events from lines such as "web ada 61": a source, a customer and a time.
+import ./windows { Event, Time }
+
+pub table Problem | message: LogLine {
+  not_utf8        | "the line isn't UTF-8"
+  wrong_shape     | "expected SOURCE CUSTOMER TIME"
+  bad_time        | "the time has to be a whole number from 0 to 4e18"
+}
+
+// Sources and customers are numbered from 0, in the order that they first appear.
+pub type Input {
+  sources: Map<Text, Size> = Map(),
+  customers: Map<Text, Size> = Map(),
+  pub readonly events: List<List<Event>> = [],  // of each source
+}
+
+pub fn Input.new() -> Input { Input {} }
+
+pub fn Input.source_names(self) -> List<Text> { @sources.keys() }
+
+pub fn Input.customer_names(self) -> List<Text> { @customers.keys() }
+
+pub fn Input.add_line(edit self, line: [u8]) {
+  text = line.utf8() else fail Problem.not_utf8
+  if text.is_blank() or text.trim_start().starts_with("#") { return }
+
+  [source_name, customer_name, digits] = text.words().list() else fail Problem.wrong_shape
+  number = digits.to_int() else fail Problem.bad_time
+  time = Time.of(number) else fail Problem.bad_time
+
+  source = number_of(edit @sources, source_name)
+  if source == @events.size { @events.push([]) }
+  @events[source].push(Event { customer: number_of(edit @customers, customer_name), time })
+}
+
+fn number_of(edit numbers: Map<Text, Size>, name: Str) -> Size {
+  next = numbers.size
+  numbers.get_or_insert(name, next)
+}
