@@ -6,6 +6,27 @@ import ./worker { Part }
 
 pub type Node = coordinator | publisher | source(Size) | worker(Size)
 
+pub Node is Shown, FromText {
+  fn text(self) -> Text {
+    match self {
+      :coordinator => "coordinator"
+      :publisher => "publisher"
+      :source(index) => "source-{index}"
+      :worker(index) => "worker-{index}"
+    }
+  }
+
+  fn read(text: Str) -> Node? {
+    match text.cut('-') {
+      ("coordinator", none) => :coordinator
+      ("publisher", none) => :publisher
+      ("source", some(digits)) => :source(try Size.of(try digits.parse_digits(10)))
+      ("worker", some(digits)) => :worker(try Size.of(try digits.parse_digits(10)))
+      else => none
+    }
+  }
+}
+
 // The coordinator begins a new epoch each time that it starts the pipeline from a checkpoint. All
 // messages of earlier epochs are void from then on.
 pub type Epoch = Size
@@ -33,3 +54,7 @@ pub type Payload =
   | results_received(Size)
 
 pub data Packet { sender: Node, receiver: Node, payload: Payload }
+
+test "a node's name reads back" (node: Node) { expect Node.read("{node}") == node }
+
+expect ["worker", "worker--1", "source-x", "publisher-0"].all(name => Node.read(name) is none)

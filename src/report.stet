@@ -1,0 +1,85 @@
+// Puts a run into words.
+import printf
+import ./run { Action, Happening, Outcome }
+import ./windows { Tally, Width }
+
+// Gives a result its customer's name and its window's start.
+pub data Legend { customers: List<Text>, width: Width }
+
+fn Legend.describe(self, tally: Tally) -> Text {
+  name = printf.replace_control_chars(@customers[tally.window.customer])
+  "{name} {tally.window.end - @width}..{tally.window.end} {tally.count}"
+}
+
+pub fn timeline(outcome: Outcome, sources: [Text]) -> Text {
+  var text = ""
+  for index, name in sources {
+    text.add("source-{index} reads {printf.replace_control_chars(name)}\n")
+  }
+
+  digits = "{outcome.ticks}".size
+  for (tick, happening) in outcome.timeline {
+    number = "{tick}".pad_start(digits)
+    text.add("tick {number}  {describe(happening)}\n")
+  }
+
+  text
+}
+
+fn describe(happening: Happening) -> Text {
+  match happening {
+    :disturbed(action) => "! {describe_action(action)}"
+    :not_running(node) => "! {node} can't crash, since it isn't running"
+    :started(0, _, shares) => "start from the beginning, with {shares.size.with_noun("worker")}"
+    :started(checkpoint, offsets, shares) =>
+      "back to checkpoint {checkpoint}: inputs rewind to {offsets}, windows are dealt {shares}"
+    :checkpoint_begun(number) => "checkpoint {number} begins"
+    :checkpoint_completed(number, open, released) =>
+      "checkpoint {number} completes: {open.with_noun("window")} open, {released} closed"
+    :published(count) => "{count.with_noun("result")} published"
+  }
+}
+
+fn describe_action(action: Action) -> Text {
+  match action {
+    :crash(node) => "crash of {node}"
+    :resize(workers) => "resize to {workers.with_noun("worker")}"
+  }
+}
+
+// Sorted, so that the listings of two runs can be compared line by line.
+pub fn results(published: [Tally], legend: Legend) -> Text {
+  published.sorted_by(tally => tally.window).map(tally => "{legend.describe(tally)}\n").join("")
+}
+
+pub fn summary(undisturbed: Outcome, disturbed: Outcome) -> Text {
+  traffic = disturbed.traffic
+  var text = "undisturbed: {totals(undisturbed)}\ndisturbed:   {totals(disturbed)}\n"
+  text.add("network:     {traffic.sent.with_noun("packet")} sent, ")
+  text.add("{traffic.lost.with_commas()} lost, {traffic.repeated.with_commas()} repeated\n")
+  for disturbance in disturbed.unreached {
+    action = describe_action(disturbance.action)
+    text.add("the run ended before the {action} at tick {disturbance.at}\n")
+  }
+
+  text
+}
+
+fn totals(outcome: Outcome) -> Text {
+  results = outcome.published.size.with_noun("result")
+  counted = outcome.published.sum(tally => tally.count).with_noun("event")
+  late = outcome.late.with_commas()
+  "{results} counting {counted} ({late} late), in {outcome.ticks.with_noun("tick")}"
+}
+
+pub fn verdict(differences: Map<Tally, Int>, legend: Legend) -> Text {
+  if differences.is_empty() { return "The published results are the same.\n" }
+
+  var text = "The published results DIFFER.\n"
+  for tally, surplus in differences {
+    kind = if surplus < 0 { "missing" } else { "extra" }
+    text.add("{kind}: {legend.describe(tally)}\n".repeat(surplus.abs()))
+  }
+
+  text
+}

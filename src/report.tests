@@ -1,0 +1,42 @@
+import ./network { Traffic }
+import ./run { Disturbance }
+import ./windows { Window }
+
+const legend = Legend { customers: ["ada", "b\u{1b}o"], width: 60 }
+const first = Tally { window: Window { end: 60, customer: 0 }, count: 3 }
+const second = Tally { window: Window { end: 120, customer: 1 }, count: 1 }
+
+const outcome = Outcome {
+  published: [second, first],
+  late: 1,
+  ticks: 40,
+  traffic: Traffic { sent: 1200, lost: 5, repeated: 0 },
+  timeline: [
+    (0, :started(0, [0], [0, 0])),
+    (9, :disturbed(:resize(3))),
+    (10, :started(1, [16], [2, 1, 1])),
+  ],
+  unreached: [Disturbance { at: 99, action: :crash(:worker(1)) }],
+}
+
+expect timeline(outcome, ["web"]).lines() == [
+  "source-0 reads web",
+  "tick  0  start from the beginning, with 2 workers",
+  "tick  9  ! resize to 3 workers",
+  "tick 10  back to checkpoint 1: inputs rewind to [16], windows are dealt [2, 1, 1]",
+]
+
+expect summary(outcome, outcome).lines()[1..] == [
+  "disturbed:   2 results counting 4 events (1 late), in 40 ticks",
+  "network:     1,200 packets sent, 5 lost, 0 repeated",
+  "the run ended before the crash of worker-1 at tick 99",
+]
+
+test "results are sorted, and a name can't control the terminal" {
+  expect results(outcome.published, legend) == "ada 0..60 3\nb\u{fffd}o 60..120 1\n"
+}
+
+test "a verdict lists each difference" {
+  expect verdict(Map.of_pairs([(first, -1), (Tally { ..first, count: 4 }, 1)]), legend)
+    == "The published results DIFFER.\nmissing: ada 0..60 3\nextra: ada 0..60 4\n"
+}
