@@ -19,7 +19,7 @@ pub data Job {
 
 pub type Cluster {
   job: read Job,
-  timeout: Positive,
+  timeout: Tick,
   pub readonly now: Tick = 0,
   pub readonly network: Network,
   pub readonly coordinator: Coordinator,

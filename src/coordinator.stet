@@ -101,7 +101,7 @@ pub fn Coordinator.work(edit self, now: Tick) -> Progress? {
   :checkpoint_begun
 }
 
-pub fn Coordinator.flush(edit self, now: Tick, timeout: Positive) -> List<Packet> {
+pub fn Coordinator.flush(edit self, now: Tick, timeout: Tick) -> List<Packet> {
   var packets = @mailbox.flush(now, timeout)
   if @results.next_batch(now, timeout) is some(batch) {
     packets.push(Packet { sender: :coordinator, receiver: :publisher, payload: :results(batch) })

@@ -1,7 +1,5 @@
 // The two ends of a link, which delivers messages once each and in order over a network that
 // loses, repeats and reorders packets. A marker only divides a stream if nothing can overtake it.
-import ./windows { Positive }
-
 part link_proof
 
 pub type Tick = Size
@@ -28,7 +26,7 @@ pub spec fn Outbox.pushed(self) -> Int { @acknowledged + @pending.size }
 pub fn Outbox.is_full(self) -> Bool { @pending.size >= capacity }
 
 // Returns what to send now. After a batch, it waits for an acknowledgment, for up to `timeout`.
-pub fn Outbox.next_batch<T: Copy>(edit self, now: Tick, timeout: Positive) -> Batch<T>? {
+pub fn Outbox.next_batch<T: Copy>(edit self, now: Tick, timeout: Tick) -> Batch<T>? {
   if @pending.is_empty() or now < @resend_at { return none }
 
   @resend_at = now + timeout

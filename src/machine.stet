@@ -51,7 +51,7 @@ pub fn Machine.work(edit self, now: Tick, input: [Event], windowing: Windowing) 
   }
 }
 
-pub fn Machine.flush(edit self, now: Tick, timeout: Positive) -> List<Packet> {
+pub fn Machine.flush(edit self, now: Tick, timeout: Tick) -> List<Packet> {
   @mailbox.flush(now, timeout)
 }
 

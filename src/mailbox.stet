@@ -1,7 +1,6 @@
 // A node's links to the others, which last for one epoch.
 import ./link { Inbox, Outbox, Tick }
 import ./protocol { Epoch, Message, Node, Packet, Payload }
-import ./windows { Positive }
 
 type Link { outbox: Outbox<Message> = Outbox.new(), inbox: Inbox<Message> = Inbox.new() }
 
@@ -72,7 +71,7 @@ pub fn Mailbox.is_backed_up(self) -> Bool { @links.any((_, link) => link.outbox.
 
 // Returns the packets that are due. After a crash, it tells the coordinator until a new epoch
 // comes.
-pub fn Mailbox.flush(edit self, now: Tick, timeout: Positive) -> List<Packet> {
+pub fn Mailbox.flush(edit self, now: Tick, timeout: Tick) -> List<Packet> {
   var packets = List<Packet>()
   if @has_crashed and now % timeout == 0 {
     packets.push(Packet { sender: @node, receiver: :coordinator, payload: :lost_memory(@epoch) })

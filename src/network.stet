@@ -12,7 +12,7 @@ pub type Percent = Int where 0 <= it <= 99
 pub data Faults { max_delay: Positive = 1, loss: Percent = 0, repeats: Percent = 0 }
 
 // The longest that a packet and its prompt answer can take.
-pub fn Faults.round_trip(self) -> Positive { 2 * @max_delay }
+pub fn Faults.round_trip(self) -> Tick { 2 * @max_delay }
 
 pub data Traffic { sent: Size = 0, lost: Size = 0, repeated: Size = 0 }
 

@@ -7,6 +7,8 @@ import ./worker { Part }
 pub type Node = coordinator | publisher | source(Size) | worker(Size)
 
 pub Node is Shown, FromText {
+  misfit = "must name coordinator, publisher, source-N or worker-N"
+
   fn text(self) -> Text {
     match self {
       :coordinator => "coordinator"

@@ -6,7 +6,9 @@ pub const max_time = 4_000_000_000_000_000_000
 // A time on the events' own clock. It has nothing to do with the simulation's ticks.
 pub type Time = Int where 0 <= it <= max_time
 pub type Width = Int where 1 <= it <= max_time
-pub type Positive = Size where it >= 1
+
+// A number of workers or ticks. It has 32 bits, so that adding one to the clock can't overflow.
+pub type Positive = Int where 1 <= it <= 0xffff_ffff
 
 // Customers are numbered as the input is read, and only a report needs their names.
 pub type Customer = Size
