@@ -3,6 +3,7 @@ import cli
 import io
 import ./cluster { Job }
 import ./compare
+import ./generate
 import ./input { Input, Problem }
 import ./link { Tick }
 import ./network { Faults, Percent }
@@ -14,6 +15,14 @@ import ./windows { Positive, Time, Width, Windowing }
 // Simulates a stream pipeline that counts events per customer, as it crashes and is resized.
 type Command =
   | run(file: cli.File?, RunOptions)  // count lines of SOURCE CUSTOMER TIME, and check the results
+  | generate(GenerateOptions)         // print made-up events
+
+data GenerateOptions {
+  events: Size = 2000,       // how many events
+  sources: Positive = 3,     // how many sources they come from
+  customers: Positive = 12,  // how many customers they belong to
+  seed: Int = 1,             // decides all that's random
+}
 
 data RunOptions {
   window: Width = 60,               // the length of a window, in the events' time
@@ -107,11 +116,21 @@ fn run_file(file: cli.File?, options: RunOptions) -> u8 {
   if are_same { 0 } else { 1 }
 }
 
+fn print_events(options: GenerateOptions) -> u8 {
+  GenerateOptions { events, sources, customers, seed } = options
+  io.with_stdout(add => generate.lines(events, sources, customers, seed, add)) catch e {
+    return report_lost_output(e)
+  }
+
+  0
+}
+
 fn report_lost_output(error: io.Error) -> u8 { io.report(3, "restream: output was lost: {error}") }
 
 fn main() -> u8 {
   command = cli.read<Command>("restream") catch e { return cli.report(e) }
   match command {
     :run(file, options) => run_file(file, options)
+    :generate(options) => print_events(options)
   }
 }

@@ -43,6 +43,15 @@ test "the longest pause between checkpoints doesn't hold up the end" with scenar
   })
 }
 
+test "generated events can be run, and depend on the seed" with scenarios {
+  with_tool(() => {
+    made = run_command("generate --events 300 --sources 2").stdout
+    expect made.lines().size == 300
+    expect made != run_command("generate --events 300 --sources 2 --seed 2").stdout
+    expect run_command("run --crash 30=source-1", input: made).exit_code == 0
+  })
+}
+
 test "an empty input has no results" with scenarios {
   with_tool(() => {
     result = run_command("run --results", input: "")
