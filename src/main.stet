@@ -1,6 +1,7 @@
 // The command: it reads events, runs them undisturbed and disturbed, and compares the results.
 import cli
 import io
+import ./chaos
 import ./cluster { Job }
 import ./compare
 import ./generate
@@ -31,6 +32,7 @@ data RunOptions {
   checkpoint_every: Positive = 20,  // the pause between checkpoints
   resize: List<(Tick, Positive)>,   // change the number of workers
   crash: List<(Tick, Node)>,        // crash the coordinator, the publisher, source-N or worker-N
+  chaos: Size = 0,                  // add this many crashes and resizes at random
   max_delay: Positive = 3,          // the longest that a packet takes
   loss: Percent = 0,                // how many packets are lost
   repeats: Percent = 0,             // how many packets come twice
@@ -83,7 +85,9 @@ fn run_and_compare(input: Input, options: RunOptions) -> Bool {
   faults = Faults { max_delay: options.max_delay, loss: options.loss, repeats: options.repeats }
 
   expected = run.undisturbed(job)
-  actual = run.disturbed(job, options.disturbances(), faults, options.seed)
+  disturbances =
+    options.disturbances() + chaos.disturbances(job, options.chaos, expected.ticks, options.seed)
+  actual = run.disturbed(job, disturbances, faults, options.seed)
   differences = compare.differences(expected.published, actual.published)
 
   legend = report.Legend { customers: input.customer_names(), width: options.window }

@@ -52,9 +52,16 @@ test "generated events can be run, and depend on the seed" with scenarios {
   })
 }
 
+test "chaos shows in the timeline" with scenarios {
+  with_tool(() => {
+    result = run_command("run events --chaos 4")
+    expect result.exit_code == 0 and result.stdout.count("  ! ") == 4
+  })
+}
+
 test "an empty input has no results" with scenarios {
   with_tool(() => {
-    result = run_command("run --results", input: "")
+    result = run_command("run --results --chaos 3", input: "")
     expect result.exit_code == 0 and result.stdout.starts_with("undisturbed: 0 results")
   })
 }

@@ -1,0 +1,31 @@
+// Chooses crashes and resizes at random.
+import random
+import ./cluster { Job }
+import ./link { Tick }
+import ./run { Action, Disturbance }
+
+// Spreads `count` disturbances over the first `ticks` ticks.
+pub fn disturbances(job: Job, count: Size, ticks: Tick, seed: Int) -> List<Disturbance> {
+  // A job with no sources ends before its first tick.
+  if ticks == 0 { return [] }
+
+  // The network has the same seed, and this keeps their choices apart.
+  var rng = random.stream(seed, 1)
+  var workers = job.workers, chosen = List<Disturbance>()
+  for at in List.filled_by(count, _ => rng.below(ticks)).sorted() {
+    action: Action = match rng.below(8) {
+      0 => :crash(:coordinator)
+      1 => :crash(:publisher)
+      2 => :crash(:source(rng.below(job.inputs.size)))
+      3..=5 => :crash(:worker(rng.below(workers)))
+      else => {
+        workers = rng.between(1, job.workers + 4)
+        :resize(workers)
+      }
+    }
+
+    chosen.push(Disturbance { at, action })
+  }
+
+  chosen
+}
