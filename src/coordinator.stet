@@ -68,6 +68,15 @@ pub fn Coordinator.receive(edit self, sender: Node, payload: Payload) {
 
 // Does one tick's work.
 pub fn Coordinator.work(edit self, now: Tick) -> Progress? {
+  // After a crash or a resize it starts the pipeline again, and only from the latest checkpoint.
+  claim (result == :started) == (old @attempt is none)
+  claim (result == :started) == (start_from.calls.size == 1)
+  claim before start_from(checkpoint, workers, _) {
+    checkpoint == old @latest and workers == old @workers
+  }
+
+  claim (result == :checkpoint_completed) == (@latest != old @latest)
+
   edit attempt = @attempt else {
     @attempt = Attempt {
       checkpoint_at: now + @interval,
@@ -113,6 +122,7 @@ pub fn Coordinator.flush(edit self, now: Tick, timeout: Tick) -> List<Packet> {
 // Begins a new epoch, in which the inputs and the windows both go back to the checkpoint.
 fn start_from(checkpoint: Checkpoint, workers: Positive, edit mailbox: Mailbox) {
   claim mailbox.epoch == old mailbox.epoch + 1
+  claim Mailbox.send.calls.size == checkpoint.positions.size + workers
   claim before Mailbox.send(_, receiver, message) {
     match (receiver, message) {
       (:source(index), :start_reading(position, count)) =>
