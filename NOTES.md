@@ -18,3 +18,25 @@
 6. After a crash or a resize, each open window goes to the one worker that gets its customer's
    events, with its count intact.
 7. However it's disturbed, a run publishes the same results as an undisturbed one.
+
+## Other rules
+- Windows don't overlap, start at multiples of `--window`, and include their start but not their
+  end. A customer's window with no accepted events publishes nothing.
+- An event is late if its source has already read a time that's at least `--lateness` past the end
+  of the event's window. So one event far in the future makes that source's ordinary events late.
+- The end of an input declares that it's past every window.
+- Times are whole numbers from 0 to 4e18. Numbers of workers and lengths in ticks fit in 32 bits.
+  `--loss` and `--repeats` go up to 99. Nothing else is limited, except by memory.
+- Blank lines, and lines that start with `#`, are skipped. Any other bad line stops the command.
+- Sources are numbered from 0 in the order that they first appear, and workers from 0.
+- Ticks are the simulation's clock, and have nothing to do with the events' times. In a tick a source
+  reads up to 8 events and a worker counts up to 4. A node that crashes is back after 10 ticks.
+- A crash of any node but the publisher sends the whole pipeline back to the latest checkpoint. So
+  does a resize, even to the same number of workers.
+- The undisturbed run has the starting number of workers and a perfect network. The comparison
+  ignores the order of publication.
+- At one tick, the resizes that were asked for come before the crashes.
+- A crash of a node that the run never has is refused. One of a node that isn't running at that tick,
+  or any disturbance after the run has ended, is reported and doesn't change the exit code.
+- `--chaos` spreads its disturbances over the length of the undisturbed run, and resizes to at most
+  4 more workers than the run started with.
