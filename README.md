@@ -81,8 +81,8 @@ The proofs are about each node's rules, for the calls that return.
   through closing, saving and restoring. It saves when the last marker comes.
 - The coordinator recovers only from its latest checkpoint. It replaces that only with one that has
   a part for every worker and a position for every source, and releases results only then.
-- Recovery sends each source its saved position, and each open window's count to the one worker
-  that owns its customer.
+- Recovery sends a source nothing but its saved position. It deals each open window's whole count
+  to the one worker that owns its customer.
 - A link delivers its messages in order and at most once, and keeps those that haven't arrived,
   however packets are lost, repeated or reordered. A node ignores the messages of earlier epochs.
 - Given batches of the released results, the publisher publishes each once, however they overlap.
@@ -95,7 +95,8 @@ source whose marker is waiting. So does a node that's sent a message out of plac
 ## What's only tested
 That these rules add up to the whole: every run ends, and publishes each window's count once, with
 each accepted event in it once, as an undisturbed run does. That includes routing events, sending
-markers and filing each node's report. Reading the input and printing the report are only tested too.
+markers and watermarks, restarting every node, and passing each message on to the right rule or the
+right place in a checkpoint. Reading the input and printing the report are only tested too.
 
 The tests compare the pipeline with a plain model at every checkpoint. They crash each node, and
 resize, at every tick of a small job, and run random jobs with random faults. test/large.sh checks a
