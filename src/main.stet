@@ -75,6 +75,27 @@ fn RunOptions.disturbances(self) -> List<Disturbance> {
 
 // Prints the report, and returns whether the two runs published the same results.
 fn run_and_compare(input: Input, options: RunOptions) -> Bool {
+  // A pipeline that's right never makes the results differ, so no test can show that the verdict
+  // means anything. These say that it compares the undisturbed run with a later one, and that what
+  // it finds is what's reported.
+  claim before compare.differences(expected, _) {
+    last run.undisturbed returned outcome and expected == outcome.published
+  }
+
+  claim before compare.differences(_, actual) {
+    (after run.undisturbed returned _ { run.disturbed returned _ })
+      and last run.disturbed returned outcome
+      and actual == outcome.published
+  }
+
+  claim before report.verdict(shown, _) {
+    last compare.differences returned found and identical(shown, found)
+  }
+
+  claim if succeeds {
+    last compare.differences returned found and result == found.is_empty()
+  }
+
   job = Job {
     inputs: input.events,
     windowing: Windowing { width: options.window, lateness: options.lateness },
@@ -101,6 +122,9 @@ fn run_and_compare(input: Input, options: RunOptions) -> Bool {
 }
 
 fn run_file(file: cli.File?, options: RunOptions) -> u8 {
+  claim (result == 0) == (run_and_compare returned true)
+  claim (result == 1) == (run_and_compare returned false)
+
   var input = Input(), line_number = 0
   io.reader_or_stdin(file?.path()).each_line(line => {
     line_number += 1
@@ -132,6 +156,8 @@ fn print_events(options: GenerateOptions) -> u8 {
 fn report_lost_output(error: io.Error) -> u8 { io.report(3, "restream: output was lost: {error}") }
 
 fn main() -> u8 {
+  claim every run_file returned code { result == code }
+
   command = cli.read<Command>("restream") catch e { return cli.report(e) }
   match command {
     :run(file, options) => run_file(file, options)
