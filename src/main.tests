@@ -91,3 +91,58 @@ test "lost output exits with 3" with scenarios {
     expect process.wait_for_exit(1m) == 3
   })
 }
+
+// Enough events that a run takes some 250 ticks and 1,000 packets.
+fn many_events() -> Text { run_command("generate").stdout }
+
+// Returns how many packets a run says were sent, lost and repeated.
+fn traffic_with(options: Str) -> (Int, Int, Int) {
+  output = run_command("run -q {options}", input: many_events()).stdout.replace(",", "")
+  numbers = output.lines()[2].words().filter_map(word => word.to_int())
+  (numbers[0], numbers[1], numbers[2])
+}
+
+test "--loss loses that share of the packets, and --repeats repeats it" with scenarios {
+  with_tool(() => {
+    (sent, lost, repeated) = traffic_with("--loss 30")
+    expect 25 <= lost * 100 / sent < 35 and repeated == 0
+
+    (carried, dropped, doubled) = traffic_with("--repeats 60")
+    expect 55 <= doubled * 100 / carried < 65 and dropped == 0
+  })
+}
+
+test "--resize deals the open windows to the new number of workers" with scenarios {
+  with_tool(() => {
+    output = run_command("run --workers 3 --resize 100=4", input: many_events()).stdout
+    expect output.contains("start from the beginning, with 3 workers\n")
+    expect output.contains("tick 100  ! resize to 4 workers\ntick 100  back to checkpoint 1: ")
+
+    // The 12 customers are shared evenly.
+    expect output.contains("windows are dealt [3, 3, 3, 3]\n")
+  })
+}
+
+test "every option reaches the run that's reported" with scenarios {
+  with_tool(() => {
+    made = many_events()
+    var input = Input()
+    for line in made.lines() { input.add_line(line) }
+
+    windowing = Windowing { width: 25, lateness: 6 }
+    job = Job { inputs: input.events, windowing, workers: 3, checkpoint_interval: 7 }
+    calm = run.undisturbed(job)
+    asked = [
+      Disturbance { at: 90, action: :resize(5) },
+      Disturbance { at: 90, action: :crash(:worker(4)) },
+    ]
+    faults = Faults { max_delay: 4, loss: 11, repeats: 23 }
+    rough = run.disturbed(job, asked + chaos.disturbances(job, 2, calm.ticks, 9), faults, 9)
+
+    options = "--window 25 --lateness 6 --workers 3 --checkpoint-every 7 --crash 90=worker-4"
+      + " --resize 90=5 --chaos 2 --max-delay 4 --loss 11 --repeats 23 --seed 9"
+    timeline = report.timeline(rough, input.source_names())
+    stdout = "{timeline}\n{report.summary(calm, rough)}The published results are the same.\n"
+    expect run_command("run {options}", input: made) == CommandResult { exit_code: 0, stdout }
+  })
+}
