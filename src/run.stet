@@ -66,6 +66,13 @@ fn apply(edit cluster: Cluster, action: Action) -> Happening {
 }
 
 fn describe(progress: Progress, coordinator: Coordinator) -> Happening {
+  // The timeline gives the offsets that recovery sends to the sources.
+  claim if progress is :started {
+    result is :started(number, offsets, _)
+      and number == coordinator.latest.number
+      and offsets == coordinator.latest.positions.map(position => position.offset)
+  }
+
   latest = coordinator.latest
   match progress {
     :started => :started(

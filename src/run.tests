@@ -34,3 +34,19 @@ test "the same seed gives the same run" {
   expect disturbed(job, [], faults, 1) == disturbed(job, [], faults, 1)
   expect disturbed(job, [], faults, 1) != disturbed(job, [], faults, 2)
 }
+
+test "the timeline says how far each input rewinds" {
+  // Each source has a customer of its own, and each event a window of its own that stays open.
+  // So a worker's share of the windows is as large as one source's offset.
+  inputs = List.filled_by(3, customer => {
+    List.filled_by([30, 2000, 70][customer], time => Event { customer, time })
+  })
+
+  job = Job { ..busy_job(), inputs, windowing: Windowing { width: 1, lateness: 10_000 } }
+  outcome = disturbed(job, [Disturbance { at: 100, action: :resize(3) }], Faults {}, 1)
+  [_, (100, :started(checkpoint, offsets, shares))] = outcome.timeline.filter(
+    ((_, happening)) => happening is :started(_, _, _)
+  ) else panic("the pipeline starts twice")
+  expect checkpoint > 0 and offsets == shares
+  expect offsets[0] == 30 and 70 < offsets[1] < 2000 and offsets[2] == 70
+}
