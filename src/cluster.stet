@@ -28,6 +28,7 @@ pub type Cluster {
   workers: List<Machine>,            // including those that a resize has switched off
   back_at: Map<Node, Tick> = Map(),  // for each node that has crashed
 }
+  claim @workers.size >= @coordinator.workers
 
 pub fn Cluster.new(job: Job, faults: Faults, seed: Int) -> Cluster {
   Cluster {
@@ -50,6 +51,13 @@ pub fn Cluster.is_running(self, node: Node) -> Bool {
 // The node loses its memory, and the packets that reach it before it's back.
 pub fn Cluster.crash(edit self, node: Node) {
   require @is_running(node)
+  claim @back_at.get(node) == @now + downtime
+  claim match node {
+    :coordinator => @coordinator.attempt is none and @coordinator.mailbox.has_crashed
+    :publisher => true
+    :source(index) => @sources[index].has_lost_memory()
+    :worker(index) => @workers[index].has_lost_memory()
+  }
 
   @back_at[node] = @now + downtime
   match node {
@@ -63,6 +71,9 @@ pub fn Cluster.crash(edit self, node: Node) {
 // The number of workers is a setting on the coordinator's disk, so it can be changed even while
 // the coordinator is down.
 pub fn Cluster.resize(edit self, workers: Positive) {
+  claim @coordinator.workers == workers and @coordinator.attempt is none
+  claim every index in workers..old @coordinator.workers { @workers[index].has_lost_memory() }
+
   // A worker that's switched off keeps its disk. If it came back blank, it could take the middle
   // of an old epoch's stream for the start of a new one.
   for index in workers..@coordinator.workers { @workers[index].crash() }

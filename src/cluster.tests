@@ -3,13 +3,15 @@ import ./model { all_counts, counts_up_to, in_order, random_faults, random_job }
 import ./windows { Tally }
 
 // Runs to the end, calling `disturb` before each tick. It checks the whole pipeline against the
-// model at every checkpoint.
-fn Cluster.finish_checked(edit self, disturb: fn(edit Cluster)) {
-  var released = List<Tally>()
+// model at every checkpoint. Returns how many times the pipeline was started again.
+fn Cluster.finish_checked(edit self, disturb: fn(edit Cluster)) -> ignorable Int {
+  var released = List<Tally>(), starts = 0
   while not @is_done() {
     expect @now < 100_000
     disturb(edit self)
-    if @tick() == :checkpoint_completed {
+    progress = @tick()
+    if progress == :started { starts += 1 }
+    if progress == :checkpoint_completed {
       latest = @coordinator.latest
       released.extend(latest.closed)
 
@@ -27,6 +29,7 @@ fn Cluster.finish_checked(edit self, disturb: fn(edit Cluster)) {
 
   expect @publisher.published == released
   expect in_order(released) == all_counts(@job)
+  starts - 1
 }
 
 fn Cluster.running_nodes(self) -> List<Node> {
@@ -74,37 +77,53 @@ fn small_job() -> Job {
   }
 }
 
-// Tries a disturbance at each tick of the small job, in a run of its own.
-fn try_at_every_tick(disturb: fn(edit Cluster)) {
+// Tries a disturbance at each tick of the small job, in a run of its own. It has to cause just this
+// many recoveries, if every node has joined in and the last checkpoint hasn't begun.
+fn try_at_every_tick(recoveries: Int, disturb: fn(edit Cluster)) {
   job = small_job()
   faults = Faults { max_delay: 3, loss: 5, repeats: 20 }
   var calm = Cluster(job, faults, 1)
-  calm.finish_checked((edit _) => {})
-  expect calm.coordinator.latest.number >= 3
+  var all_joined_at = 0, last_begun_at = 0
+  calm_restarts = calm.finish_checked((edit running) => {
+    machines = running.sources + running.workers
+    if machines.any(machine => machine.mailbox.epoch == 0) { all_joined_at = running.now + 1 }
+    if running.coordinator.attempt?.draft is none and not running.coordinator.latest.is_final() {
+      last_begun_at = running.now
+    }
+  })
+
+  expect calm_restarts == 0 and calm.coordinator.latest.number >= 3
+  expect last_begun_at - all_joined_at > calm.now / 2
 
   for tick in 0..calm.now {
     var cluster = Cluster(job, faults, 1)
-    cluster.finish_checked((edit running) => if running.now == tick { disturb(edit running) })
+    restarts =
+      cluster.finish_checked((edit running) => if running.now == tick { disturb(edit running) })
+    if all_joined_at <= tick <= last_begun_at { expect restarts == recoveries }
   }
 }
 
 test "any node can crash at any tick" {
   node: Node = each(:coordinator, :publisher, :source(0), :source(1), :worker(0), :worker(1))
-  try_at_every_tick((edit cluster) => cluster.crash(node))
+  try_at_every_tick(if node == :publisher { 0 } else { 1 }, (edit cluster) => cluster.crash(node))
 }
 
 test "every node can crash at the same tick" {
-  try_at_every_tick((edit cluster) => for node in cluster.running_nodes() { cluster.crash(node) })
+  try_at_every_tick(
+    1,
+    (edit cluster) => for node in cluster.running_nodes() { cluster.crash(node) },
+  )
 }
 
 test "a pipeline can shrink or grow at any tick" {
   workers = each(1, 2, 3, 7)
-  try_at_every_tick((edit cluster) => cluster.resize(workers))
+  try_at_every_tick(1, (edit cluster) => cluster.resize(workers))
 }
 
 test "a worker that's dropped and taken back isn't misled by packets still on their way" {
-  try_at_every_tick((edit cluster) => {
+  try_at_every_tick(1, (edit cluster) => {
     cluster.resize(1)
+    expect cluster.workers.map(worker => worker.mailbox.has_crashed) == [false, true]
     cluster.resize(2)
   })
 }

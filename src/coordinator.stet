@@ -16,7 +16,7 @@ pub type Coordinator {
   pub readonly latest: Checkpoint,
   pub readonly results: Outbox<Tally> = Outbox.new(),  // on their way to the publisher
   pub readonly attempt: Attempt? = none,               // none if the pipeline has to be started
-  mailbox: Mailbox = Mailbox(:coordinator),
+  pub readonly mailbox: Mailbox = Mailbox(:coordinator),
 }
   // A checkpoint waits for every source and every worker.
   claim if @attempt?.draft is some(draft) {
@@ -47,11 +47,15 @@ pub fn Coordinator.new(sources: Size, workers: Positive, interval: Positive) -> 
 pub fn Coordinator.is_done(self) -> Bool { @latest.is_final() and @results.pending.is_empty() }
 
 pub fn Coordinator.crash(edit self) {
+  claim @attempt is none and @mailbox.has_crashed
+
   @mailbox.crash()
   @attempt = none
 }
 
 pub fn Coordinator.resize(edit self, workers: Positive) {
+  claim @workers == workers and @attempt is none
+
   @attempt = none
   @workers = workers
 }

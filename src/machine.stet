@@ -13,11 +13,16 @@ const worker_speed = 4
 
 type Task = idle | reading(Position, workers: Positive) | counting(Worker)
 
-pub type Machine { mailbox: Mailbox, task: Task = :idle }
+pub type Machine { pub readonly mailbox: Mailbox, task: Task = :idle }
 
 pub fn Machine.new(node: Node) -> Machine { Machine { mailbox: Mailbox(node) } }
 
+// It has no task, and its mailbox has no links.
+pub spec fn Machine.has_lost_memory(self) -> Bool { @task is :idle and @mailbox.has_crashed }
+
 pub fn Machine.crash(edit self) {
+  claim @has_lost_memory()
+
   @mailbox.crash()
   @task = :idle
 }
