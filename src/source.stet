@@ -1,4 +1,5 @@
 // The rules of a source, which reads one input in order and says how far its time has come.
+import ./accepted { accepted_in, is_accepted }
 import ./windows { Event, Window, Windowing }
 
 // The watermark of a source that has read all of its input. It's past the end of every window.
@@ -12,6 +13,21 @@ pub data Position {
 }
 
 pub fn Position.is_finished(self) -> Bool { @watermark == end_of_time }
+
+// Whether a source gets here by reading this input: its watermark turns away just the late events.
+pub spec fn Position.fits(self, input: [Event], windowing: Windowing) -> Bool {
+  opaque
+  if @watermark == end_of_time { return @offset == input.size }
+
+  @offset <= input.size and every event: Event {
+    (windowing.window_of(event).end > @watermark) == is_accepted(event, input[..@offset], windowing)
+  }
+}
+
+// How many of the events before this position are accepted into a window.
+pub spec fn Position.accepted(self, input: [Event], windowing: Windowing, window: Window) -> Int {
+  accepted_in(input[..min(@offset, input.size)], windowing, window)
+}
 
 // Reads the next event, and returns the window to count it in. Returns none if the event is late,
 // or if the input has ended.
@@ -38,6 +54,15 @@ pub fn Position.advance(edit self, input: [Event], windowing: Windowing) -> Wind
     @watermark <= max(old @watermark, event.time - windowing.lateness)
   }
 
+  // So it passes on each accepted event once, and no other.
+  claim if (old self).fits(input, windowing) { @fits(input, windowing) }
+  claim if (old self).fits(input, windowing) {
+    every window: Window {
+      @accepted(input, windowing, window)
+        == (old self).accepted(input, windowing, window) + (if result == window { 1 } else { 0 })
+    }
+  }
+
   event = input.get(@offset) else {
     @watermark = end_of_time
     return none
@@ -54,4 +79,24 @@ pub fn Position.advance(edit self, input: [Event], windowing: Windowing) -> Wind
   passed = (event.time - windowing.lateness).floor_div(windowing.width) * windowing.width
   @watermark = max(@watermark, passed)
   window
+}
+
+pub proof fn start_fits(input: [Event], windowing: Windowing) {
+  claim Position {}.fits(input, windowing)
+}
+
+// Once a source has declared that it's past a window, the rest of its input adds nothing to it.
+pub proof fn passed_is_final(
+  position: Position,
+  input: [Event],
+  windowing: Windowing,
+  window: Window,
+) {
+  require position.fits(input, windowing), window.end <= position.watermark
+  claim position.accepted(input, windowing, window) == accepted_in(input, windowing, window)
+
+  prove position.offset <= input.size
+  prove every end in position.offset..input.size + 1 {
+    accepted_in(input[..end], windowing, window) == position.accepted(input, windowing, window)
+  }
 }
