@@ -11,6 +11,16 @@ const capacity = 64
 // Consecutive messages of a link, whose messages are numbered from 0.
 pub data Batch<T> { first: Size, messages: List<T> }
 
+pub spec fn Batch.is_cut_from<T: Equal>(self, stream: [T]) -> Bool {
+  end = @first + @messages.size
+  end <= stream.size and @messages == stream[@first..end]
+}
+
+// The messages that are new to a receiver which has the link's first `received`.
+pub spec fn Batch.after<T>(self, received: Int) -> [T] {
+  @messages[max(0, min(received - @first, @messages.size))..]
+}
+
 pub type Outbox<T> {
   pub readonly acknowledged: Size = 0,
   pub readonly pending: List<T> = [],  // all that was pushed after those

@@ -1,6 +1,7 @@
 // A node's links to the others, which last for one epoch.
-import ./link { Inbox, Outbox, Tick }
+import ./link { Batch, Inbox, Outbox, Tick }
 import ./protocol { Epoch, Message, Node, Packet, Payload }
+import ./streams { Streams }
 
 type Link { outbox: Outbox<Message> = Outbox.new(), inbox: Inbox<Message> = Inbox.new() }
 
@@ -11,6 +12,10 @@ pub type Mailbox {
   pub readonly epoch: Epoch = 0,
   pub readonly has_crashed: Bool = false,  // in this epoch
   links: Map<Node, Link> = Map(),
+  // For the proofs: all that it has sent, been sent and handed out in this epoch, crash or not.
+  pub readonly sent: ProofOnly<Streams> = proof_only(Streams.empty()),
+  pub readonly arrived: ProofOnly<Streams> = proof_only(Streams.empty()),
+  pub readonly popped: ProofOnly<Streams> = proof_only(Streams.empty()),
 }
   // A node never goes back to an epoch, or takes part in one again after it has crashed in it.
   claim every method {
@@ -18,17 +23,58 @@ pub type Mailbox {
   }
   claim if @has_crashed { @links.is_empty() }
 
+  // It hands out each peer's messages as they arrived, and its links hold the rest of that record.
+  claim @popped.is_prefix_of(@arrived)
+  claim @has_crashed or every peer: Node {
+    matches_record(@links.get(peer), @sent.of(peer), @arrived.of(peer), @popped.of(peer))
+  }
+
+spec fn matches_record(
+  slot: Link?,
+  sent: [Message],
+  arrived: [Message],
+  popped: [Message],
+) -> Bool {
+  link = slot else return sent.is_empty() and arrived.is_empty()
+  link.outbox.pushed() == sent.size
+    and link.outbox.pending == sent[link.outbox.acknowledged..]
+    and link.inbox.received == arrived.size
+    and popped + link.inbox.waiting.items() == arrived
+}
+
+// Nothing has been sent or handed out in this epoch.
+pub spec fn Mailbox.is_unused(self) -> Bool {
+  identical(@sent, Streams.empty()) and identical(@popped, Streams.empty())
+}
+
+// Since `earlier`, the node has at most sent and read messages.
+pub spec fn Mailbox.follows(self, earlier: Mailbox) -> Bool {
+  @node == earlier.node
+    and @epoch == earlier.epoch
+    and identical(@arrived, earlier.arrived)
+    and earlier.sent.is_prefix_of(@sent)
+}
+
+// Since `earlier`, the node has neither sent nor read a message.
+pub spec fn Mailbox.is_as_used_as(self, earlier: Mailbox) -> Bool {
+  @epoch == earlier.epoch and identical(@sent, earlier.sent) and identical(@popped, earlier.popped)
+}
+
 pub fn Mailbox.new(node: Node) -> Mailbox { Mailbox { node } }
 
 // Drops all that was waiting to be sent or read.
 pub fn Mailbox.enter(edit self, epoch: Epoch) {
   require epoch > @epoch
   claim @epoch == epoch and @links.is_empty()
+  claim @node == old @node and not @has_crashed
+  claim @is_unused() and identical(@arrived, Streams.empty())
 
   self = Mailbox { node: @node, epoch }
 }
 
 pub fn Mailbox.crash(edit self) {
+  claim @has_crashed and @follows(old self) and @is_as_used_as(old self)
+
   @links.clear()
   @has_crashed = true
 }
@@ -40,10 +86,30 @@ pub fn Mailbox.receive(edit self, sender: Node, payload: Payload) {
     identical(self, old self)
   }
 
+  claim @node == old @node
+  claim if payload is :messages(epoch, _) and epoch > old @epoch {
+    @epoch == epoch and @is_unused()
+  } else {
+    @is_as_used_as(old self) and @has_crashed == old @has_crashed
+  }
+
+  // A batch adds just its new messages, and adds them to its sender's stream.
+  spec is_new_epoch = payload is :messages(sent_in, _) and sent_in > old @epoch
+  spec earlier = if is_new_epoch { Streams.empty() } else { old @arrived }
+  claim if payload is :messages(epoch, batch) and epoch == @epoch and not @has_crashed {
+    batch.first <= earlier.of(sender).size
+      and identical(@arrived, earlier.add(sender, batch.after(earlier.of(sender).size)))
+  } else {
+    identical(@arrived, old @arrived)
+  }
+
   match payload {
     :messages(epoch, batch) => {
       if epoch > @epoch { @enter(epoch) }
-      if @is_in(epoch) { @links.get_or_insert(sender, Link {}).inbox.accept(batch) }
+      if not @is_in(epoch) { return }
+
+      @links.get_or_insert(sender, Link {}).inbox.accept(batch)
+      @arrived = proof_only(@arrived.add(sender, batch.after(@arrived.of(sender).size)))
     }
     :messages_received(epoch, received) => if @is_in(epoch) {
       edit link = @links.get(sender) else panic("only what was sent is acknowledged")
@@ -57,21 +123,46 @@ fn Mailbox.is_in(self, epoch: Epoch) -> Bool { epoch == @epoch and not @has_cras
 
 pub fn Mailbox.send(edit self, receiver: Node, take message: Message) {
   require not @has_crashed
+  claim identical(@sent, (old @sent).add(receiver, [message]))
+  claim @follows(old self) and identical(@popped, old @popped) and not @has_crashed
 
+  @sent = proof_only(@sent.add(receiver, [message]))
   @links.get_or_insert(receiver, Link {}).outbox.push(message)
 }
 
 // Returns the next message from this sender.
 pub fn Mailbox.pop(edit self, sender: Node) -> Message? {
+  claim if result is some(message) {
+    identical(@popped, (old @popped).add(sender, [message])) and not @has_crashed
+  } else {
+    identical(@popped, old @popped)
+  }
+
+  claim @follows(old self) and identical(@sent, old @sent) and @has_crashed == old @has_crashed
+
   edit link = @links.get(sender) else return none
-  link.inbox.pop()
+  message = try link.inbox.pop()
+  @popped = proof_only(@popped.add(sender, [message]))
+  message
 }
 
 pub fn Mailbox.is_backed_up(self) -> Bool { @links.any((_, link) => link.outbox.is_full()) }
 
+// Whether this node could have sent the packet: any messages in it are ones that it sent that peer.
+pub spec fn Mailbox.accounts_for(self, packet: Packet) -> Bool {
+  packet.sender == @node and match packet.payload {
+    :messages(epoch, batch) => epoch == @epoch and batch.is_cut_from(@sent.of(packet.receiver))
+    :messages_received(_, _) | :lost_memory(_) => true
+    :results(_) | :results_received(_) => false
+  }
+}
+
 // Returns the packets that are due. After a crash, it tells the coordinator until a new epoch
 // comes.
 pub fn Mailbox.flush(edit self, now: Tick, timeout: Tick) -> List<Packet> {
+  claim every packet in result { @accounts_for(packet) }
+  claim @follows(old self) and @is_as_used_as(old self) and @has_crashed == old @has_crashed
+
   var packets = List<Packet>()
   if @has_crashed and now % timeout == 0 {
     packets.push(Packet { sender: @node, receiver: :coordinator, payload: :lost_memory(@epoch) })

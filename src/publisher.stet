@@ -21,18 +21,13 @@ fn Publisher.publish(edit self, batch: Batch<Tally>) {
 
   // However batches repeat or overlap, the released results are published once each, in order.
   claim every released: List<Tally> {
-    if (old @published).is_prefix_of(released) and is_cut_from(batch, released) {
+    if (old @published).is_prefix_of(released) and batch.is_cut_from(released) {
       @published.is_prefix_of(released)
     }
   }
 
   repeated = min(@published.size - batch.first, batch.messages.size)
   @published.extend(batch.messages[repeated..])
-}
-
-spec fn is_cut_from(batch: Batch<Tally>, released: [Tally]) -> Bool {
-  end = batch.first + batch.messages.size
-  end <= released.size and batch.messages == released[batch.first..end]
 }
 
 test "results that come again aren't published again" {
