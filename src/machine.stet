@@ -1,10 +1,15 @@
 // A node that runs a source or a worker. It turns messages into calls of their rules, and keeps
 // nothing through a crash but its mailbox's epoch.
+part machine_proof
+
+import ./cuts { cut, cut_stays, declared, events, markers, saved_positions }
 import ./link { Tick }
 import ./mailbox { Mailbox }
-import ./protocol { Node, Packet, Payload }
+import ./promises { Reading }
+import ./protocol { Message, Node, Packet, Payload }
 import ./source { Position }
-import ./windows { Event, Positive, Windowing, owner }
+import ./streams { Streams }
+import ./windows { Event, Positive, Window, Windowing, owner }
 import ./worker { Worker }
 
 // Events in a tick. A source can keep two workers busy, so adding workers shortens a run.
@@ -14,6 +19,23 @@ const worker_speed = 4
 type Task = idle | reading(Position, workers: Positive) | counting(Worker)
 
 pub type Machine { pub readonly mailbox: Mailbox, task: Task = :idle }
+  // It does nothing in an epoch until it's started, and then does just as it was told.
+  claim match (@mailbox.popped.of(:coordinator).first(), @task) {
+    (none, :idle) => @mailbox.is_unused()
+    (some(_), :idle) => @mailbox.has_crashed
+    (some(:start_reading(_, told)), :reading(_, workers)) => workers == told
+    (some(:start_counting(_, _)), :counting(_)) => true
+    else => false
+  }
+
+  // A source keeps its promise, as long as it's always given the same input.
+  claim every pub method except [work] {
+    every input: List<Event> {
+      every windowing: Windowing {
+        if (old self).is_true_to(input, windowing) { @is_true_to(input, windowing) }
+      }
+    }
+  }
 
 pub fn Machine.new(node: Node) -> Machine { Machine { mailbox: Mailbox(node) } }
 
@@ -37,6 +59,8 @@ pub fn Machine.receive(edit self, sender: Node, payload: Payload) {
 
 // Does one tick's work. `input` is a source's events, which it can read again from any offset.
 pub fn Machine.work(edit self, now: Tick, input: [Event], windowing: Windowing) {
+  claim if (old self).is_true_to(input, windowing) { @is_true_to(input, windowing) }
+
   if @task is :idle {
     @task = match @mailbox.pop(:coordinator) {
       none => :idle
@@ -46,11 +70,24 @@ pub fn Machine.work(edit self, now: Tick, input: [Event], windowing: Windowing) 
     }
   }
 
+  spec started = self
+  prove if (old self).is_true_to(input, windowing) { @is_true_to(input, windowing) } by {
+    if Reading.told_in(@mailbox.popped, input, windowing) is some(reading) and reading.is_sound() {
+      source_starts(reading)
+    }
+  }
+
   match edit @task {
     :idle => {}
     :reading(position, workers) => {
+      spec from = position
       read_events(edit position, edit @mailbox, workers, input, windowing)
+      spec uncut = @mailbox.sent
       send_markers(position, edit @mailbox, workers)
+      proof if Reading.told_in(started.mailbox.popped, input, windowing) is some(reading) {
+        source_keeps_promise(reading, started.mailbox.sent, uncut, @mailbox.sent, from, position)
+        prove Reading.told_in(@mailbox.popped, input, windowing) == reading
+      }
     }
     :counting(worker) => count_events(edit worker, edit @mailbox, now)
   }
@@ -67,30 +104,66 @@ fn read_events(
   input: [Event],
   windowing: Windowing,
 ) {
+  // Each event that's accepted goes to its customer's owner, once, and to no other worker.
+  spec step = Reading { input, windowing, start: old position, workers }
+  claim if step.is_sound() { has_routed(old mailbox.sent, mailbox.sent, step, position) }
+
+  // Every worker is told the watermark that the source has come to.
+  claim has_declared(old mailbox.sent, mailbox.sent, step, position.watermark)
+  claim has_no_new_cut(old mailbox.sent, mailbox.sent, workers)
+  claim mailbox.follows(old mailbox) and identical(mailbox.popped, old mailbox.popped)
+
   if position.is_finished() or mailbox.is_backed_up() { return }
 
-  declared = position.watermark
+  told = position.watermark
   for _ in 0..source_speed {
+    invariant if step.is_sound() { has_routed(old mailbox.sent, mailbox.sent, step, position) }
+    invariant has_declared(old mailbox.sent, mailbox.sent, step, told)
+      and position.watermark >= told
+    invariant has_no_new_cut(old mailbox.sent, mailbox.sent, workers)
+
     if position.advance(input, windowing) is some(window) {
       mailbox.send(:worker(owner(window.customer, workers)), :event(window))
     }
   }
 
   // This goes out before any marker does, so the workers save the watermark that the source saves.
-  if position.watermark > declared {
-    for index in 0..workers { mailbox.send(:worker(index), :watermark(position.watermark)) }
+  if position.watermark > told {
+    broadcast(edit mailbox, workers, :watermark(position.watermark))
   }
 
+  prove if step.is_sound() { has_routed(old mailbox.sent, mailbox.sent, step, position) }
+  prove has_declared(old mailbox.sent, mailbox.sent, step, position.watermark)
   if position.is_finished() { mailbox.send(:coordinator, :input_ended) }
 }
 
 // Cuts the stream at this position, if the coordinator has asked. A source that's backed up or
 // finished still does, since workers may be holding other sources back until its marker comes.
 fn send_markers(position: Position, edit mailbox: Mailbox, workers: Positive) {
+  // Every worker's marker comes at the position that's saved, with nothing sent in between.
+  claim if mailbox.popped.of(:coordinator) != (old mailbox.popped).of(:coordinator) {
+    is_cut_at(old mailbox.sent, mailbox.sent, workers, position)
+  } else {
+    identical(mailbox.sent, old mailbox.sent)
+  }
+
+  claim mailbox.follows(old mailbox) and (old mailbox.popped).is_prefix_of(mailbox.popped)
+
   message = mailbox.pop(:coordinator) else return
   :send_markers(checkpoint) = message else panic("a started source is only asked for markers")
-  for index in 0..workers { mailbox.send(:worker(index), :marker(checkpoint)) }
+  broadcast(edit mailbox, workers, :marker(checkpoint))
   mailbox.send(:coordinator, :source_saved(checkpoint, position))
+}
+
+fn broadcast(edit mailbox: Mailbox, workers: Positive, message: Message) {
+  claim has_broadcast(old mailbox.sent, mailbox.sent, workers, message)
+  claim mailbox.follows(old mailbox) and identical(mailbox.popped, old mailbox.popped)
+
+  for index in 0..workers {
+    invariant has_broadcast(old mailbox.sent, mailbox.sent, index, message)
+
+    mailbox.send(:worker(index), message)
+  }
 }
 
 fn count_events(edit worker: Worker, edit mailbox: Mailbox, now: Tick) {

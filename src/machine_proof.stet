@@ -1,0 +1,137 @@
+part of machine
+
+// If this machine was started as a source of this input, it has kept a source's promise.
+pub spec fn Machine.is_true_to(self, input: [Event], windowing: Windowing) -> Bool {
+  reading = Reading.told_in(@mailbox.popped, input, windowing) else return true
+  if not reading.is_sound() { return true }
+
+  reading.is_kept_by(@mailbox.sent)
+    and if @task is :reading(position, _) { has_sent_up_to(reading, @mailbox.sent, position) }
+}
+
+spec fn has_sent_up_to(reading: Reading, sent: Streams, position: Position) -> Bool {
+  opaque
+
+  claim if result { position.fits(reading.input, reading.windowing) } by {
+    prove if result { reading.is_carried_by(sent.of(:worker(0)), 0, position) }
+  }
+
+  every worker in 0..reading.workers {
+    reading.is_carried_by(sent.of(:worker(worker)), worker, position)
+  }
+}
+
+// Whether `sent` adds the events between `step.start` and `position`, each to its owner's stream.
+spec fn has_routed(earlier: Streams, sent: Streams, step: Reading, position: Position) -> Bool {
+  position.fits(step.input, step.windowing) and every worker in 0..step.workers {
+    every window: Window {
+      events(sent.of(:worker(worker)), window) - events(earlier.of(:worker(worker)), window)
+        == step.owed(worker, position, window)
+    }
+  }
+}
+
+// Whether `sent` brings each worker from the watermark of `step.start` to this one.
+spec fn has_declared(earlier: Streams, sent: Streams, step: Reading, watermark: Int) -> Bool {
+  every worker in 0..step.workers {
+    every start: Int {
+      if declared(earlier.of(:worker(worker)), start) == step.start.watermark {
+        declared(sent.of(:worker(worker)), start) == watermark
+      }
+    }
+  }
+}
+
+spec fn has_broadcast(earlier: Streams, sent: Streams, workers: Int, message: Message) -> Bool {
+  every peer: Node {
+    is_included = peer is :worker(index) and index < workers
+    sent.of(peer) == if is_included { earlier.of(peer) + [message] } else { earlier.of(peer) }
+  }
+}
+
+spec fn has_no_new_cut(earlier: Streams, sent: Streams, workers: Positive) -> Bool {
+  earlier.is_prefix_of(sent)
+    and saved_positions(sent.of(:coordinator)) == saved_positions(earlier.of(:coordinator))
+    and every worker in 0..workers {
+      markers(sent.of(:worker(worker))) == markers(earlier.of(:worker(worker)))
+    }
+}
+
+// Whether `sent` adds just a marker for each worker, and a report of this position.
+spec fn is_cut_at(earlier: Streams, sent: Streams, workers: Positive, position: Position) -> Bool {
+  some(:source_saved(number, _)) = sent.of(:coordinator).last() else return false
+  sent.of(:coordinator) == earlier.of(:coordinator) + [:source_saved(number, position)]
+    and every worker in 0..workers {
+      sent.of(:worker(worker)) == earlier.of(:worker(worker)) + [:marker(number)]
+    }
+}
+
+proof fn source_starts(reading: Reading) {
+  require reading.is_sound()
+  claim reading.is_kept_by(Streams.empty())
+  claim has_sent_up_to(reading, Streams.empty(), reading.start)
+}
+
+// Between two markers, nothing that a source sends disturbs the cuts that it has made.
+proof fn cuts_stay(reading: Reading, earlier: Streams, sent: Streams) {
+  require reading.is_kept_by(earlier), has_no_new_cut(earlier, sent, reading.workers)
+  claim reading.is_kept_by(sent)
+
+  saved = saved_positions(sent.of(:coordinator))
+  prove every worker in 0..reading.workers {
+    every index in 0..saved.size {
+      cut(sent.of(:worker(worker)), index + 1) == cut(earlier.of(:worker(worker)), index + 1)
+    }
+  } by {
+    cut_stays(earlier.of(:worker(worker)), sent.of(:worker(worker)), index + 1)
+  }
+}
+
+proof fn new_cut_is_right(reading: Reading, earlier: Streams, sent: Streams, position: Position) {
+  require reading.is_kept_by(earlier), has_sent_up_to(reading, earlier, position)
+  require is_cut_at(earlier, sent, reading.workers, position)
+  claim reading.is_kept_by(sent), has_sent_up_to(reading, sent, position)
+
+  saved = saved_positions(earlier.of(:coordinator))
+  prove saved_positions(sent.of(:coordinator)) == saved + [position]
+  prove every worker in 0..reading.workers {
+    every index in 0..saved.size {
+      cut(sent.of(:worker(worker)), index + 1) == cut(earlier.of(:worker(worker)), index + 1)
+    }
+  } by {
+    cut_stays(earlier.of(:worker(worker)), sent.of(:worker(worker)), index + 1)
+  }
+
+  prove every worker in 0..reading.workers {
+    cut(sent.of(:worker(worker)), saved.size + 1) == sent.of(:worker(worker))
+  }
+
+  prove has_sent_up_to(reading, sent, position)
+}
+
+// In a tick, a source reads on from one position to another, and then may cut its streams.
+proof fn source_keeps_promise(
+  reading: Reading,
+  earlier: Streams,
+  uncut: Streams,
+  sent: Streams,
+  from: Position,
+  to: Position,
+) {
+  spec step = Reading { ..reading, start: from }
+
+  require if step.is_sound() { has_routed(earlier, uncut, step, to) }
+  require has_declared(earlier, uncut, step, to.watermark),
+    has_no_new_cut(earlier, uncut, reading.workers)
+  require identical(sent, uncut) or is_cut_at(uncut, sent, reading.workers, to)
+
+  claim if reading.is_kept_by(earlier) and has_sent_up_to(reading, earlier, from) {
+    reading.is_kept_by(sent) and has_sent_up_to(reading, sent, to)
+  }
+
+  if reading.is_kept_by(earlier) and has_sent_up_to(reading, earlier, from) {
+    cuts_stay(reading, earlier, uncut)
+    prove has_sent_up_to(reading, uncut, to)
+    if not identical(sent, uncut) { new_cut_is_right(reading, uncut, sent, to) }
+  }
+}
