@@ -2,6 +2,7 @@
 import ./protocol { Message }
 import ./source { Position }
 import ./windows { Window }
+import ./worker { Part }
 
 pub spec fn markers(stream: [Message]) -> Int { stream.count(message => message is :marker(_)) }
 
@@ -43,4 +44,9 @@ pub proof fn cut_stays(stream: [Message], longer: [Message], n: Int) {
 // The positions that a source has reported, in order.
 pub spec fn saved_positions(stream: [Message]) -> [Position] {
   stream.flat_map(message => if message is :source_saved(_, position) { [position] } else { [] })
+}
+
+// The parts that a worker has reported, in order.
+pub spec fn saved_parts(stream: [Message]) -> [Part] {
+  stream.flat_map(message => if message is :worker_saved(_, part) { [part] } else { [] })
 }

@@ -1,16 +1,16 @@
 // A node that runs a source or a worker. It turns messages into calls of their rules, and keeps
 // nothing through a crash but its mailbox's epoch.
-part machine_proof
+part machine_source_proof, machine_worker_proof
 
-import ./cuts { cut, cut_stays, declared, events, markers, saved_positions }
+import ./cuts { cut, cut_stays, declared, events, markers, saved_parts, saved_positions }
 import ./link { Tick }
 import ./mailbox { Mailbox }
-import ./promises { Reading }
+import ./promises { Intake, Reading, is_part_between }
 import ./protocol { Message, Node, Packet, Payload }
 import ./source { Position }
 import ./streams { Streams }
-import ./windows { Event, Positive, Window, Windowing, owner }
-import ./worker { Worker }
+import ./windows { Event, Positive, Tally, Window, Windowing, mentions, owner, total }
+import ./worker { Part, Worker, is_passed }
 
 // Events in a tick. A source can keep two workers busy, so adding workers shortens a run.
 const source_speed = 8
@@ -27,6 +27,12 @@ pub type Machine { pub readonly mailbox: Mailbox, task: Task = :idle }
     (some(:start_counting(_, _)), :counting(_)) => true
     else => false
   }
+
+  // A worker keeps its promise, and holds just what it has read and not yet reported.
+  claim if Intake.told_in(@mailbox.popped) is some(intake) {
+    intake.is_kept_by(parts_sent(@mailbox))
+  }
+  claim if @task is :counting(worker) { is_counting(worker, @mailbox) }
 
   // A source keeps its promise, as long as it's always given the same input.
   claim every pub method except [work] {
@@ -70,6 +76,7 @@ pub fn Machine.work(edit self, now: Tick, input: [Event], windowing: Windowing) 
     }
   }
 
+  proof if old @task is :idle and @task is :counting(worker) { worker_starts(worker, @mailbox) }
   spec started = self
   prove if (old self).is_true_to(input, windowing) { @is_true_to(input, windowing) } by {
     if Reading.told_in(@mailbox.popped, input, windowing) is some(reading) and reading.is_sound() {
@@ -167,14 +174,25 @@ fn broadcast(edit mailbox: Mailbox, workers: Positive, message: Message) {
 }
 
 fn count_events(edit worker: Worker, edit mailbox: Mailbox, now: Tick) {
+  proved require is_counting(worker, mailbox)
+  claim is_counting(worker, mailbox)
+  claim mailbox.follows(old mailbox)
+  claim mailbox.popped.of(:coordinator) == (old mailbox.popped).of(:coordinator)
+
   sources = worker.watermarks.size
   var budget = worker_speed
 
   // The sources take turns at going first.
   for turn in 0..sources {
+    invariant is_counting(worker, mailbox)
+
     source = (now + turn) % sources
     while budget > 0 and worker.is_listening(source) {
-      match mailbox.pop(:source(source)) else break {
+      invariant is_counting(worker, mailbox)
+
+      spec (earlier, unread) = (worker, mailbox)
+      message = mailbox.pop(:source(source)) else break
+      match message {
         :event(window) => {
           worker.count(source, window)
           budget -= 1
@@ -185,6 +203,8 @@ fn count_events(edit worker: Worker, edit mailbox: Mailbox, now: Tick) {
         }
         else => panic("a source sends only events, watermarks and markers")
       }
+
+      proof worker_keeps_promise(earlier, unread, source, message, worker, mailbox)
     }
   }
 }

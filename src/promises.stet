@@ -1,10 +1,11 @@
 // What a source and a worker each promise of the reports that they send in one epoch. A promise
 // mentions only the messages that its own node has read and sent, so it's proved node by node.
-import ./cuts { cut, declared, events, markers, saved_positions }
+import ./cuts { cut, declared, events, markers, saved_parts, saved_positions }
 import ./protocol { Message }
 import ./source { Position }
 import ./streams { Streams }
-import ./windows { Event, Positive, Window, Windowing, owner }
+import ./windows { Event, Positive, Tally, Window, Windowing, mentions, owner, total }
+import ./worker { Part }
 
 // What a source was told to do.
 pub spec data Reading {
@@ -50,4 +51,48 @@ pub spec fn Reading.is_kept_by(self, sent: Streams) -> Bool {
       @is_carried_by(cut(sent.of(:worker(worker)), index + 1), worker, position)
     }
   }
+}
+
+// All that a worker was given: what it was started with, and each source's stream.
+pub spec data Intake { watermarks: List<Int>, open: List<Tally>, streams: List<List<Message>> }
+  where streams.size == watermarks.size
+
+// None unless a start as a worker is the first thing that the node read from the coordinator.
+pub spec fn Intake.told_in(popped: Streams) -> Intake? {
+  some(:start_counting(watermarks, open)) = popped.of(:coordinator).first() else return none
+  streams = range_list(0, watermarks.size).map(source => popped.of(:source(source)))
+  Intake { watermarks, open, streams }
+}
+
+// What came before each source's nth marker.
+pub spec fn Intake.up_to(self, n: Int) -> Intake {
+  Intake { ..self, streams: @streams.map(stream => cut(stream, n)) }
+}
+
+pub spec fn Intake.has_passed(self, window: Window) -> Bool {
+  every source, stream in @streams { window.end <= declared(stream, @watermarks[source]) }
+}
+
+pub spec fn Intake.count(self, window: Window) -> Int {
+  total(@open, window) + @streams.sum(stream => events(stream, window))
+}
+
+// Whether a part has the whole count of each window that hadn't closed by the previous markers: as
+// closed, in one tally, if every source has now passed it, and otherwise as open.
+pub spec fn is_part_between(part: Part, previous: Intake, now: Intake) -> Bool {
+  opaque
+  every window: Window {
+    count = if previous.has_passed(window) { 0 } else { now.count(window) }
+    total(part.closed, window) == (if now.has_passed(window) { count } else { 0 })
+      and total(part.open, window) == (if now.has_passed(window) { 0 } else { count })
+      and mentions(part.closed, window) <= 1
+      and if previous.has_passed(window) { now.has_passed(window) }
+  }
+}
+
+// A worker's promise: its nth part is of just what came before every source's nth marker.
+pub spec fn Intake.is_kept_by(self, parts: [Part]) -> Bool {
+  opaque
+  (every stream in @streams { markers(stream) >= parts.size })
+    and every index, part in parts { is_part_between(part, @up_to(index), @up_to(index + 1)) }
 }

@@ -28,6 +28,11 @@ pub spec fn total(tallies: [Tally], window: Window) -> Int {
   tallies.sum(tally => if tally.window == window { tally.count } else { 0 })
 }
 
+// How many of these tallies are of a window.
+pub spec fn mentions(tallies: [Tally], window: Window) -> Int {
+  tallies.count(tally => tally.window == window)
+}
+
 // `lateness` is how far a source's declarations stay behind the newest time that it has read.
 pub data Windowing { width: Width, lateness: Time }
 
