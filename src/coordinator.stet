@@ -1,10 +1,16 @@
 // The coordinator, which takes checkpoints, releases their results, and starts the pipeline again
 // from the latest one after a crash or a resize.
+part coordinator_proof
+
 import ./checkpoint { Checkpoint, Draft }
+import ./cuts { saved_parts, saved_positions }
 import ./link { Outbox, Tick }
 import ./mailbox { Mailbox }
 import ./protocol { Node, Packet, Payload }
-import ./windows { Positive, Tally }
+import ./source { Position }
+import ./streams { Streams }
+import ./windows { Positive, Tally, Window, owner, total }
+import ./worker { Part }
 
 // What the coordinator keeps in memory about the current epoch.
 pub data Attempt { draft: Draft? = none, checkpoint_at: Tick, unfinished_sources: Size }
@@ -17,7 +23,22 @@ pub type Coordinator {
   pub readonly results: Outbox<Tally> = Outbox.new(),  // on their way to the publisher
   pub readonly attempt: Attempt? = none,               // none if the pipeline has to be started
   pub readonly mailbox: Mailbox = Mailbox(:coordinator),
+  // For the proofs: the checkpoint that this epoch started from, and every result ever released.
+  pub readonly base: ProofOnly<Checkpoint>,
+  pub readonly released: ProofOnly<List<Tally>> = proof_only([]),
 }
+  claim @results.pushed() == @released.size
+    and @results.pending == @released[@results.acknowledged..]
+
+  // Every node was started from the same checkpoint, and the epoch's nth checkpoint is made of each
+  // node's nth report.
+  claim if @attempt is some(attempt) {
+    completed = @latest.number - @base.number
+    has_started(@mailbox.sent, @base, @workers)
+      and are_reported(@latest.positions, @base, @mailbox.popped, completed)
+      and holds_the_next(attempt.draft, @mailbox.popped, completed, @base.positions.size, @workers)
+  }
+
   // A checkpoint waits for every source and every worker.
   claim if @attempt?.draft is some(draft) {
     draft.parts.size == @workers
@@ -41,7 +62,8 @@ pub type Coordinator {
 pub type Progress = started | checkpoint_begun | checkpoint_completed
 
 pub fn Coordinator.new(sources: Size, workers: Positive, interval: Positive) -> Coordinator {
-  Coordinator { interval, workers, latest: Checkpoint.initial(sources) }
+  latest = Checkpoint.initial(sources)
+  Coordinator { interval, workers, base: proof_only(latest), latest }
 }
 
 pub fn Coordinator.is_done(self) -> Bool { @latest.is_final() and @results.pending.is_empty() }
@@ -61,6 +83,9 @@ pub fn Coordinator.resize(edit self, workers: Positive) {
 }
 
 pub fn Coordinator.receive(edit self, sender: Node, payload: Payload) {
+  // Only the coordinator begins an epoch.
+  require if payload is :messages(epoch, _) { epoch <= @mailbox.epoch }
+
   match payload {
     // A node that crashed in an earlier epoch is already being started again.
     :lost_memory(epoch) => if epoch == @mailbox.epoch { @attempt = none }
@@ -80,6 +105,12 @@ pub fn Coordinator.work(edit self, now: Tick) -> Progress? {
   }
 
   claim (result == :checkpoint_completed) == (@latest != old @latest)
+  claim @base == if result == :started { @latest } else { old @base }
+  claim if result == :checkpoint_completed {
+    @has_completed_after(old @latest) and @released == old @released + @latest.closed
+  } else {
+    @released == old @released
+  }
 
   edit attempt = @attempt else {
     @attempt = Attempt {
@@ -87,6 +118,7 @@ pub fn Coordinator.work(edit self, now: Tick) -> Progress? {
       unfinished_sources: @latest.positions.count(position => not position.is_finished()),
     }
 
+    @base = proof_only(@latest)
     start_from(@latest, @workers, edit @mailbox)
     return :started
   }
@@ -95,11 +127,13 @@ pub fn Coordinator.work(edit self, now: Tick) -> Progress? {
   read_reports(edit attempt, edit @mailbox, sources, @workers)
   if attempt.draft is some(draft) {
     checkpoint = try draft.complete()
+    prove draft.parts == nth_parts(@mailbox.popped, @workers, draft.number - @base.number)
     attempt.draft = none
     attempt.checkpoint_at = now + @interval
 
     // This is one write to disk, so no crash can release results and then recompute them.
     for tally in checkpoint.closed { @results.push(tally) }
+    @released = proof_only(@released + checkpoint.closed)
     @latest = checkpoint
     return :checkpoint_completed
   }
@@ -126,6 +160,8 @@ pub fn Coordinator.flush(edit self, now: Tick, timeout: Tick) -> List<Packet> {
 // Begins a new epoch, in which the inputs and the windows both go back to the checkpoint.
 fn start_from(checkpoint: Checkpoint, workers: Positive, edit mailbox: Mailbox) {
   claim mailbox.epoch == old mailbox.epoch + 1
+  claim has_started(mailbox.sent, checkpoint, workers)
+    and identical(mailbox.popped, Streams.empty())
   claim Mailbox.send.calls.size == checkpoint.positions.size + workers
   claim before Mailbox.send(_, receiver, message) {
     match (receiver, message) {
@@ -139,33 +175,59 @@ fn start_from(checkpoint: Checkpoint, workers: Positive, edit mailbox: Mailbox) 
 
   mailbox.enter(mailbox.epoch + 1)
   for index, position in checkpoint.positions {
+    invariant has_started_sources(mailbox.sent, checkpoint, workers, index)
+    invariant every peer: Node {
+      (peer is :source(other) and other < index) or mailbox.sent.of(peer).is_empty()
+    }
+
     mailbox.send(:source(index), :start_reading(position, workers))
   }
 
   watermarks = checkpoint.positions.map(position => position.watermark)
   for index, share in checkpoint.deal(workers) {
+    invariant has_started_sources(mailbox.sent, checkpoint, workers, checkpoint.positions.size)
+    invariant has_started_workers(mailbox.sent, checkpoint, workers, index)
+    invariant every other in index..workers { mailbox.sent.of(:worker(other)).is_empty() }
+
     mailbox.send(:worker(index), :start_counting(watermarks, share))
   }
 }
 
 // Puts each node's report in that node's own place in the draft.
 fn read_reports(edit attempt: Attempt, edit mailbox: Mailbox, sources: Size, workers: Positive) {
+  // A place is filled only by a report from its own node, and no report is lost or overwritten.
+  spec before = Filing { draft: old attempt.draft, popped: old mailbox.popped }
+  claim before.leads_to(attempt.draft, mailbox.popped)
+  claim mailbox.follows(old mailbox) and identical(mailbox.sent, old mailbox.sent)
+
   for index in 0..sources {
+    invariant before.leads_to(attempt.draft, mailbox.popped)
+
     while mailbox.pop(:source(index)) is some(message) {
+      invariant before.leads_to(attempt.draft, mailbox.popped)
+
       match message {
         :input_ended => attempt.unfinished_sources -= 1
-        :source_saved(number, position) => attempt.draft_of(number).positions[index] = position
+        :source_saved(number, position) =>
+          fill(edit attempt.draft_of(number).positions[index], position)
         else => panic("a source reports only its position and its end")
       }
     }
   }
 
   for index in 0..workers {
+    invariant before.leads_to(attempt.draft, mailbox.popped)
+
     if mailbox.pop(:worker(index)) is some(message) {
       :worker_saved(number, part) = message else panic("a worker reports only its part")
-      attempt.draft_of(number).parts[index] = part
+      fill(edit attempt.draft_of(number).parts[index], part)
     }
   }
+}
+
+fn fill<T>(edit place: T?, take report: T) {
+  if place is not none { panic("a node saves once for each checkpoint") }
+  place = report
 }
 
 fn Attempt.draft_of(self, number: Size) -> edit Draft {
