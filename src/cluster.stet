@@ -83,36 +83,48 @@ pub fn Cluster.resize(edit self, workers: Positive) {
 
 // Returns what the coordinator achieved, if anything.
 pub fn Cluster.tick(edit self) -> Progress? {
-  var sent = List<Packet>(), progress: Progress? = none
   for packet in @network.arrivals(@now) {
-    if not @is_running(packet.receiver) { continue }
-
-    match packet.receiver {
-      :coordinator => @coordinator.receive(packet.sender, packet.payload)
-      :publisher => sent.push(@publisher.receive(packet.payload))
-      :source(index) => @sources[index].receive(packet.sender, packet.payload)
-      :worker(index) => @workers[index].receive(packet.sender, packet.payload)
-    }
+    if @is_running(packet.receiver) { @deliver(packet) }
   }
 
-  if @is_running(:coordinator) {
-    progress = @coordinator.work(@now)
-    sent.append(@coordinator.flush(@now, @timeout))
-  }
-
+  progress = if @is_running(:coordinator) { @run_coordinator() } else { none }
   for index in 0..@sources.size {
-    if not @is_running(:source(index)) { continue }
-    @sources[index].work(@now, @job.inputs[index], @job.windowing)
-    sent.append(@sources[index].flush(@now, @timeout))
+    if @is_running(:source(index)) { @run_source(index) }
   }
 
   for index in 0..@workers.size {
-    if not @is_running(:worker(index)) { continue }
-    @workers[index].work(@now, [], @job.windowing)
-    sent.append(@workers[index].flush(@now, @timeout))
+    if @is_running(:worker(index)) { @run_worker(index) }
   }
 
-  for packet in take sent { @network.send(packet, @now) }
   @now += 1
   progress
+}
+
+fn Cluster.deliver(edit self, packet: Packet) {
+  match packet.receiver {
+    :coordinator => @coordinator.receive(packet.sender, packet.payload)
+    :publisher => @network.send(@publisher.receive(packet.payload), @now)
+    :source(index) => @sources[index].receive(packet.sender, packet.payload)
+    :worker(index) => @workers[index].receive(packet.sender, packet.payload)
+  }
+}
+
+fn Cluster.run_coordinator(edit self) -> Progress? {
+  progress = @coordinator.work(@now)
+  @post(@coordinator.flush(@now, @timeout))
+  progress
+}
+
+fn Cluster.run_source(edit self, index: Size) {
+  @sources[index].work(@now, @job.inputs[index], @job.windowing)
+  @post(@sources[index].flush(@now, @timeout))
+}
+
+fn Cluster.run_worker(edit self, index: Size) {
+  @workers[index].work(@now, [], @job.windowing)
+  @post(@workers[index].flush(@now, @timeout))
+}
+
+fn Cluster.post(edit self, take packets: List<Packet>) {
+  for packet in take packets { @network.send(packet, @now) }
 }
