@@ -1,5 +1,6 @@
 // The simulation: all the nodes and the network between them, moved on one tick at a time.
 import ./coordinator { Coordinator, Progress }
+import ./delivery { Mail }
 import ./link { Tick }
 import ./machine { Machine }
 import ./network { Faults, Network }
@@ -29,6 +30,20 @@ pub type Cluster {
   back_at: Map<Node, Tick> = Map(),  // for each node that has crashed
 }
   claim @workers.size >= @coordinator.workers
+
+  // Each node reads just what its peers sent it, in order and once each.
+  claim mail_of(@coordinator, @sources, @workers, @network).is_in_order()
+
+spec fn mail_of(
+  coordinator: Coordinator,
+  sources: [Machine],
+  workers: [Machine],
+  network: Network,
+) -> Mail {
+  Mail { coordinator: coordinator.mailbox, sources, workers, packets: network.history }
+}
+
+spec fn Cluster.mail(self) -> Mail { mail_of(@coordinator, @sources, @workers, @network) }
 
 pub fn Cluster.new(job: Job, faults: Faults, seed: Int) -> Cluster {
   Cluster {
@@ -66,6 +81,8 @@ pub fn Cluster.crash(edit self, node: Node) {
     :source(index) => @sources[index].crash()
     :worker(index) => @workers[index].crash()
   }
+
+  proof delivery.work_keeps_order((old self).mail(), @mail())
 }
 
 // The number of workers is a setting on the coordinator's disk, so it can be changed even while
@@ -79,6 +96,7 @@ pub fn Cluster.resize(edit self, workers: Positive) {
   for index in workers..@coordinator.workers { @workers[index].crash() }
   for index in @workers.size..workers { @workers.push(Machine(:worker(index))) }
   @coordinator.resize(workers)
+  proof delivery.work_keeps_order((old self).mail(), @mail())
 }
 
 // Returns what the coordinator achieved, if anything.
@@ -101,30 +119,61 @@ pub fn Cluster.tick(edit self) -> Progress? {
 }
 
 fn Cluster.deliver(edit self, packet: Packet) {
+  proved require @network.history.has(packet)
+  claim (old @network.history).is_prefix_of(@network.history)
+
+  proof delivery.no_packet_is_ahead(@mail(), packet)
   match packet.receiver {
     :coordinator => @coordinator.receive(packet.sender, packet.payload)
-    :publisher => @network.send(@publisher.receive(packet.payload), @now)
+    :publisher => return @post([@publisher.receive(packet.payload)])
     :source(index) => @sources[index].receive(packet.sender, packet.payload)
     :worker(index) => @workers[index].receive(packet.sender, packet.payload)
   }
+
+  prove @mail().differs_only_at(packet.receiver, (old self).mail()) by { cases packet.receiver }
+  proof delivery.receipt_keeps_order((old self).mail(), @mail(), packet)
 }
 
 fn Cluster.run_coordinator(edit self) -> Progress? {
   progress = @coordinator.work(@now)
-  @post(@coordinator.flush(@now, @timeout))
+  spec worked = @mail()
+  proof if progress == :started {
+    delivery.new_epoch_keeps_order((old self).mail(), worked)
+  } else {
+    delivery.work_keeps_order((old self).mail(), worked)
+  }
+
+  packets = @coordinator.flush(@now, @timeout)
+  proof delivery.work_keeps_order(worked, @mail())
+  proof delivery.knows_its_name(@mail(), :coordinator)
+  @post(packets)
   progress
 }
 
 fn Cluster.run_source(edit self, index: Size) {
   @sources[index].work(@now, @job.inputs[index], @job.windowing)
-  @post(@sources[index].flush(@now, @timeout))
+  packets = @sources[index].flush(@now, @timeout)
+  proof delivery.work_keeps_order((old self).mail(), @mail())
+  proof delivery.knows_its_name(@mail(), :source(index))
+  @post(packets)
 }
 
 fn Cluster.run_worker(edit self, index: Size) {
   @workers[index].work(@now, [], @job.windowing)
-  @post(@workers[index].flush(@now, @timeout))
+  packets = @workers[index].flush(@now, @timeout)
+  proof delivery.work_keeps_order((old self).mail(), @mail())
+  proof delivery.knows_its_name(@mail(), :worker(index))
+  @post(packets)
 }
 
 fn Cluster.post(edit self, take packets: List<Packet>) {
-  for packet in take packets { @network.send(packet, @now) }
+  proved require every packet in packets { @mail().may_send(packet) }
+  claim (old @network.history).is_prefix_of(@network.history)
+
+  for packet in take packets {
+    invariant @mail().is_in_order()
+
+    proof delivery.sending_keeps_order(@mail(), packet)
+    @network.send(packet, @now)
+  }
 }

@@ -59,6 +59,8 @@ pub type Coordinator {
     }
   }
 
+  claim every pub method except [receive, work] { @mailbox.follows(old @mailbox) }
+
 pub type Progress = started | checkpoint_begun | checkpoint_completed
 
 pub fn Coordinator.new(sources: Size, workers: Positive, interval: Positive) -> Coordinator {
@@ -84,7 +86,8 @@ pub fn Coordinator.resize(edit self, workers: Positive) {
 
 pub fn Coordinator.receive(edit self, sender: Node, payload: Payload) {
   // Only the coordinator begins an epoch.
-  require if payload is :messages(epoch, _) { epoch <= @mailbox.epoch }
+  proved require if payload is :messages(epoch, _) { epoch <= @mailbox.epoch }
+  claim @mailbox.has_received(old @mailbox, sender, payload)
 
   match payload {
     // A node that crashed in an earlier epoch is already being started again.
@@ -105,6 +108,12 @@ pub fn Coordinator.work(edit self, now: Tick) -> Progress? {
   }
 
   claim (result == :checkpoint_completed) == (@latest != old @latest)
+  claim if result == :started {
+    @mailbox.has_moved_on_from(old @mailbox)
+  } else {
+    @mailbox.follows(old @mailbox)
+  }
+
   claim @base == if result == :started { @latest } else { old @base }
   claim if result == :checkpoint_completed {
     @has_completed_after(old @latest) and @released == old @released + @latest.closed
@@ -149,6 +158,14 @@ pub fn Coordinator.work(edit self, now: Tick) -> Progress? {
 }
 
 pub fn Coordinator.flush(edit self, now: Tick, timeout: Tick) -> List<Packet> {
+  claim every packet in result {
+    if packet.payload is :results(batch) {
+      batch.is_cut_from(@released)
+    } else {
+      @mailbox.accounts_for(packet)
+    }
+  }
+
   var packets = @mailbox.flush(now, timeout)
   if @results.next_batch(now, timeout) is some(batch) {
     packets.push(Packet { sender: :coordinator, receiver: :publisher, payload: :results(batch) })
@@ -159,7 +176,7 @@ pub fn Coordinator.flush(edit self, now: Tick, timeout: Tick) -> List<Packet> {
 
 // Begins a new epoch, in which the inputs and the windows both go back to the checkpoint.
 fn start_from(checkpoint: Checkpoint, workers: Positive, edit mailbox: Mailbox) {
-  claim mailbox.epoch == old mailbox.epoch + 1
+  claim mailbox.epoch == old mailbox.epoch + 1 and mailbox.has_moved_on_from(old mailbox)
   claim has_started(mailbox.sent, checkpoint, workers)
     and identical(mailbox.popped, Streams.empty())
   claim Mailbox.send.calls.size == checkpoint.positions.size + workers

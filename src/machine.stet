@@ -34,6 +34,8 @@ pub type Machine { pub readonly mailbox: Mailbox, task: Task = :idle }
   }
   claim if @task is :counting(worker) { is_counting(worker, @mailbox) }
 
+  claim every pub method except [receive] { @mailbox.follows(old @mailbox) }
+
   // A source keeps its promise, as long as it's always given the same input.
   claim every pub method except [work] {
     every input: List<Event> {
@@ -56,6 +58,8 @@ pub fn Machine.crash(edit self) {
 }
 
 pub fn Machine.receive(edit self, sender: Node, payload: Payload) {
+  claim @mailbox.has_received(old @mailbox, sender, payload)
+
   epoch = @mailbox.epoch
   @mailbox.receive(sender, payload)
 
@@ -101,6 +105,8 @@ pub fn Machine.work(edit self, now: Tick, input: [Event], windowing: Windowing) 
 }
 
 pub fn Machine.flush(edit self, now: Tick, timeout: Tick) -> List<Packet> {
+  claim every packet in result { @mailbox.accounts_for(packet) }
+
   @mailbox.flush(now, timeout)
 }
 

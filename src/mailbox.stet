@@ -56,8 +56,36 @@ pub spec fn Mailbox.follows(self, earlier: Mailbox) -> Bool {
 }
 
 // Since `earlier`, the node has neither sent nor read a message.
-pub spec fn Mailbox.is_as_used_as(self, earlier: Mailbox) -> Bool {
+spec fn Mailbox.is_as_used_as(self, earlier: Mailbox) -> Bool {
   @epoch == earlier.epoch and identical(@sent, earlier.sent) and identical(@popped, earlier.popped)
+}
+
+spec fn Mailbox.is_untouched_since(self, earlier: Mailbox) -> Bool {
+  @follows(earlier) and @is_as_used_as(earlier) and @has_crashed == earlier.has_crashed
+}
+
+pub spec fn Mailbox.is_new(self, node: Node) -> Bool {
+  @node == node and @epoch == 0 and @is_unused() and identical(@arrived, Streams.empty())
+}
+
+// Since `earlier`, it has begun an epoch of its own.
+pub spec fn Mailbox.has_moved_on_from(self, earlier: Mailbox) -> Bool {
+  @node == earlier.node and @epoch > earlier.epoch and identical(@arrived, Streams.empty())
+}
+
+// Since `earlier`, a packet has come. A batch adds just its new messages, to its sender's stream.
+pub spec fn Mailbox.has_received(self, earlier: Mailbox, sender: Node, payload: Payload) -> Bool {
+  :messages(epoch, batch) = payload else return @is_untouched_since(earlier)
+  if epoch < earlier.epoch or (epoch == earlier.epoch and earlier.has_crashed) {
+    return @is_untouched_since(earlier)
+  }
+
+  arrived = if epoch > earlier.epoch { Streams.empty() } else { earlier.arrived }
+  @node == earlier.node
+    and @epoch == epoch
+    and (if epoch > earlier.epoch { @is_unused() } else { @is_as_used_as(earlier) })
+    and batch.first <= arrived.of(sender).size
+    and identical(@arrived, arrived.add(sender, batch.after(arrived.of(sender).size)))
 }
 
 pub fn Mailbox.new(node: Node) -> Mailbox { Mailbox { node } }
@@ -86,22 +114,7 @@ pub fn Mailbox.receive(edit self, sender: Node, payload: Payload) {
     identical(self, old self)
   }
 
-  claim @node == old @node
-  claim if payload is :messages(epoch, _) and epoch > old @epoch {
-    @epoch == epoch and @is_unused()
-  } else {
-    @is_as_used_as(old self) and @has_crashed == old @has_crashed
-  }
-
-  // A batch adds just its new messages, and adds them to its sender's stream.
-  spec is_new_epoch = payload is :messages(sent_in, _) and sent_in > old @epoch
-  spec earlier = if is_new_epoch { Streams.empty() } else { old @arrived }
-  claim if payload is :messages(epoch, batch) and epoch == @epoch and not @has_crashed {
-    batch.first <= earlier.of(sender).size
-      and identical(@arrived, earlier.add(sender, batch.after(earlier.of(sender).size)))
-  } else {
-    identical(@arrived, old @arrived)
-  }
+  claim @has_received(old self, sender, payload)
 
   match payload {
     :messages(epoch, batch) => {
@@ -161,7 +174,7 @@ pub spec fn Mailbox.accounts_for(self, packet: Packet) -> Bool {
 // comes.
 pub fn Mailbox.flush(edit self, now: Tick, timeout: Tick) -> List<Packet> {
   claim every packet in result { @accounts_for(packet) }
-  claim @follows(old self) and @is_as_used_as(old self) and @has_crashed == old @has_crashed
+  claim @is_untouched_since(old self)
 
   var packets = List<Packet>()
   if @has_crashed and now % timeout == 0 {

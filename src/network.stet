@@ -21,13 +21,22 @@ pub type Network {
   rng: random.Rng,
   in_flight: SortedMap<Tick, List<Packet>> = SortedMap.new(),  // by the tick of arrival
   pub readonly traffic: Traffic = Traffic {},
+  pub readonly history: ProofOnly<List<Packet>> = proof_only([]),  // all that it was given to send
 }
+  // It makes up no packet, and damages none.
+  claim @in_flight.is_valid()
+  claim every entry in @in_flight.entries() {
+    every packet in entry.value { @history.has(packet) }
+  }
 
 pub fn Network.new(faults: Faults, seed: Int) -> Network {
   Network { faults, rng: random.new(seed) }
 }
 
 pub fn Network.send(edit self, take packet: Packet, now: Tick) {
+  claim @history == old @history + [packet]
+
+  @history = proof_only(@history + [packet])
   @traffic.sent += 1
   if @rng.below(100) < @faults.loss {
     @traffic.lost += 1
@@ -43,9 +52,16 @@ pub fn Network.send(edit self, take packet: Packet, now: Tick) {
 }
 
 fn Network.carry(edit self, take packet: Packet, now: Tick) {
+  proved require @history.has(packet)
+  claim @history == old @history
+
   arrival = now + 1 + @rng.below(@faults.max_delay)
   @in_flight.get_or_insert(arrival, []).push(packet)
 }
 
 // Returns the packets that arrive at this tick. Call it for every tick.
-pub fn Network.arrivals(edit self, now: Tick) -> List<Packet> { @in_flight.remove(now) else [] }
+pub fn Network.arrivals(edit self, now: Tick) -> List<Packet> {
+  claim @history == old @history and every packet in result { @history.has(packet) }
+
+  @in_flight.remove(now) else []
+}
