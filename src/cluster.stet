@@ -1,6 +1,7 @@
 // The simulation: all the nodes and the network between them, moved on one tick at a time.
 import ./coordinator { Coordinator, Progress }
 import ./delivery { Mail }
+import ./exactly_once { Completion, are_right, are_true, is_right }
 import ./link { Tick }
 import ./machine { Machine }
 import ./network { Faults, Network }
@@ -33,6 +34,12 @@ pub type Cluster {
 
   // Each node reads just what its peers sent it, in order and once each.
   claim mail_of(@coordinator, @sources, @workers, @network).is_in_order()
+  claim are_true(@job, @sources)
+
+  // A checkpoint counts each accepted event before its positions once, in a window that's either
+  // open or released.
+  claim is_right(@job, @coordinator.latest) and is_right(@job, @coordinator.base)
+  claim are_right(@job, @coordinator.released, @coordinator.latest.positions)
 
 spec fn mail_of(
   coordinator: Coordinator,
@@ -46,11 +53,13 @@ spec fn mail_of(
 spec fn Cluster.mail(self) -> Mail { mail_of(@coordinator, @sources, @workers, @network) }
 
 pub fn Cluster.new(job: Job, faults: Faults, seed: Int) -> Cluster {
+  coordinator = Coordinator(job.inputs.size, job.workers, job.checkpoint_interval)
+  proof exactly_once.first_checkpoint_is_right(job, coordinator.latest)
   Cluster {
     job,
     timeout: faults.round_trip(),
     network: Network(faults, seed),
-    coordinator: Coordinator(job.inputs.size, job.workers, job.checkpoint_interval),
+    coordinator,
     sources: List.filled_by(job.inputs.size, index => Machine(:source(index))),
     workers: List.filled_by(job.workers, index => Machine(:worker(index))),
   }
@@ -135,19 +144,35 @@ fn Cluster.deliver(edit self, packet: Packet) {
 }
 
 fn Cluster.run_coordinator(edit self) -> Progress? {
+  progress = @coordinate()
+  @flush_coordinator()
+  progress
+}
+
+// This is the one step that can change the checkpoint, or release results.
+fn Cluster.coordinate(edit self) -> Progress? {
+  spec (earlier, previous, released) = (@mail(), @coordinator.latest, @coordinator.released)
   progress = @coordinator.work(@now)
-  spec worked = @mail()
+  spec mail = Mail { ..earlier, coordinator: @coordinator.mailbox }
   proof if progress == :started {
-    delivery.new_epoch_keeps_order((old self).mail(), worked)
+    delivery.new_epoch_keeps_order(earlier, mail)
   } else {
-    delivery.work_keeps_order((old self).mail(), worked)
+    delivery.work_keeps_order(earlier, mail)
   }
 
+  proof if progress == :checkpoint_completed {
+    completion = Completion { job: @job, coordinator: @coordinator, previous, mail }
+    exactly_once.next_checkpoint_is_right(completion, released)
+  }
+
+  progress
+}
+
+fn Cluster.flush_coordinator(edit self) {
   packets = @coordinator.flush(@now, @timeout)
-  proof delivery.work_keeps_order(worked, @mail())
+  proof delivery.work_keeps_order((old self).mail(), @mail())
   proof delivery.knows_its_name(@mail(), :coordinator)
   @post(packets)
-  progress
 }
 
 fn Cluster.run_source(edit self, index: Size) {

@@ -50,3 +50,11 @@ pub spec fn saved_positions(stream: [Message]) -> [Position] {
 pub spec fn saved_parts(stream: [Message]) -> [Part] {
   stream.flat_map(message => if message is :worker_saved(_, part) { [part] } else { [] })
 }
+
+pub proof fn reports_grow(stream: [Message], longer: [Message]) {
+  require stream.is_prefix_of(longer)
+  claim saved_positions(stream).is_prefix_of(saved_positions(longer))
+  claim saved_parts(stream).is_prefix_of(saved_parts(longer))
+
+  prove longer == stream + longer[stream.size..]
+}

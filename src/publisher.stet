@@ -31,7 +31,7 @@ fn Publisher.publish(edit self, batch: Batch<Tally>) {
 }
 
 test "results that come again aren't published again" {
-  tallies = List.filled_by(3, count => Tally { window: Window { end: 10, customer: count }, count })
+  tallies = List.filled_by(3, customer => Tally { window: Window { end: 10, customer }, count: 1 })
   var publisher = Publisher()
   for (first, end) in [(0, 2), (0, 1), (1, 3), (0, 3)] {
     publisher.publish(Batch { first, messages: copy tallies[first..end] })

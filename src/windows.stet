@@ -21,7 +21,8 @@ pub data Window { end: Int, customer: Customer }
 // Windows sort by their ends, which is the order that they close in.
 pub Window is Ordered
 
-pub data Tally { window: Window, count: Int }
+// A window with no events has no tally.
+pub data Tally { window: Window, count: Int } where count > 0
 
 // How many of a window's events these tallies count.
 pub spec fn total(tallies: [Tally], window: Window) -> Int {
@@ -31,6 +32,11 @@ pub spec fn total(tallies: [Tally], window: Window) -> Int {
 // How many of these tallies are of a window.
 pub spec fn mentions(tallies: [Tally], window: Window) -> Int {
   tallies.count(tally => tally.window == window)
+}
+
+pub proof fn mentions_have_counts(tallies: [Tally], window: Window) {
+  claim mentions(tallies, window) <= total(tallies, window)
+  claim (mentions(tallies, window) == 0) == (total(tallies, window) == 0)
 }
 
 // `lateness` is how far a source's declarations stay behind the newest time that it has read.
