@@ -1,7 +1,7 @@
 // The simulation: all the nodes and the network between them, moved on one tick at a time.
 import ./coordinator { Coordinator, Progress }
-import ./delivery { Mail }
-import ./exactly_once { Completion, are_right, are_true, is_right }
+import ./delivery { Mail, is_true_of_results }
+import ./exactly_once { Completion, are_right, are_true, is_exactly_once, is_right, is_safe_so_far }
 import ./link { Tick }
 import ./machine { Machine }
 import ./network { Faults, Network }
@@ -20,7 +20,7 @@ pub data Job {
 }
 
 pub type Cluster {
-  job: read Job,
+  pub readonly job: read Job,
   timeout: Tick,
   pub readonly now: Tick = 0,
   pub readonly network: Network,
@@ -30,6 +30,19 @@ pub type Cluster {
   workers: List<Machine>,            // including those that a resize has switched off
   back_at: Map<Node, Tick> = Map(),  // for each node that has crashed
 }
+  // At every tick, no window has been published twice, early or with a wrong count.
+  claim is_safe_so_far(@job, @publisher.published, @coordinator.latest.positions)
+  claim every pub method {
+    (old @publisher.published).is_prefix_of(@publisher.published)
+  }
+
+  // A result stays hidden until its checkpoint has released it, and is then sent until it's out.
+  claim @publisher.published.is_prefix_of(@coordinator.released)
+  claim @coordinator.results.acknowledged <= @publisher.published.size
+  claim every packet in @network.history {
+    is_true_of_results(packet, @coordinator.released, @publisher.published.size)
+  }
+
   claim @workers.size >= @coordinator.workers
 
   // Each node reads just what its peers sent it, in order and once each.
@@ -65,7 +78,13 @@ pub fn Cluster.new(job: Job, faults: Faults, seed: Int) -> Cluster {
   }
 }
 
-pub fn Cluster.is_done(self) -> Bool { @coordinator.is_done() }
+pub fn Cluster.is_done(self) -> Bool {
+  claim if result { is_exactly_once(@job, @publisher.published) }
+
+  proof exactly_once.last_results_are_all(@job, @coordinator.released, @coordinator.latest)
+  prove if @coordinator.results.pending.is_empty() { @publisher.published == @coordinator.released }
+  @coordinator.is_done()
+}
 
 pub fn Cluster.is_running(self, node: Node) -> Bool {
   is_switched_off = node is :worker(index) and index >= @coordinator.workers
@@ -130,17 +149,31 @@ pub fn Cluster.tick(edit self) -> Progress? {
 fn Cluster.deliver(edit self, packet: Packet) {
   proved require @network.history.has(packet)
   claim (old @network.history).is_prefix_of(@network.history)
+  claim (old @publisher.published).is_prefix_of(@publisher.published)
 
   proof delivery.no_packet_is_ahead(@mail(), packet)
   match packet.receiver {
     :coordinator => @coordinator.receive(packet.sender, packet.payload)
-    :publisher => return @post([@publisher.receive(packet.payload)])
+    :publisher => return @publish(packet)
     :source(index) => @sources[index].receive(packet.sender, packet.payload)
     :worker(index) => @workers[index].receive(packet.sender, packet.payload)
   }
 
   prove @mail().differs_only_at(packet.receiver, (old self).mail()) by { cases packet.receiver }
   proof delivery.receipt_keeps_order((old self).mail(), @mail(), packet)
+}
+
+fn Cluster.publish(edit self, packet: Packet) {
+  proved require @network.history.has(packet)
+  claim (old @network.history).is_prefix_of(@network.history)
+  claim (old @publisher.published).is_prefix_of(@publisher.published)
+
+  answer = @publisher.receive(packet.payload)
+  prove @publisher.published.is_prefix_of(@coordinator.released)
+  proof exactly_once.published_is_safe(
+    @job, @publisher.published, @coordinator.released, @coordinator.latest.positions,
+  )
+  @post([answer])
 }
 
 fn Cluster.run_coordinator(edit self) -> Progress? {
@@ -163,6 +196,9 @@ fn Cluster.coordinate(edit self) -> Progress? {
   proof if progress == :checkpoint_completed {
     completion = Completion { job: @job, coordinator: @coordinator, previous, mail }
     exactly_once.next_checkpoint_is_right(completion, released)
+    exactly_once.published_is_safe(
+      @job, @publisher.published, @coordinator.released, @coordinator.latest.positions,
+    )
   }
 
   progress
@@ -192,7 +228,11 @@ fn Cluster.run_worker(edit self, index: Size) {
 }
 
 fn Cluster.post(edit self, take packets: List<Packet>) {
-  proved require every packet in packets { @mail().may_send(packet) }
+  proved require every packet in packets {
+    @mail().may_send(packet)
+      and is_true_of_results(packet, @coordinator.released, @publisher.published.size)
+  }
+
   claim (old @network.history).is_prefix_of(@network.history)
 
   for packet in take packets {

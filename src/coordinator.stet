@@ -60,6 +60,7 @@ pub type Coordinator {
   }
 
   claim every pub method except [receive, work] { @mailbox.follows(old @mailbox) }
+  claim every pub method except [receive] { @results.acknowledged == old @results.acknowledged }
 
 pub type Progress = started | checkpoint_begun | checkpoint_completed
 
@@ -88,6 +89,12 @@ pub fn Coordinator.receive(edit self, sender: Node, payload: Payload) {
   // Only the coordinator begins an epoch.
   proved require if payload is :messages(epoch, _) { epoch <= @mailbox.epoch }
   claim @mailbox.has_received(old @mailbox, sender, payload)
+  claim @results.acknowledged
+    == if payload is :results_received(count) {
+      max(old @results.acknowledged, count)
+    } else {
+      old @results.acknowledged
+    }
 
   match payload {
     // A node that crashed in an earlier epoch is already being started again.

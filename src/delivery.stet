@@ -4,6 +4,7 @@
 import ./machine { Machine }
 import ./mailbox { Mailbox }
 import ./protocol { Message, Node, Packet }
+import ./windows { Tally }
 
 // Every node's mailbox, and every packet that has been sent.
 pub spec data Mail {
@@ -159,4 +160,14 @@ pub proof fn knows_its_name(mail: Mail, node: Node) {
   claim if mail.mailbox(node) is some(mailbox) { mailbox.node == node }
 
   prove mail.is_in_order_at(node)
+}
+
+// The link to the publisher outlasts the epochs. It carries only released results, and acknowledges
+// only published ones.
+pub spec fn is_true_of_results(packet: Packet, released: [Tally], published: Int) -> Bool {
+  match packet.payload {
+    :results(batch) => batch.is_cut_from(released)
+    :results_received(count) => count <= published
+    else => true
+  }
 }

@@ -63,6 +63,25 @@ pub spec fn are_right(job: Job, results: [Tally], positions: [Position]) -> Bool
   }
 }
 
+// The spec's first rule: each window that has accepted events is published once, with their number.
+pub spec fn is_exactly_once(job: Job, published: [Tally]) -> Bool {
+  every window: Window {
+    mentions(published, window) == min(true_count(job, window), 1)
+      and total(published, window) == true_count(job, window)
+  }
+}
+
+// The same while the job is still running: what's published is published once, with its true count,
+// and only after every source has passed its end in the checkpoint that has these positions.
+pub spec fn is_safe_so_far(job: Job, published: [Tally], positions: [Position]) -> Bool {
+  opaque
+  every tally in published {
+    mentions(published, tally.window) == 1
+      and tally.count == true_count(job, tally.window)
+      and have_passed(positions, tally.window)
+  }
+}
+
 // What's known of all the nodes together when the coordinator has completed a checkpoint.
 pub spec data Completion { job: Job, coordinator: Coordinator, previous: Checkpoint, mail: Mail }
 
@@ -120,4 +139,46 @@ pub proof fn next_checkpoint_is_right(completion: Completion, released: [Tally])
     mentions_have_counts(released, window)
     mentions_have_counts(latest.closed, window)
   }
+}
+
+pub proof fn published_is_safe(
+  job: Job,
+  published: [Tally],
+  released: [Tally],
+  positions: [Position],
+) {
+  require are_right(job, released, positions), published.is_prefix_of(released)
+  claim is_safe_so_far(job, published, positions)
+
+  prove released == published + released[published.size..]
+  prove every tally in published {
+    mentions(published, tally.window) == 1
+      and tally.count == true_count(job, tally.window)
+      and have_passed(positions, tally.window)
+  } by {
+    prove mentions(published, tally.window) <= mentions(released, tally.window) <= 1
+    sole_tally_is_total(released, tally)
+  }
+}
+
+pub proof fn last_results_are_all(job: Job, released: [Tally], checkpoint: Checkpoint) {
+  require are_right(job, released, checkpoint.positions)
+  claim if checkpoint.is_final() { is_exactly_once(job, released) }
+
+  if checkpoint.is_final() {
+    prove every window: Window { have_passed(checkpoint.positions, window) }
+    prove every window: Window {
+      mentions(released, window) == min(true_count(job, window), 1)
+    } by {
+      mentions_have_counts(released, window)
+    }
+  }
+}
+
+pub proof fn right_results_agree(job: Job, expected: [Tally], actual: [Tally], tally: Tally) {
+  require is_exactly_once(job, expected), is_exactly_once(job, actual)
+  claim expected.count_of(tally) == actual.count_of(tally)
+
+  sole_tally_is_counted(expected, tally)
+  sole_tally_is_counted(actual, tally)
 }

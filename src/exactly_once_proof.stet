@@ -324,3 +324,20 @@ proof fn window_is_right(completion: Completion, window: Window) {
   only_one_counts(parts, slot => slot?.open else [], only, window)
   only_one_counts(parts, slot => slot?.closed else [], only, window)
 }
+
+proof fn sole_tally_is_total(tallies: [Tally], tally: Tally) {
+  require tallies.has(tally), mentions(tallies, tally.window) <= 1
+  claim total(tallies, tally.window) == tally.count
+
+  sole_tally_is_counted(tallies, tally)
+}
+
+proof fn sole_tally_is_counted(tallies: [Tally], tally: Tally) {
+  require mentions(tallies, tally.window) <= 1
+  claim tallies.count_of(tally) == if total(tallies, tally.window) == tally.count { 1 } else { 0 }
+
+  if not tallies.is_empty() {
+    sole_tally_is_counted(tallies[..tallies.size - 1], tally)
+    mentions_have_counts(tallies[..tallies.size - 1], tally.window)
+  }
+}

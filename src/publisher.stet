@@ -8,8 +8,17 @@ pub type Publisher { pub readonly published: List<Tally> = [] }
 
 pub fn Publisher.new() -> Publisher { Publisher {} }
 
+// Since `earlier`, it has published the batch's results that it hadn't yet, and nothing else.
+spec fn Publisher.has_taken(self, batch: Batch<Tally>, earlier: Publisher) -> Bool {
+  batch.first <= earlier.published.size
+    and @published == earlier.published + batch.after(earlier.published.size)
+}
+
 // Returns the answer to the coordinator.
 pub fn Publisher.receive(edit self, payload: Payload) -> Packet {
+  claim payload is :results(batch) and @has_taken(batch, old self)
+  claim result.payload == :results_received(@published.size)
+
   :results(batch) = payload else panic("the publisher is sent only results")
   @publish(batch)
   Packet { sender: :publisher, receiver: :coordinator, payload: :results_received(@published.size) }

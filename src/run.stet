@@ -1,6 +1,7 @@
 // One run of a job from start to end, with its disturbances and a timeline of what happened.
 import ./cluster { Cluster, Job }
 import ./coordinator { Coordinator, Progress }
+import ./exactly_once { is_exactly_once, right_results_agree }
 import ./link { Tick }
 import ./network { Faults, Traffic }
 import ./protocol { Node }
@@ -26,9 +27,16 @@ pub data Outcome {
   unreached: List<Disturbance>,  // those set for after the run had ended
 }
 
-pub fn undisturbed(job: Job) -> Outcome { disturbed(job, [], Faults {}, 0) }
+pub fn undisturbed(job: Job) -> Outcome {
+  claim is_exactly_once(job, result.published)
+
+  disturbed(job, [], Faults {}, 0)
+}
 
 pub fn disturbed(job: Job, disturbances: [Disturbance], faults: Faults, seed: Int) -> Outcome {
+  // Each window's count is published once, and includes each accepted event once.
+  claim is_exactly_once(job, result.published)
+
   var cluster = Cluster(job, faults, seed), timeline = List<(Tick, Happening)>()
   var upcoming = Deque.of(disturbances.sorted_by(disturbance => disturbance.at))
   while not cluster.is_done() {
@@ -52,6 +60,25 @@ pub fn disturbed(job: Job, disturbances: [Disturbance], faults: Faults, seed: In
     traffic: cluster.network.traffic,
     timeline,
     unreached: upcoming.into_list(),
+  }
+}
+
+// However it's disturbed, a run publishes the same results as an undisturbed one.
+pub proof fn disturbances_change_nothing(
+  job: Job,
+  disturbances: [Disturbance],
+  faults: Faults,
+  seed: Int,
+  tally: Tally,
+) {
+  claim if undisturbed(job) returns expected
+      and disturbed(job, disturbances, faults, seed) returns actual {
+    actual.published.count_of(tally) == expected.published.count_of(tally)
+  }
+
+  if undisturbed(job) returns expected
+      and disturbed(job, disturbances, faults, seed) returns actual {
+    right_results_agree(job, expected.published, actual.published, tally)
   }
 }
 
