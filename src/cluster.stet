@@ -43,11 +43,11 @@ pub type Cluster {
     is_true_of_results(packet, @coordinator.released, @publisher.published.size)
   }
 
-  claim @workers.size >= @coordinator.workers
-
   // Each node reads just what its peers sent it, in order and once each.
   claim mail_of(@coordinator, @sources, @workers, @network).is_in_order()
-  claim are_true(@job, @sources)
+
+  // Each node that the coordinator counts on is there, and each source is true to its own input.
+  claim @workers.size >= @coordinator.workers and are_true(@job, @sources)
 
   // A checkpoint counts each accepted event before its positions once, in a window that's either
   // open or released.
@@ -81,8 +81,8 @@ pub fn Cluster.new(job: Job, faults: Faults, seed: Int) -> Cluster {
 pub fn Cluster.is_done(self) -> Bool {
   claim if result { is_exactly_once(@job, @publisher.published) }
 
+  // At the end of its input, a source has passed every window.
   proof exactly_once.last_results_are_all(@job, @coordinator.released, @coordinator.latest)
-  prove if @coordinator.results.pending.is_empty() { @publisher.published == @coordinator.released }
   @coordinator.is_done()
 }
 
@@ -169,7 +169,6 @@ fn Cluster.publish(edit self, packet: Packet) {
   claim (old @publisher.published).is_prefix_of(@publisher.published)
 
   answer = @publisher.receive(packet.payload)
-  prove @publisher.published.is_prefix_of(@coordinator.released)
   proof exactly_once.published_is_safe(
     @job, @publisher.published, @coordinator.released, @coordinator.latest.positions,
   )
@@ -187,6 +186,8 @@ fn Cluster.coordinate(edit self) -> Progress? {
   spec (earlier, previous, released) = (@mail(), @coordinator.latest, @coordinator.released)
   progress = @coordinator.work(@now)
   spec mail = Mail { ..earlier, coordinator: @coordinator.mailbox }
+
+  // A new epoch starts with nothing sent, and leaves every packet so far behind.
   proof if progress == :started {
     delivery.new_epoch_keeps_order(earlier, mail)
   } else {
@@ -236,8 +237,6 @@ fn Cluster.post(edit self, take packets: List<Packet>) {
   claim (old @network.history).is_prefix_of(@network.history)
 
   for packet in take packets {
-    invariant @mail().is_in_order()
-
     proof delivery.sending_keeps_order(@mail(), packet)
     @network.send(packet, @now)
   }

@@ -225,8 +225,6 @@ fn read_reports(edit attempt: Attempt, edit mailbox: Mailbox, sources: Size, wor
   claim mailbox.follows(old mailbox) and identical(mailbox.sent, old mailbox.sent)
 
   for index in 0..sources {
-    invariant before.leads_to(attempt.draft, mailbox.popped)
-
     while mailbox.pop(:source(index)) is some(message) {
       invariant before.leads_to(attempt.draft, mailbox.popped)
 
@@ -240,8 +238,6 @@ fn read_reports(edit attempt: Attempt, edit mailbox: Mailbox, sources: Size, wor
   }
 
   for index in 0..workers {
-    invariant before.leads_to(attempt.draft, mailbox.popped)
-
     if mailbox.pop(:worker(index)) is some(message) {
       :worker_saved(number, part) = message else panic("a worker reports only its part")
       fill(edit attempt.draft_of(number).parts[index], part)

@@ -35,10 +35,7 @@ pub proof fn cut_stays(stream: [Message], longer: [Message], n: Int) {
   claim cut(longer, n) == cut(stream, n)
   decreases longer.size
 
-  if longer.size > stream.size {
-    count_join(stream, longer[stream.size..longer.size - 1], message => message is :marker(_))
-    cut_stays(stream, longer[..longer.size - 1], n)
-  }
+  if longer.size > stream.size { cut_stays(stream, longer[..longer.size - 1], n) }
 }
 
 // The positions that a source has reported, in order.
@@ -55,6 +52,4 @@ pub proof fn reports_grow(stream: [Message], longer: [Message]) {
   require stream.is_prefix_of(longer)
   claim saved_positions(stream).is_prefix_of(saved_positions(longer))
   claim saved_parts(stream).is_prefix_of(saved_parts(longer))
-
-  prove longer == stream + longer[stream.size..]
 }

@@ -29,12 +29,14 @@ pub spec fn Mail.wire(self, sender: Node, receiver: Node) -> [Message] {
   if mailbox.epoch == @coordinator.epoch { mailbox.sent.of(receiver) } else { [] }
 }
 
+// Whether any messages in the packet are of an earlier epoch, or are on their wire where it says.
 pub spec fn Mail.is_genuine(self, packet: Packet) -> Bool {
   :messages(epoch, batch) = packet.payload else return true
   epoch < @coordinator.epoch
     or (epoch == @coordinator.epoch and batch.is_cut_from(@wire(packet.sender, packet.receiver)))
 }
 
+// No node is ahead of the coordinator, and one that's level has been given the start of each wire.
 spec fn Mail.is_in_order_at(self, node: Node) -> Bool {
   mailbox = @mailbox(node) else return true
   mailbox.node == node
@@ -55,8 +57,6 @@ pub proof fn reads_what_was_sent(mail: Mail, sender: Node, receiver: Node) {
   claim if mail.mailbox(receiver) is some(mailbox) and mailbox.epoch == mail.coordinator.epoch {
     mailbox.popped.of(sender).is_prefix_of(mail.wire(sender, receiver))
   }
-
-  prove mail.is_in_order_at(receiver)
 }
 
 pub proof fn no_packet_is_ahead(mail: Mail, packet: Packet) {
@@ -103,7 +103,6 @@ pub proof fn work_keeps_order(earlier: Mail, mail: Mail) {
     and earlier.mailbox(:coordinator) == earlier.coordinator
   prove mail.extends(earlier)
 
-  packets_stay_genuine(earlier, mail)
   prove every node: Node { mail.is_in_order_at(node) } by { prove earlier.is_in_order_at(node) }
 }
 
@@ -111,8 +110,6 @@ pub proof fn new_epoch_keeps_order(earlier: Mail, mail: Mail) {
   require earlier.is_in_order(), mail.differs_only_at(:coordinator, earlier)
   require mail.coordinator.has_moved_on_from(earlier.coordinator)
   claim mail.is_in_order()
-
-  prove every node: Node { mail.is_in_order_at(node) } by { prove earlier.is_in_order_at(node) }
 }
 
 pub proof fn receipt_keeps_order(earlier: Mail, mail: Mail, packet: Packet) {
@@ -130,8 +127,6 @@ pub proof fn receipt_keeps_order(earlier: Mail, mail: Mail, packet: Packet) {
       or identical(mail.mailbox(:coordinator), earlier.mailbox(:coordinator))
   }
 
-  prove mail.extends(earlier)
-
   packets_stay_genuine(earlier, mail)
   prove mail.is_in_order_at(packet.receiver)
   prove every node: Node { mail.is_in_order_at(node) } by { prove earlier.is_in_order_at(node) }
@@ -146,20 +141,11 @@ pub spec fn Mail.may_send(self, packet: Packet) -> Bool {
 pub proof fn sending_keeps_order(mail: Mail, packet: Packet) {
   require mail.is_in_order(), mail.may_send(packet)
   claim Mail { ..mail, packets: mail.packets + [packet] }.is_in_order()
-
-  prove mail.is_in_order_at(packet.sender)
-  prove every node: Node {
-    Mail { ..mail, packets: mail.packets + [packet] }.is_in_order_at(node)
-  } by {
-    prove mail.is_in_order_at(node)
-  }
 }
 
 pub proof fn knows_its_name(mail: Mail, node: Node) {
   require mail.is_in_order()
   claim if mail.mailbox(node) is some(mailbox) { mailbox.node == node }
-
-  prove mail.is_in_order_at(node)
 }
 
 // The link to the publisher outlasts the epochs. It carries only released results, and acknowledges

@@ -1,4 +1,5 @@
-// Why each checkpoint is right, given the nodes' promises and that they read what was sent to them.
+// What it means for checkpoints and results to be right. It follows from the nodes' promises
+// (promises.stet), given that they read what was sent to them (delivery.stet).
 part exactly_once_proof
 
 import ./accepted { accepted_in }
@@ -12,7 +13,7 @@ import ./delivery { Mail, reads_what_was_sent }
 import ./machine { Machine, parts_sent }
 import ./promises { Intake, Reading, is_part_between }
 import ./protocol { Message }
-import ./source { Position, passed_is_final, start_fits }
+import ./source { Position, passed_is_final }
 import ./windows { Tally, Window, mentions, mentions_have_counts, owner, total }
 import ./worker { Part }
 
@@ -93,6 +94,7 @@ pub spec fn Completion.is_sound(self) -> Bool {
     and @coordinator.has_completed_after(@previous)
 }
 
+// Whether each source has kept its promise, about its own input.
 pub spec fn are_true(job: Job, sources: [Machine]) -> Bool {
   sources.size == job.inputs.size
     and every index, source in sources { source.is_true_to(job.inputs[index], job.windowing) }
@@ -102,20 +104,10 @@ pub proof fn first_checkpoint_is_right(job: Job, checkpoint: Checkpoint) {
   require checkpoint.open.is_empty(), checkpoint.positions.size == job.inputs.size
   require every position in checkpoint.positions { position == Position {} }
   claim is_right(job, checkpoint), are_right(job, [], checkpoint.positions)
-
-  prove every input in job.inputs { Position {}.fits(input, job.windowing) } by {
-    start_fits(input, job.windowing)
-  }
-
-  prove fit(job, checkpoint.positions)
-  prove every window: Window { count_before(job, checkpoint.positions, window) == 0 }
-  prove every window: Window {
-    if have_passed(checkpoint.positions, window) { true_count(job, window) == 0 }
-  } by {
-    passed_count_is_true(job, checkpoint.positions, window)
-  }
 }
 
+// This is the heart of the proof. A window's events all go to one worker, whose part has those from
+// before the markers, and the markers are at the positions that the checkpoint has.
 pub proof fn next_checkpoint_is_right(completion: Completion, released: [Tally]) {
   spec (job, latest) = (completion.job, completion.coordinator.latest)
 
@@ -128,16 +120,13 @@ pub proof fn next_checkpoint_is_right(completion: Completion, released: [Tally])
     window_is_right(completion, window)
   }
 
-  prove is_right(job, latest)
   prove every window: Window {
     mentions(released + latest.closed, window) <= 1
       and total(released + latest.closed, window)
         == if have_passed(latest.positions, window) { true_count(job, window) } else { 0 }
   } by {
-    prove completion.has_right_tallies_of(window)
     passed_count_is_true(job, latest.positions, window)
     mentions_have_counts(released, window)
-    mentions_have_counts(latest.closed, window)
   }
 }
 
@@ -149,36 +138,18 @@ pub proof fn published_is_safe(
 ) {
   require are_right(job, released, positions), published.is_prefix_of(released)
   claim is_safe_so_far(job, published, positions)
-
-  prove released == published + released[published.size..]
-  prove every tally in published {
-    mentions(published, tally.window) == 1
-      and tally.count == true_count(job, tally.window)
-      and have_passed(positions, tally.window)
-  } by {
-    prove mentions(published, tally.window) <= mentions(released, tally.window) <= 1
-    sole_tally_is_total(released, tally)
-  }
 }
 
 pub proof fn last_results_are_all(job: Job, released: [Tally], checkpoint: Checkpoint) {
   require are_right(job, released, checkpoint.positions)
   claim if checkpoint.is_final() { is_exactly_once(job, released) }
-
-  if checkpoint.is_final() {
-    prove every window: Window { have_passed(checkpoint.positions, window) }
-    prove every window: Window {
-      mentions(released, window) == min(true_count(job, window), 1)
-    } by {
-      mentions_have_counts(released, window)
-    }
-  }
 }
 
 pub proof fn right_results_agree(job: Job, expected: [Tally], actual: [Tally], tally: Tally) {
   require is_exactly_once(job, expected), is_exactly_once(job, actual)
   claim expected.count_of(tally) == actual.count_of(tally)
 
+  // A window has at most one tally in each list, and its count is the true one in both.
   sole_tally_is_counted(expected, tally)
   sole_tally_is_counted(actual, tally)
 }

@@ -52,18 +52,7 @@ proof fn source_kept_promise(completion: Completion, source: Size) {
 
   reads_what_was_sent(completion.mail, :source(source), :coordinator)
   reads_what_was_sent(completion.mail, :coordinator, :source(source))
-  prove fit(completion.job, completion.coordinator.base.positions)
   heard = completion.coordinator.mailbox.popped.of(:source(source))
-  prove saved_positions(heard).size > 0
-  prove not heard.is_empty()
-  prove node.mailbox.epoch == completion.coordinator.mailbox.epoch
-  prove node.mailbox.popped.of(:coordinator).first()
-    == completion.coordinator.mailbox.sent.of(:source(source)).first()
-  prove Reading.told_in(
-    node.mailbox.popped,
-    completion.job.inputs[source],
-    completion.job.windowing,
-  ) == completion.reading(source)
   reports_grow(heard, node.mailbox.sent.of(:coordinator))
 }
 
@@ -88,14 +77,8 @@ proof fn stream_is_right(
     and completion.reading(source).is_carried_by(cut(stream, n), worker, positions[source])
 
   source_kept_promise(completion, source)
-  prove fit(completion.job, completion.coordinator.base.positions)
   sent = completion.mail.sources[source].mailbox.sent
   cut_stays(stream, sent.of(:worker(worker)), n)
-  if n > 0 {
-    prove saved_positions(sent.of(:coordinator)).get(n - 1) == positions[source]
-    prove completion.reading(source)
-      .is_carried_by(cut(sent.of(:worker(worker)), n), worker, positions[source])
-  }
 }
 
 proof fn positions_fit(completion: Completion) {
@@ -140,6 +123,7 @@ spec fn Completion.parts(self) -> [Part?] {
   nth_parts(@coordinator.mailbox.popped, @coordinator.workers, @n())
 }
 
+// Likewise each worker, so its part in the checkpoint is of what came before the nth markers.
 proof fn worker_kept_promise(completion: Completion, worker: Size) {
   require completion.is_sound(), worker < completion.coordinator.workers
   claim completion.intake(worker) is some(intake)
@@ -208,26 +192,14 @@ proof fn intake_is_right(
     intake.up_to(n).count(window) == 0
   }
 
-  prove fit(job, base.positions)
   streams = intake.up_to(n).streams
-  prove streams.size == positions.size == job.inputs.size
   prove every source in 0..streams.size {
     completion.reading(source).is_carried_by(streams[source], worker, positions[source])
   } by {
     stream_is_right(completion, source, worker, intake.streams[source], n, positions)
   }
 
-  prove every source in 0..streams.size {
-    declared(streams[source], intake.watermarks[source]) == positions[source].watermark
-  }
-
   if worker == owner(window.customer, completion.coordinator.workers) {
-    prove every source in 0..streams.size {
-      events(streams[source], window)
-        == accepted_before(job, positions, source, window)
-          - accepted_before(job, base.positions, source, window)
-    }
-
     streams_add_up(job, streams, base.positions, positions, window)
   } else {
     prove every stream in streams { events(stream, window) == 0 }
@@ -251,6 +223,7 @@ proof fn streams_add_up(
     == count_before(job, to, window) - count_before(job, from, window)
 }
 
+// The owner's part has all of a window, and the other parts have none of it.
 spec fn Completion.is_right_part(self, worker: Int, slot: Part?, window: Window) -> Bool {
   part = slot else return false
   if worker != owner(window.customer, @coordinator.workers) {
@@ -320,16 +293,8 @@ proof fn window_is_right(completion: Completion, window: Window) {
   }
 
   only = owner(window.customer, completion.coordinator.workers)
-  prove completion.is_right_part(only, parts[only], window)
   only_one_counts(parts, slot => slot?.open else [], only, window)
   only_one_counts(parts, slot => slot?.closed else [], only, window)
-}
-
-proof fn sole_tally_is_total(tallies: [Tally], tally: Tally) {
-  require tallies.has(tally), mentions(tallies, tally.window) <= 1
-  claim total(tallies, tally.window) == tally.count
-
-  sole_tally_is_counted(tallies, tally)
 }
 
 proof fn sole_tally_is_counted(tallies: [Tally], tally: Tally) {

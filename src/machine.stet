@@ -82,11 +82,7 @@ pub fn Machine.work(edit self, now: Tick, input: [Event], windowing: Windowing) 
 
   proof if old @task is :idle and @task is :counting(worker) { worker_starts(worker, @mailbox) }
   spec started = self
-  prove if (old self).is_true_to(input, windowing) { @is_true_to(input, windowing) } by {
-    if Reading.told_in(@mailbox.popped, input, windowing) is some(reading) and reading.is_sound() {
-      source_starts(reading)
-    }
-  }
+  prove if (old self).is_true_to(input, windowing) { @is_true_to(input, windowing) }
 
   match edit @task {
     :idle => {}
@@ -97,7 +93,6 @@ pub fn Machine.work(edit self, now: Tick, input: [Event], windowing: Windowing) 
       send_markers(position, edit @mailbox, workers)
       proof if Reading.told_in(started.mailbox.popped, input, windowing) is some(reading) {
         source_keeps_promise(reading, started.mailbox.sent, uncut, @mailbox.sent, from, position)
-        prove Reading.told_in(@mailbox.popped, input, windowing) == reading
       }
     }
     :counting(worker) => count_events(edit worker, edit @mailbox, now)
@@ -146,7 +141,6 @@ fn read_events(
   }
 
   prove if step.is_sound() { has_routed(old mailbox.sent, mailbox.sent, step, position) }
-  prove has_declared(old mailbox.sent, mailbox.sent, step, position.watermark)
   if position.is_finished() { mailbox.send(:coordinator, :input_ended) }
 }
 
@@ -172,11 +166,7 @@ fn broadcast(edit mailbox: Mailbox, workers: Positive, message: Message) {
   claim has_broadcast(old mailbox.sent, mailbox.sent, workers, message)
   claim mailbox.follows(old mailbox) and identical(mailbox.popped, old mailbox.popped)
 
-  for index in 0..workers {
-    invariant has_broadcast(old mailbox.sent, mailbox.sent, index, message)
-
-    mailbox.send(:worker(index), message)
-  }
+  for index in 0..workers { mailbox.send(:worker(index), message) }
 }
 
 fn count_events(edit worker: Worker, edit mailbox: Mailbox, now: Tick) {

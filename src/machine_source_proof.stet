@@ -9,6 +9,7 @@ pub spec fn Machine.is_true_to(self, input: [Event], windowing: Windowing) -> Bo
     and if @task is :reading(position, _) { has_sent_up_to(reading, @mailbox.sent, position) }
 }
 
+// Whether every worker has been sent just what it's owed at this position.
 spec fn has_sent_up_to(reading: Reading, sent: Streams, position: Position) -> Bool {
   opaque
 
@@ -66,12 +67,6 @@ spec fn is_cut_at(earlier: Streams, sent: Streams, workers: Positive, position: 
     }
 }
 
-proof fn source_starts(reading: Reading) {
-  require reading.is_sound()
-  claim reading.is_kept_by(Streams.empty())
-  claim has_sent_up_to(reading, Streams.empty(), reading.start)
-}
-
 // Between two markers, nothing that a source sends disturbs the cuts that it has made.
 proof fn cuts_stay(reading: Reading, earlier: Streams, sent: Streams) {
   require reading.is_kept_by(earlier), has_no_new_cut(earlier, sent, reading.workers)
@@ -91,20 +86,6 @@ proof fn new_cut_is_right(reading: Reading, earlier: Streams, sent: Streams, pos
   require reading.is_kept_by(earlier), has_sent_up_to(reading, earlier, position)
   require is_cut_at(earlier, sent, reading.workers, position)
   claim reading.is_kept_by(sent), has_sent_up_to(reading, sent, position)
-
-  saved = saved_positions(earlier.of(:coordinator))
-  prove saved_positions(sent.of(:coordinator)) == saved + [position]
-  prove every worker in 0..reading.workers {
-    every index in 0..saved.size {
-      cut(sent.of(:worker(worker)), index + 1) == cut(earlier.of(:worker(worker)), index + 1)
-    }
-  } by {
-    cut_stays(earlier.of(:worker(worker)), sent.of(:worker(worker)), index + 1)
-  }
-
-  prove every worker in 0..reading.workers {
-    cut(sent.of(:worker(worker)), saved.size + 1) == sent.of(:worker(worker))
-  }
 
   prove has_sent_up_to(reading, sent, position)
 }
@@ -131,7 +112,6 @@ proof fn source_keeps_promise(
 
   if reading.is_kept_by(earlier) and has_sent_up_to(reading, earlier, from) {
     cuts_stay(reading, earlier, uncut)
-    prove has_sent_up_to(reading, uncut, to)
     if not identical(sent, uncut) { new_cut_is_right(reading, uncut, sent, to) }
   }
 }

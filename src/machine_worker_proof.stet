@@ -2,6 +2,7 @@ part of machine
 
 pub spec fn parts_sent(mailbox: Mailbox) -> [Part] { saved_parts(mailbox.sent.of(:coordinator)) }
 
+// Whether the worker has kept its promise so far, and is in the state to go on keeping it.
 spec fn is_counting(worker: Worker, mailbox: Mailbox) -> Bool {
   intake = Intake.told_in(mailbox.popped) else return false
   intake.is_kept_by(parts_sent(mailbox)) and has_taken_in(worker, intake, parts_sent(mailbox).size)
@@ -22,6 +23,7 @@ spec fn is_in_step(worker: Worker, intake: Intake, saved: Int) -> Bool {
   }
 }
 
+// It has the whole count of each window that its earlier parts didn't close, and no other.
 spec fn holds_the_rest(worker: Worker, reported: Intake, intake: Intake) -> Bool {
   every window: Window {
     worker.held(window) == if reported.has_passed(window) { 0 } else { intake.count(window) }
@@ -68,8 +70,6 @@ spec fn with_message(intake: Intake, source: Int, message: Message) -> Intake {
 proof fn intake_stays(intake: Intake, source: Int, message: Message, n: Int) {
   require 0 <= source < intake.streams.size, markers(intake.streams[source]) >= n
   claim with_message(intake, source, message).up_to(n) == intake.up_to(n)
-
-  cut_stays(intake.streams[source], intake.streams[source] + [message], n)
 }
 
 proof fn parts_stay(intake: Intake, source: Int, message: Message, parts: [Part]) {
@@ -78,25 +78,12 @@ proof fn parts_stay(intake: Intake, source: Int, message: Message, parts: [Part]
 
   prove every n in 0..parts.size + 1 {
     with_message(intake, source, message).up_to(n) == intake.up_to(n)
-  } by {
-    intake_stays(intake, source, message, n)
   }
 }
 
 // A source's watermark is at least what it was at any cut.
 proof fn passed_stays_passed(intake: Intake, n: Int, window: Window) {
   claim if intake.up_to(n).has_passed(window) { intake.has_passed(window) }
-
-  prove every source, stream in intake.streams {
-    declared(cut(stream, n), intake.watermarks[source])
-      <= declared(stream, intake.watermarks[source])
-  } by {
-    declared_grows(stream, n, intake.watermarks[source])
-  }
-}
-
-proof fn declared_grows(stream: [Message], n: Int, start: Int) {
-  claim declared(cut(stream, n), start) <= declared(stream, start)
 }
 
 // What the worker's rules do with a message that doesn't complete a part.
@@ -126,11 +113,8 @@ proof fn message_is_taken_in(
   claim source < intake.streams.size
     and has_taken_in(worker, with_message(intake, source, message), saved)
 
-  prove is_in_step(earlier, intake, saved)
-
   next = with_message(intake, source, message)
   intake_stays(intake, source, message, saved)
-  prove is_in_step(worker, next, saved)
   if message is :event(counted) { passed_stays_passed(intake, saved, counted) }
   prove every window: Window {
     next.count(window) == intake.count(window) + events([message], window)
@@ -168,11 +152,8 @@ proof fn part_is_right(
     and with_message(intake, source, message).is_kept_by(parts + [part])
     and has_taken_in(worker, with_message(intake, source, message), parts.size + 1)
 
-  prove is_in_step(earlier, intake, parts.size)
-
   next = with_message(intake, source, message)
   intake_stays(intake, source, message, parts.size)
-  parts_stay(intake, source, message, parts)
   prove every stream in next.streams {
     markers(stream) == parts.size + 1 and cut(stream, parts.size + 1) == stream
   }
@@ -184,9 +165,7 @@ proof fn part_is_right(
     next.has_passed(window) == is_passed(window, earlier.watermarks)
   }
 
-  prove every window: Window { holds_passed_as_closed(earlier, window) } by {
-    passed_are_closed(earlier, window)
-  }
+  prove every window: Window { holds_passed_as_closed(earlier, window) }
 
   prove every window: Window {
     if next.up_to(parts.size).has_passed(window) { next.has_passed(window) }
@@ -196,10 +175,9 @@ proof fn part_is_right(
 
   prove holds_the_rest(earlier, next.up_to(parts.size), next)
   prove is_part_between(part, next.up_to(parts.size), next)
-  prove holds_the_rest(worker, next, next)
-  prove next.is_kept_by(parts + [part])
 }
 
+// A worker reads one message, and either applies it or, if it's the last marker, reports its part.
 proof fn worker_keeps_promise(
   earlier: Worker,
   unread: Mailbox,
@@ -210,9 +188,8 @@ proof fn worker_keeps_promise(
 ) {
   require is_counting(earlier, unread), source < earlier.watermarks.size, not earlier.marked[source]
   require identical(mailbox.popped, unread.popped.add(:source(source), [message]))
-  require if identical(mailbox.sent, unread.sent)
-      and has_applied(earlier, source, message, worker) {
-    true
+  require if identical(mailbox.sent, unread.sent) {
+    has_applied(earlier, source, message, worker)
   } else {
     message is :marker(_)
       and parts_sent(mailbox).last() is some(part)
@@ -223,7 +200,6 @@ proof fn worker_keeps_promise(
   claim is_counting(worker, mailbox)
 
   if Intake.told_in(unread.popped) is some(intake) {
-    prove is_in_step(earlier, intake, parts_sent(unread).size)
     prove Intake.told_in(mailbox.popped) == with_message(intake, source, message)
     if identical(mailbox.sent, unread.sent) {
       parts_stay(intake, source, message, parts_sent(unread))

@@ -81,10 +81,6 @@ pub fn Position.advance(edit self, input: [Event], windowing: Windowing) -> Wind
   window
 }
 
-pub proof fn start_fits(input: [Event], windowing: Windowing) {
-  claim Position {}.fits(input, windowing)
-}
-
 // Once a source has declared that it's past a window, the rest of its input adds nothing to it.
 pub proof fn passed_is_final(
   position: Position,
@@ -94,9 +90,4 @@ pub proof fn passed_is_final(
 ) {
   require position.fits(input, windowing), window.end <= position.watermark
   claim position.accepted(input, windowing, window) == accepted_in(input, windowing, window)
-
-  prove position.offset <= input.size
-  prove every end in position.offset..input.size + 1 {
-    accepted_in(input[..end], windowing, window) == position.accepted(input, windowing, window)
-  }
 }
