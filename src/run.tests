@@ -1,4 +1,5 @@
-import ./model { all_counts, in_order }
+import random
+import ./model { all_counts, in_order, random_job }
 import ./windows { Event, Windowing }
 
 // Three sources, which two workers can't keep up with.
@@ -49,4 +50,46 @@ test "the timeline says how far each input rewinds" {
   ) else panic("the pipeline starts twice")
   expect checkpoint > 0 and offsets == shares
   expect offsets[0] == 30 and 70 < offsets[1] < 2000 and offsets[2] == 70
+}
+
+test "the timeline accounts for every checkpoint and every result" {
+  job = busy_job()
+  outcome = undisturbed(job)
+  var completed = 0, due_at = job.checkpoint_interval, released = 0, published = 0
+  for (tick, happening) in outcome.timeline[1..] {
+    match happening {
+      :checkpoint_begun(number) => {
+        // Only the last may be early, since the end of the inputs cuts the pause short.
+        is_last = outcome.timeline.all(((_, later)) => later != :checkpoint_begun(number + 1))
+        expect number == completed + 1 and (tick == due_at or (is_last and tick < due_at))
+      }
+      :checkpoint_completed(number, open, closed) => {
+        completed += 1
+        due_at = tick + job.checkpoint_interval
+        released += closed
+        expect number == completed and (open == 0) == (released == outcome.published.size)
+      }
+      :published(count) => published += count
+      else => panic("nothing else happens in an undisturbed run")
+    }
+
+    expect published <= released
+  }
+
+  expect completed > 3 and released == all_counts(job).size and published == released
+}
+
+test "an undisturbed run has the starting workers and a perfect network" {
+  outcome = undisturbed(busy_job())
+  expect outcome.timeline[0] == (0, :started(0, [0, 0, 0], [0, 0]))
+  expect outcome == disturbed(busy_job(), [], Faults { max_delay: 1, loss: 0, repeats: 0 }, 7)
+}
+
+test "each event is either counted or late, however the run is disturbed" (seed: u32) {
+  var rng = random.new(seed)
+  job = random_job(edit rng)
+  resize = Disturbance { at: rng.below(100), action: :resize(3) }
+  outcome = disturbed(job, [resize], Faults {}, seed)
+  counted = all_counts(job).sum(tally => tally.count)
+  expect outcome.late == job.inputs.sum(input => input.size) - counted
 }
