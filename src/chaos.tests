@@ -1,5 +1,6 @@
 import ./model { all_counts, in_order, random_faults, random_job }
 import ./run
+import ./windows { Windowing }
 
 test "a run under chaos publishes the model's counts" (seed: u32) {
   var rng = random.new(seed)
@@ -10,4 +11,18 @@ test "a run under chaos publishes the model's counts" (seed: u32) {
 
   outcome = run.disturbed(job, chosen, random_faults(edit rng), seed)
   expect in_order(outcome.published) == all_counts(job)
+}
+
+test "chaos crashes every kind of node, and resizes to at most 4 more workers" {
+  windowing = Windowing { width: 1, lateness: 0 }
+  job = Job { inputs: [[], []], windowing, workers: 2, checkpoint_interval: 1 }
+  var expected = Set.of<Action>([:crash(:coordinator), :crash(:publisher)])
+  for index in 0..2 { expected.add(:crash(:source(index))) }
+  for index in 0..6 {
+    expected.extend([:crash(:worker(index)), :resize(index + 1)])
+  }
+
+  chosen = disturbances(job, 2000, 5, 1)
+  expect Set.of(chosen.map(disturbance => disturbance.action)) == expected
+  expect Set.of(chosen.map(disturbance => disturbance.at)) == Set.of<Tick>([0, 1, 2, 3, 4])
 }

@@ -134,3 +134,20 @@ test "a job with no sources, or with empty ones, publishes nothing" {
   cluster.finish_checked((edit _) => {})
   expect cluster.publisher.published == []
 }
+
+test "a node that has crashed misses its packets for 10 ticks" {
+  job = small_job()
+  var cluster = Cluster(job, Faults {}, 1)
+  while cluster.coordinator.results.pending.is_empty() { _ = cluster.tick() }
+
+  // The first results are on their way, and are sent again every other tick.
+  cluster.crash(:publisher)
+  for _ in 0..10 {
+    expect not cluster.is_running(:publisher)
+    _ = cluster.tick()
+    expect cluster.publisher.published == []
+  }
+
+  _ = cluster.tick()
+  expect cluster.publisher.published != []
+}

@@ -68,3 +68,17 @@ test "a new epoch's events wait for its saved windows" {
   part = Part { open: [Tally { window, count: 6 }], closed: [] }
   expect sent_to(machine.flush(2, 5), :coordinator) == [:worker_saved(1, part)]
 }
+
+test "in a tick, a source reads 8 events and a worker counts 4" {
+  var source = Machine(:source(0))
+  source.hear(:coordinator, 1, [:start_reading(Position {}, 1)])
+  source.work(0, List.filled(20, Event { customer: 0, time: 3 }), tens)
+  sent = sent_to(source.flush(0, 5), :worker(0))
+  expect sent.size == 8
+
+  var worker = Machine(:worker(0))
+  worker.hear(:coordinator, 1, [:start_counting([0], [])])
+  worker.hear(:source(0), 1, sent)
+  worker.work(0, [], tens)
+  expect worker.task is :counting(counts) and counts.open.get(window) == 4
+}
