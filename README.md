@@ -73,31 +73,66 @@ The nodes share nothing but packets (src/protocol.stet). src/cluster.stet runs t
 simulated network, and their disks are just the fields that a crash leaves alone.
 
 ## What's proved
-The proofs are about each node's rules, for the calls that return.
+**The whole pipeline.** These are proved of the code that runs, for any events, any numbers of
+sources and workers, any crashes and resizes, and any loss, repeating or reordering of packets.
+- A run that ends has published one result for each window that has accepted events, and no others.
+  Its count has each of those events once. So it has the same results as an undisturbed run.
+- At every tick before that, no window has been published twice or with a wrong count, and nothing
+  that was published has been taken back.
+- A result is published only after a complete checkpoint has released it, in which every source had
+  declared that it was past the window's end.
+- Every checkpoint counts each accepted event before its positions once, in a window that's either
+  open or released.
+
+"Accepted" is defined from the input alone, in src/accepted.stet, and the results are held to it by
+`is_exactly_once` in src/exactly_once.stet. Those two are what a reader has to agree with.
+
+**Each node.**
 - A source accepts each event that it reads unless it has declared that it's past that window, and
-  it never takes a declaration back.
+  it never takes a declaration back. It sends each accepted event to its customer's owner, once. Its
+  markers cut every worker's stream at the position that it saves.
 - A worker closes a window only when every source has declared that it's past its end, and doesn't
-  close it again before it's restarted. Each event that it counts is in its window's count once,
-  through closing, saving and restoring. It saves when the last marker comes.
-- The coordinator recovers only from its latest checkpoint. It replaces that only with one that has
-  a part for every worker and a position for every source, and releases results only then.
+  close it again before it's restarted. It saves when the last marker comes, and its part has just
+  what came before the markers.
+- The coordinator puts each report in its own node's place. It recovers only from its latest
+  checkpoint, and replaces that only with one that has a part for every worker and a position for
+  every source.
 - Recovery sends a source nothing but its saved position. It deals each open window's whole count
   to the one worker that owns its customer.
-- A link delivers its messages in order and at most once, and keeps those that haven't arrived,
-  however packets are lost, repeated or reordered. A node ignores the messages of earlier epochs.
-- Given batches of the released results, the publisher publishes each once, however they overlap.
-- The comparison finds every result that the two runs didn't publish equally often.
+- In the current epoch a node reads only what its peers sent it, in order and at most once. A link
+  keeps the messages that haven't arrived, and a node ignores those of earlier epochs.
+- A source or a worker that crashes, or that a resize drops, loses its task and its links. A
+  coordinator that crashes loses its links and its unfinished checkpoint.
+
+**The verdict.** It compares the undisturbed run's results with those of the run that follows it,
+and finds every result that the two didn't publish equally often. `run` exits with 0 only if it
+found none, and with 1 if it found some and could print them.
+
+**Where the proofs stop.** They don't say that a run ends, or that it never panics. They begin with
+the events as they've been parsed, and end with the list of results before it's printed. They take
+the simulation's word for what a crash spares: the fields that stand for a disk.
+
+To follow the proof, read src/promises.stet for what a source and a worker promise, then
+src/delivery.stet for how messages get across, and src/exactly_once.stet for why that's enough. The
+claims on `Cluster` tie them to every tick. The `ProofOnly` fields record what each node has sent
+and read, and hold nothing in the built program.
 
 ## What's checked at run time
-A worker panics if it's given an event that breaks its source's declaration, or anything from a
-source whose marker is waiting. So does a node that's sent a message out of place.
+The proofs rely on these checks, so a run that failed one would panic rather than publish a wrong
+result. No test has made a run fail one.
+- A worker isn't given an event or a watermark that breaks its source's declaration, anything from
+  a source whose marker is waiting, or a saved window that should have closed.
+- A node isn't sent a message out of place, and saves only once for each checkpoint.
+- A batch leaves no gap in its link, and only what was sent is acknowledged.
+- No result has a count of 0.
 
 ## What's only tested
-That these rules add up to the whole: every run ends, and publishes each window's count once, with
-each accepted event in it once, as an undisturbed run does. That includes routing events, sending
-markers and watermarks, restarting every node, and passing each message on to the right rule or the
-right place in a checkpoint. Reading the input and printing the report are only tested too.
+- That every run ends, without a panic, and that a crash leads to a recovery.
+- Reading the input, and passing the options and the disturbances on to the run.
+- The report: its words, the count of late events, and the timeline's numbers. Of those, only the
+  checkpoint and the offsets that a recovery goes back to are proved, up to where they're printed.
+- That the network is as faulty as was asked, what `--chaos` chooses, and how long things take.
 
-The tests compare the pipeline with a plain model at every checkpoint. They crash each node, and
-resize, at every tick of a small job, and run random jobs with random faults. test/large.sh checks a
-million events against awk.
+The tests also compare the pipeline with a plain model at every checkpoint. They crash each node,
+and resize, at every tick of a small job, counting the recoveries, and run random jobs with random
+faults. test/large.sh checks a million events against awk.
