@@ -154,9 +154,6 @@ proof fn part_is_right(
 
   next = with_message(intake, source, message)
   intake_stays(intake, source, message, parts.size)
-  prove every stream in next.streams {
-    markers(stream) == parts.size + 1 and cut(stream, parts.size + 1) == stream
-  }
 
   prove next.up_to(parts.size + 1) == next
   prove is_in_step(worker, next, parts.size + 1)
