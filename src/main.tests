@@ -146,3 +146,12 @@ test "every option reaches the run that's reported" with scenarios {
     expect run_command("run {options}", input: made) == CommandResult { exit_code: 0, stdout }
   })
 }
+
+test "a crash that couldn't happen is reported without the timeline too" with scenarios {
+  with_tool(() => {
+    result = run_command("run events -q --crash 1=worker-2 --resize 5=3")
+    expect result.exit_code == 0
+    expect result.stdout.lines()[3..]
+      == ["worker-2 wasn't running for its crash at tick 1", "The published results are the same."]
+  })
+}
