@@ -1,4 +1,5 @@
 // These tests run the real main on a simulated machine.
+import random
 import server/scenarios { CommandResult, run_command, start_command }
 
 // The last line is late, since web had already passed 60 by more than the lateness.
@@ -153,5 +154,30 @@ test "a crash that couldn't happen is reported without the timeline too" with sc
     expect result.exit_code == 0
     expect result.stdout.lines()[3..]
       == ["worker-2 wasn't running for its crash at tick 1", "The published results are the same."]
+  })
+}
+
+test "each disturbance either happens, or is reported even with --quiet" (seed: u32)
+    with scenarios {
+  with_tool(() => {
+    var rng = random.new(seed)
+    var options = "--workers 3", ticks = List<Int>()
+    for step in 1..=6 {
+      tick = step * step + rng.below(3)
+      ticks.push(tick)
+      options.add(match rng.below(4) {
+        0 => " --resize {tick}={rng.between(1, 3)}"
+        1 => " --crash {tick}=publisher"
+        else => " --crash {tick}=worker-{rng.below(3)}"
+      })
+    }
+
+    timeline = run_command("run events {options}").stdout
+    quiet = run_command("run events -q {options}").stdout
+    for tick in ticks {
+      happened =
+        timeline.contains(" {tick}  ! crash of") or timeline.contains(" {tick}  ! resize to")
+      expect happened != quiet.contains(" at tick {tick}\n")
+    }
   })
 }
