@@ -37,6 +37,7 @@
   ignores the order of publication.
 - At one tick, the resizes that were asked for come before the crashes.
 - A crash of a node that the run never has is refused. One of a node that isn't running at that tick,
-  or any disturbance after the run has ended, is reported and doesn't change the exit code.
+  or any disturbance after the run has ended, is reported, even with `--quiet`, and doesn't change
+  the exit code.
 - `--chaos` spreads its disturbances over the length of the undisturbed run, and resizes to at most
   4 more workers than the run started with.

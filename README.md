@@ -45,6 +45,7 @@ Your own events go in a file or on standard input, as lines of `SOURCE CUSTOMER 
     undisturbed: 2 results counting 3 events (1 late), in 8 ticks
     disturbed:   2 results counting 3 events (1 late), in 32 ticks
     network:     65 packets sent, 0 lost, 0 repeated
+    coordinator wasn't running for its crash at tick 7
     The published results are the same.
 
 `--chaos N` adds N crashes and resizes at random, and `run --help` lists the other options. The

@@ -57,6 +57,14 @@ pub fn summary(undisturbed: Outcome, disturbed: Outcome) -> Text {
   var text = "undisturbed: {totals(undisturbed)}\ndisturbed:   {totals(disturbed)}\n"
   text.add("network:     {traffic.sent.with_noun("packet")} sent, ")
   text.add("{traffic.lost.with_commas()} lost, {traffic.repeated.with_commas()} repeated\n")
+
+  // The timeline may be left out, and a disturbance that didn't happen mustn't pass for a recovery.
+  for (tick, happening) in disturbed.timeline {
+    if happening is :not_running(node) {
+      text.add("{node} wasn't running for its crash at tick {tick}\n")
+    }
+  }
+
   for disturbance in disturbed.unreached {
     action = describe_action(disturbance.action)
     text.add("the run ended before the {action} at tick {disturbance.at}\n")
