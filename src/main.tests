@@ -181,3 +181,10 @@ test "each disturbance either happens, or is reported even with --quiet" (seed: 
     }
   })
 }
+
+test "chaos crashes one of the workers that --resize has left" with scenarios {
+  with_tool(() => {
+    output = run_command("run --workers 8 --resize 0=1 --chaos 4 --seed 2", input: many_events())
+    expect output.stdout.contains("tick  13  ! crash of worker-0\n")
+  })
+}
