@@ -188,3 +188,46 @@ test "chaos crashes one of the workers that --resize has left" with scenarios {
     expect output.stdout.contains("tick  13  ! crash of worker-0\n")
   })
 }
+
+// The workers that a timeline tries to crash, each with how many workers there were then.
+fn crashed_workers(timeline: Str) -> List<(Size, Int)> {
+  var workers = 0, crashed = List<(Size, Int)>()
+  for line in timeline.lines() {
+    match line.words().list() {
+      ["tick", _, "start", _, _, _, "with", count, _]
+        | ["tick", _, "!", "resize", "to", count, _] =>
+          workers = count.to_int() else panic("it's a number")
+      ["tick", _, "!", "crash", "of", name] | ["tick", _, "!", name, "can't", ..] => if Node.read(
+        name
+      ) is some(:worker(index)) {
+        crashed.push((index, workers))
+      }
+      else => {}
+    }
+  }
+
+  crashed
+}
+
+test "chaos chooses only among the workers of the moment" (seed: u32) with scenarios {
+  with_tool(() => {
+    var rng = random.new(seed)
+    var options = "--resize 0={rng.between(1, 9)} --workers {rng.between(1, 9)}"
+    for _ in 0..rng.below(4) { options.add(" --resize {rng.below(8)}={rng.between(1, 9)}") }
+
+    timeline = run_command("run events {options} --chaos 12 --seed {seed}").stdout
+    expect crashed_workers(timeline).all(((index, workers)) => index < workers)
+  })
+}
+
+test "chaos may crash any worker that --resize has added" with scenarios {
+  with_tool(() => {
+    var crashed = Set<Size>()
+    for seed in 0..60 {
+      timeline = run_command("run events --workers 1 --resize 0=4 --chaos 1 --seed {seed}").stdout
+      for (index, _) in crashed_workers(timeline) { crashed.add(index) }
+    }
+
+    expect crashed == Set.of<Size>([0, 1, 2, 3])
+  })
+}
