@@ -40,4 +40,5 @@
   or any disturbance after the run has ended, is reported, even with `--quiet`, and doesn't change
   the exit code.
 - `--chaos` spreads its disturbances over the length of the undisturbed run, and resizes to at most
-  4 more workers than the run started with.
+  4 more workers than the run started with. It crashes only workers that there are at that tick,
+  but may choose a node that's already down.

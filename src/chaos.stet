@@ -4,15 +4,28 @@ import ./cluster { Job }
 import ./link { Tick }
 import ./run { Action, Disturbance }
 
-// Spreads `count` disturbances over the first `ticks` ticks.
-pub fn disturbances(job: Job, count: Size, ticks: Tick, seed: Int) -> List<Disturbance> {
+// Spreads `count` disturbances over the first `ticks` ticks. At one tick they follow those that
+// were `asked` for, whose resizes change which workers there are to crash.
+pub fn disturbances(
+  job: Job,
+  asked: [Disturbance],
+  count: Size,
+  ticks: Tick,
+  seed: Int,
+) -> List<Disturbance> {
   // A job with no sources ends before its first tick.
   if ticks == 0 { return [] }
 
   // The network has the same seed, and this keeps their choices apart.
   var rng = random.stream(seed, 1)
   var workers = job.workers, chosen = List<Disturbance>()
+  var upcoming = Deque.of(asked.sorted_by(disturbance => disturbance.at))
   for at in List.filled_by(count, _ => rng.below(ticks)).sorted() {
+    while upcoming.first() is some(next) and next.at <= at {
+      if next.action is :resize(resized) { workers = resized }
+      upcoming.pop_front()
+    }
+
     action: Action = match rng.below(8) {
       0 => :crash(:coordinator)
       1 => :crash(:publisher)

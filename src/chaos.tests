@@ -6,7 +6,7 @@ test "a run under chaos publishes the model's counts" (seed: u32) {
   var rng = random.new(seed)
   job = random_job(edit rng)
   ticks = run.undisturbed(job).ticks
-  chosen = disturbances(job, 10, ticks, seed)
+  chosen = disturbances(job, [], 10, ticks, seed)
   expect chosen.size == 10 and chosen.all(disturbance => disturbance.at < ticks)
 
   outcome = run.disturbed(job, chosen, random_faults(edit rng), seed)
@@ -22,7 +22,7 @@ test "chaos crashes every kind of node, and resizes to at most 4 more workers" {
     expected.extend([:crash(:worker(index)), :resize(index + 1)])
   }
 
-  chosen = disturbances(job, 2000, 5, 1)
+  chosen = disturbances(job, [], 2000, 5, 1)
   expect Set.of(chosen.map(disturbance => disturbance.action)) == expected
   expect Set.of(chosen.map(disturbance => disturbance.at)) == Set.of<Tick>([0, 1, 2, 3, 4])
 }

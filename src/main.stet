@@ -106,8 +106,8 @@ fn run_and_compare(input: Input, options: RunOptions) -> Bool {
   faults = Faults { max_delay: options.max_delay, loss: options.loss, repeats: options.repeats }
 
   expected = run.undisturbed(job)
-  disturbances =
-    options.disturbances() + chaos.disturbances(job, options.chaos, expected.ticks, options.seed)
+  asked = options.disturbances()
+  disturbances = asked + chaos.disturbances(job, asked, options.chaos, expected.ticks, options.seed)
   actual = run.disturbed(job, disturbances, faults, options.seed)
   differences = compare.differences(expected.published, actual.published)
 

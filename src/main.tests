@@ -138,7 +138,7 @@ test "every option reaches the run that's reported" with scenarios {
       Disturbance { at: 90, action: :crash(:worker(4)) },
     ]
     faults = Faults { max_delay: 4, loss: 11, repeats: 23 }
-    rough = run.disturbed(job, asked + chaos.disturbances(job, 2, calm.ticks, 9), faults, 9)
+    rough = run.disturbed(job, asked + chaos.disturbances(job, asked, 2, calm.ticks, 9), faults, 9)
 
     options = "--window 25 --lateness 6 --workers 3 --checkpoint-every 7 --crash 90=worker-4"
       + " --resize 90=5 --chaos 2 --max-delay 4 --loss 11 --repeats 23 --seed 9"
