@@ -231,3 +231,12 @@ test "chaos may crash any worker that --resize has added" with scenarios {
     expect crashed == Set.of<Size>([0, 1, 2, 3])
   })
 }
+
+test "a worker that chaos adds can be crashed" with scenarios {
+  with_tool(() => {
+    result = run_command("run --chaos 5 --seed 10 --crash 150=worker-3", input: many_events())
+    expect result.exit_code == 0
+    expect result.stdout.contains("tick 119  ! resize to 4 workers\n")
+    expect result.stdout.contains("tick 150  ! crash of worker-3\n")
+  })
+}
