@@ -240,3 +240,29 @@ test "a worker that chaos adds can be crashed" with scenarios {
     expect result.stdout.contains("tick 150  ! crash of worker-3\n")
   })
 }
+
+// The most workers that a report's start and resizes call for.
+fn most_workers(output: Str) -> Int {
+  words = output.words().list()
+  var most = 0
+  for index, word in words {
+    if word is "worker" | "workers" and words[index - 1].to_int() is some(count) {
+      most = max(most, count)
+    }
+  }
+
+  most
+}
+
+test "--crash takes just the workers that the run is given" (seed: u32) with scenarios {
+  with_tool(() => {
+    var rng = random.new(seed)
+    var command = "run events --workers {rng.between(1, 4)} --chaos {rng.below(9)} --seed {seed}"
+    for _ in 0..rng.below(3) { command.add(" --resize {rng.below(40)}={rng.between(1, 6)}") }
+
+    most = most_workers(run_command(command).stdout)
+    expect run_command("{command} --crash 5=worker-{most - 1}").exit_code == 0
+    expect run_command("{command} --crash 5=worker-{most}")
+      == refusal("--crash names worker-{most}, which this run doesn't have")
+  })
+}
