@@ -36,9 +36,10 @@
 - The undisturbed run has the starting number of workers and a perfect network. The comparison
   ignores the order of publication.
 - At one tick, the resizes that were asked for come before the crashes.
-- A crash of a node that the run never has is refused. One of a node that isn't running at that tick,
-  or any disturbance after the run has ended, is reported, even with `--quiet`, and doesn't change
-  the exit code.
+- A crash is refused if the input has no such source, or if neither `--workers` nor any resize gives
+  the run that worker. The resizes that `--chaos` chooses count too. A crash of a node that isn't
+  running at that tick, or any disturbance after the run has ended, is reported, even with
+  `--quiet`, and doesn't change the exit code.
 - `--chaos` spreads its disturbances over the length of the undisturbed run, and resizes to at most
   4 more workers than the run started with. It crashes only workers that there are at that tick,
   but may choose a node that's already down.

@@ -53,19 +53,25 @@ RunOptions is cli.Cli {
   quiet as "-q --quiet"
 }
 
-// A crash of a node that the run never has is a mistake, which mustn't pass for a clean recovery.
-fn RunOptions.unknown_node(self, sources: Size) -> Node? {
-  for (_, node) in @crash {
-    exists = match node {
-      :coordinator | :publisher => true
-      :source(index) => index < sources
-      :worker(index) => index < @workers or @resize.any(((_, workers)) => index < workers)
-    }
+type UnknownNode { node: Node }
 
-    if not exists { return node }
+// A crash of a node that the run never has is a mistake, which mustn't pass for a clean recovery.
+fn check_nodes(job: Job, disturbances: [Disturbance]) {
+  var most_workers = job.workers
+  for disturbance in disturbances {
+    if disturbance.action is :resize(workers) { most_workers = max(most_workers, workers) }
   }
 
-  none
+  for disturbance in disturbances {
+    :crash(node) = disturbance.action else continue
+    exists = match node {
+      :coordinator | :publisher => true
+      :source(index) => index < job.inputs.size
+      :worker(index) => index < most_workers
+    }
+
+    if not exists { fail UnknownNode { node } }
+  }
 }
 
 fn RunOptions.disturbances(self) -> List<Disturbance> {
@@ -108,6 +114,7 @@ fn run_and_compare(input: Input, options: RunOptions) -> Bool {
   expected = run.undisturbed(job)
   asked = options.disturbances()
   disturbances = asked + chaos.disturbances(job, asked, options.chaos, expected.ticks, options.seed)
+  check_nodes(job, disturbances)
   actual = run.disturbed(job, disturbances, faults, options.seed)
   differences = compare.differences(expected.published, actual.published)
 
@@ -136,11 +143,14 @@ fn run_file(file: cli.File?, options: RunOptions) -> u8 {
     }
   }
 
-  if options.unknown_node(input.events.size) is some(node) {
-    return io.report(2, "restream: --crash names {node}, which this run doesn't have")
+  are_same = run_and_compare(input, options) catch e {
+    return match e {
+      UnknownNode(unknown) =>
+        io.report(2, "restream: --crash names {unknown.node}, which this run doesn't have")
+      io.Error(error) => report_lost_output(error)
+    }
   }
 
-  are_same = run_and_compare(input, options) catch e { return report_lost_output(e) }
   if are_same { 0 } else { 1 }
 }
 

@@ -257,10 +257,11 @@ fn most_workers(output: Str) -> Int {
 test "--crash takes just the workers that the run is given" (seed: u32) with scenarios {
   with_tool(() => {
     var rng = random.new(seed)
-    var command = "run events --workers {rng.between(1, 4)} --chaos {rng.below(9)} --seed {seed}"
+    workers = rng.between(1, 4)
+    var command = "run events --workers {workers} --chaos {rng.below(9)} --seed {seed}"
     for _ in 0..rng.below(3) { command.add(" --resize {rng.below(40)}={rng.between(1, 6)}") }
 
-    most = most_workers(run_command(command).stdout)
+    most = max(workers, most_workers(run_command(command).stdout))
     expect run_command("{command} --crash 5=worker-{most - 1}").exit_code == 0
     expect run_command("{command} --crash 5=worker-{most}")
       == refusal("--crash names worker-{most}, which this run doesn't have")
