@@ -22,3 +22,8 @@ test "a bad line is refused" {
   var input = Input()
   expect input.add_line([0xff]) fails :not_utf8
 }
+
+test "a comment in Latin-1 is skipped" {
+  var input = Input()
+  expect input.add_line(concat(["# caf", [0xe9]])) succeeds
+}
