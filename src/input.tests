@@ -27,3 +27,9 @@ test "a comment in Latin-1 is skipped" {
   var input = Input()
   expect input.add_line(concat(["# caf", [0xe9]])) succeeds
 }
+
+test "a comment is skipped whatever is in it" (indent: Bool, remark: List<u8>) {
+  var input = Input()
+  input.add_line(concat([if indent { " \t#" } else { "#" }, remark]))
+  expect input == Input()
+}
