@@ -21,8 +21,10 @@ pub fn Input.source_names(self) -> List<Text> { @sources.keys() }
 pub fn Input.customer_names(self) -> List<Text> { @customers.keys() }
 
 pub fn Input.add_line(edit self, line: [u8]) {
+  if line.trim_start().starts_with("#") { return }
+
   text = line.utf8() else fail Problem.not_utf8
-  if text.is_blank() or text.trim_start().starts_with("#") { return }
+  if text.is_blank() { return }
 
   [source_name, customer_name, digits] = text.words().list() else fail Problem.wrong_shape
   number = digits.to_int() else fail Problem.bad_time
