@@ -40,3 +40,11 @@ test "a verdict lists each difference" {
   expect verdict(Map.of_pairs([(first, -1), (Tally { ..first, count: 4 }, 1)]), legend)
     == "The published results DIFFER.\nmissing: ada 0..60 3\nextra: ada 0..60 4\n"
 }
+
+fn listing_for(customer: Str) -> Text {
+  results([first], Legend { customers: [customer], width: 60 })
+}
+
+test "names that differ only in a direction mark are told apart" {
+  expect listing_for("ada\u{200e}") != listing_for("ada\u{200f}")
+}
