@@ -48,3 +48,22 @@ fn listing_for(customer: Str) -> Text {
 test "names that differ only in a direction mark are told apart" {
   expect listing_for("ada\u{200e}") != listing_for("ada\u{200f}")
 }
+
+test "each name is shown in a way of its own, with nothing unsafe in it" {
+  // These can spell a control character, its replacement, or what an escape for it might be.
+  pieces = ["", "\u{1b}", "\u{1}", "\u{200f}", "\u{fffd}", `\`, `u{`, "1b}", "x1b"]
+  var names = Set<Text>()
+  for first_piece in pieces {
+    for second_piece in pieces {
+      for third_piece in pieces { names.add("{first_piece}{second_piece}{third_piece}") }
+    }
+  }
+
+  for shown in [
+    names.map(name => listing_for(name)),
+    names.map(name => timeline(outcome, [name])),
+  ] {
+    expect Set.of(shown).size == names.size
+    expect shown.all(text => text.chars.all(char => char == '\n' or not char.is_unsafe_to_print()))
+  }
+}
