@@ -28,6 +28,8 @@
 - Times are whole numbers from 0 to 4e18. Numbers of workers and lengths in ticks fit in 32 bits.
   `--loss` and `--repeats` go up to 99. Nothing else is limited, except by memory.
 - Blank lines, and lines that start with `#`, are skipped. Any other bad line stops the command.
+- A control character or a direction mark in a name is printed as an escape, such as `\u{1b}`, and
+  no two names are printed alike.
 - Sources are numbered from 0 in the order that they first appear, and workers from 0.
 - Ticks are the simulation's clock, and have nothing to do with the events' times. In a tick a source
   reads up to 8 events and a worker counts up to 4. A node that crashes is back after 10 ticks.

@@ -1,5 +1,4 @@
 // Puts a run into words.
-import printf
 import ./run { Action, Happening, Outcome }
 import ./windows { Tally, Width }
 
@@ -7,15 +6,28 @@ import ./windows { Tally, Width }
 pub data Legend { customers: List<Text>, width: Width }
 
 fn Legend.describe(self, tally: Tally) -> Text {
-  name = printf.replace_control_chars(@customers[tally.window.customer])
+  name = escaped(@customers[tally.window.customer])
   "{name} {tally.window.end - @width}..{tally.window.end} {tally.count}"
+}
+
+// A name mustn't control the terminal, or pass for another name. So if it has what looks like an
+// escape, that backslash is escaped too.
+fn escaped(name: Str) -> Text {
+  var text = ""
+  for char in name.replace(`\u{`, `\u{5c}u{`).chars {
+    if char.is_unsafe_to_print() {
+      text.add("\\u\{{Int(char).hex(1)}}")
+    } else {
+      text.push_char(char)
+    }
+  }
+
+  text
 }
 
 pub fn timeline(outcome: Outcome, sources: [Text]) -> Text {
   var text = ""
-  for index, name in sources {
-    text.add("source-{index} reads {printf.replace_control_chars(name)}\n")
-  }
+  for index, name in sources { text.add("source-{index} reads {escaped(name)}\n") }
 
   digits = "{outcome.ticks}".size
   for (tick, happening) in outcome.timeline {

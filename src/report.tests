@@ -33,7 +33,7 @@ expect summary(outcome, outcome).lines()[1..] == [
 ]
 
 test "results are sorted, and a name can't control the terminal" {
-  expect results(outcome.published, legend) == "ada 0..60 3\nb\u{fffd}o 60..120 1\n"
+  expect results(outcome.published, legend) == "ada 0..60 3\nb\\u\{1b}o 60..120 1\n"
 }
 
 test "a verdict lists each difference" {
@@ -67,3 +67,5 @@ test "each name is shown in a way of its own, with nothing unsafe in it" {
     expect shown.all(text => text.chars.all(char => char == '\n' or not char.is_unsafe_to_print()))
   }
 }
+
+expect listing_for(`sales\zoë`) == "sales\\zoë 0..60 3\n"
