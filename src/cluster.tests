@@ -151,3 +151,18 @@ test "a node that has crashed misses its packets for 10 ticks" {
   _ = cluster.tick()
   expect cluster.publisher.published != []
 }
+
+test "a resize outlasts a crash that comes before the next checkpoint" {
+  job = small_job()
+  node: Node = each(:coordinator, :source(0), :worker(1))
+  var cluster = Cluster(job, Faults {}, 1), is_resized = false
+  cluster.finish_checked((edit running) => {
+    if running.coordinator.latest.number == 1 and not is_resized {
+      running.resize(5)
+      running.crash(node)
+      is_resized = true
+    }
+  })
+
+  expect cluster.coordinator.latest.parts == 5
+}

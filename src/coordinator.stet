@@ -59,6 +59,9 @@ pub type Coordinator {
     }
   }
 
+  // A resize lasts until the next one, whatever crashes.
+  claim every pub method except [resize] { @workers == old @workers }
+
   claim every pub method except [receive, work] { @mailbox.follows(old @mailbox) }
   claim every pub method except [receive] { @results.acknowledged == old @results.acknowledged }
 
