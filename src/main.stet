@@ -166,6 +166,7 @@ fn print_events(options: GenerateOptions) -> u8 {
 fn report_lost_output(error: io.Error) -> u8 { io.report(3, "restream: output was lost: {error}") }
 
 fn main() -> u8 {
+  claim after cli.read<Command> returned :run(_, _) { run_file returned _ }
   claim every run_file returned code { result == code }
 
   command = cli.read<Command>("restream") catch e { return cli.report(e) }
