@@ -8,6 +8,16 @@
   latest complete one, and the work since then is done again.
 - **What may fail?** Here any node may crash, but it comes back, and its disk survives. The network
   loses, repeats and reorders packets, but doesn't damage them.
+- **Must it be quick with hundreds of sources?** Here the time grows with the events times the
+  sources: 32,000 lines, each from a source of its own, take about 20 s. To avoid that, the
+  simulation would wake only the nodes and links that have work, and a blocked source would resend
+  less often, which would change the ticks and the packets that a seed gives.
+- **Must it be quick when many windows stay open?** Here each checkpoint copies them all, so twice
+  the input can take four times as long: 800,000 events with 400,000 windows take about 6 s, or 1 s
+  with `--checkpoint-every 2000`. The alternative is to save only the windows that have changed.
+- **Should the options have practical limits?** Here they don't. `--max-delay 4294967295` would run
+  for hours, and `--resize 5=4294967295` or `--chaos 444444444` takes gigabytes of memory within
+  seconds. The alternative is to refuse numbers above limits that the owner chooses.
 
 ## Rules that must always hold
 1. Each window's count is published once.
@@ -33,8 +43,10 @@
 - Sources are numbered from 0 in the order that they first appear, and workers from 0.
 - Ticks are the simulation's clock, and have nothing to do with the events' times. In a tick a source
   reads up to 8 events and a worker counts up to 4. A node that crashes is back after 10 ticks.
-- A crash of any node but the publisher sends the whole pipeline back to the latest checkpoint. So
-  does a resize, even to the same number of workers.
+- A crash of any node but the publisher sends the whole pipeline back to the latest checkpoint, once
+  that node is back. It doesn't if the node hadn't yet heard of the pipeline's latest start, and so
+  lost nothing, or if the run ends first.
+- A resize goes back to the latest checkpoint too, even if it's to the same number of workers.
 - The undisturbed run has the starting number of workers and a perfect network. The comparison
   ignores the order of publication.
 - At one tick, the resizes that were asked for come before the crashes.

@@ -50,10 +50,15 @@ Your own events go in a file or on standard input, as lines of `SOURCE CUSTOMER 
 
 `--chaos N` adds N crashes and resizes at random, and `run --help` lists the other options. The
 same `--seed` gives the same run. `run` exits with 0 if the results are the same, 1 if they differ,
-2 for wrong input or a wrong option, and 3 if its output was lost.
+2 for wrong input or a wrong option, 3 if its output was lost, and 102 if it's refused memory.
 
-A million events take about a second. Each checkpoint copies every open window, so if hundreds of
-thousands stay open, raise `--checkpoint-every`.
+A million events from a few sources take about a second. These make a run much slower, or larger:
+- **Many open windows.** Each checkpoint copies them all, so if hundreds of thousands stay open, as
+  when one source's times run far ahead of another's, raise `--checkpoint-every`.
+- **Many sources.** Every tick visits each of them, so the time grows with the events times the
+  sources. 300,000 events from 300 sources take about 10 seconds.
+- **Slow packets.** Every tick is simulated, even an idle one, so the time grows with `--max-delay`.
+- **Millions of workers or disturbances.** Nothing stops them from using up the machine's memory.
 
 ## How it works
 
@@ -100,8 +105,11 @@ sources and workers, any crashes and resizes, and any loss, repeating or reorder
   every source.
 - Recovery sends a source nothing but its saved position. It deals each open window's whole count
   to the one worker that owns its customer.
-- In the current epoch a node reads only what its peers sent it, in order and at most once. A link
-  keeps the messages that haven't arrived, and a node ignores those of earlier epochs.
+- Only a resize changes the coordinator's number of workers, so a crash doesn't undo one.
+- In the current epoch a node reads only what its peers sent it, in order and at most once, and it
+  ignores the messages of earlier epochs.
+- A link keeps the messages that haven't arrived, if each end is handed just what the other sent.
+  That the nodes pass on their acknowledgments faithfully is only tested.
 - A source or a worker that crashes, or that a resize drops, loses its task and its links. A
   coordinator that crashes loses its links and its unfinished checkpoint.
 
@@ -128,10 +136,11 @@ result. No test has made a run fail one.
 - No result has a count of 0.
 
 ## What's only tested
-- That every run ends, without a panic, and that a crash leads to a recovery.
+- That every run ends, without a panic, and that a crash leads to a recovery when it should.
+- That the customers are spread over all the workers.
 - Reading the input, and passing the options and the disturbances on to the run.
 - The report: its words, the count of late events, and the timeline's numbers. Of those, only the
-  checkpoint and the offsets that a recovery goes back to are proved, up to where they're printed.
+  checkpoint and the offsets in a recovery's entry are proved, and not that the entry is shown.
 - That the network is as faulty as was asked, what `--chaos` chooses, and how long things take.
 
 The tests also compare the pipeline with a plain model at every checkpoint. They crash each node,
