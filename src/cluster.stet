@@ -46,6 +46,9 @@ pub type Cluster {
   // Each node reads just what its peers sent it, in order and once each.
   claim mail_of(@coordinator, @sources, @workers, @network).is_in_order()
 
+  // Neither a crash nor a tick undoes a resize.
+  claim every pub method except [resize] { @coordinator.workers == old @coordinator.workers }
+
   // Each node that the coordinator counts on is there, and each source is true to its own input.
   claim @workers.size >= @coordinator.workers and are_true(@job, @sources)
 
