@@ -267,3 +267,61 @@ test "--crash takes just the workers that the run is given" (seed: u32) with sce
       == refusal("--crash names worker-{most}, which this run doesn't have")
   })
 }
+
+fn wrong_option(message: Str) -> CommandResult { refusal("{message} (see --help)") }
+
+const four_events = "web ada 5\napp ada 59\nweb bo 75\nweb bo 3\n"
+
+test "a number just above its limit is refused" with scenarios {
+  (options, message) = each(
+    ("--workers 1001", "--workers must be 1 to 1000"),
+    ("--resize 2=3 --resize 900000=1001", "--resize must be 1 to 1000"),
+    ("--chaos 100001", "--chaos must be 0 to 100000"),
+    ("--max-delay 1001", "--max-delay must be 1 to 1000"),
+  )
+
+  with_tool(
+    () => for input in [four_events, "not an event\n"] {
+      expect run_command("run -q {options}", input: input) == wrong_option(message)
+    }
+  )
+}
+
+test "every option can be at its limit" with scenarios {
+  with_tool(() => {
+    options = "--workers 1000 --resize 5=1000 --chaos 100000 --max-delay 1000"
+    stdout = """
+      undisturbed: 0 results counting 0 events (0 late), in 0 ticks
+      disturbed:   0 results counting 0 events (0 late), in 0 ticks
+      network:     0 packets sent, 0 lost, 0 repeated
+      the run ended before the resize to 1,000 workers at tick 5
+      The published results are the same.
+
+      """
+    expect run_command("run -q {options}", input: "") == CommandResult { exit_code: 0, stdout }
+  })
+}
+
+test "a run can have 1,000 workers" with scenarios {
+  with_tool(() => {
+    stdout = """
+      ada 0..60 2
+      bo 60..120 1
+
+      undisturbed: 2 results counting 3 events (1 late), in 8 ticks
+      disturbed:   2 results counting 3 events (1 late), in 18 ticks
+      network:     12,018 packets sent, 0 lost, 0 repeated
+      The published results are the same.
+
+      """
+    expect run_command("run -q --results --workers 1000", input: four_events)
+      == CommandResult { exit_code: 0, stdout }
+  })
+}
+
+test "chaos doesn't resize past 1,000 workers" with scenarios {
+  with_tool(() => {
+    result = run_command("run --workers 1000 --chaos 10000", input: many_events())
+    expect result.exit_code == 0 and most_workers(result.stdout.replace(",", "")) == 1000
+  })
+}
