@@ -4,12 +4,16 @@ import ./cluster { Job }
 import ./link { Tick }
 import ./run { Action, Disturbance }
 
+// All the disturbances are chosen before the run, and kept in memory. The owner chose this limit.
+pub const max_count = 100_000
+pub type Count = Int where 0 <= it <= max_count
+
 // Spreads `count` disturbances over the first `ticks` ticks. At one tick they follow those that
 // were `asked` for, whose resizes change which workers there are to crash.
 pub fn disturbances(
   job: Job,
   asked: [Disturbance],
-  count: Size,
+  count: Count,
   ticks: Tick,
   seed: Int,
 ) -> List<Disturbance> {

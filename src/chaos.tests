@@ -26,3 +26,14 @@ test "chaos crashes every kind of node, and resizes to at most 4 more workers" {
   expect Set.of(chosen.map(disturbance => disturbance.action)) == expected
   expect Set.of(chosen.map(disturbance => disturbance.at)) == Set.of<Tick>([0, 1, 2, 3, 4])
 }
+
+test "chaos resizes to as many as 4 more workers, or to 1,000 if that's fewer" {
+  (workers, most) = each((1, 5), (995, 999), (996, 1000), (997, 1000), (999, 1000), (1000, 1000))
+  windowing = Windowing { width: 1, lateness: 0 }
+  job = Job { inputs: [[]], windowing, workers, checkpoint_interval: 1 }
+  sizes = disturbances(job, [], 100_000, 5, 1).filter_map(disturbance => {
+    if disturbance.action is :resize(size) { size } else { none }
+  })
+
+  expect sizes.min() == 1 and sizes.max() == most
+}

@@ -1,6 +1,6 @@
 // Checkpoints: how one is put together, and how its open windows are dealt out again.
 import ./source { Position }
-import ./windows { Positive, Tally, Window, owner, total }
+import ./windows { Tally, Window, WorkerCount, owner, total }
 import ./worker { Part }
 
 // A complete checkpoint. Other modules can get one only from `initial` and `Draft.complete`, so
@@ -30,7 +30,7 @@ pub fn Checkpoint.initial(sources: Size) -> Checkpoint {
 pub fn Checkpoint.is_final(self) -> Bool { @positions.all(position => position.is_finished()) }
 
 // Returns each worker's share of the open windows.
-pub fn Checkpoint.deal(self, workers: Positive) -> List<List<Tally>> {
+pub fn Checkpoint.deal(self, workers: WorkerCount) -> List<List<Tally>> {
   claim result.size == workers
 
   // The worker that will get a customer's events gets all of its counts, and no other gets any.
@@ -49,7 +49,7 @@ pub fn Checkpoint.deal(self, workers: Positive) -> List<List<Tally>> {
 // A checkpoint whose parts are still coming in. It has a place for each source and each worker.
 pub data Draft { number: Size, positions: List<Position?>, parts: List<Part?> }
 
-pub fn Draft.new(number: Size, sources: Size, workers: Positive) -> Draft {
+pub fn Draft.new(number: Size, sources: Size, workers: WorkerCount) -> Draft {
   claim result.number == number
   claim result.positions.size == sources and result.parts.size == workers
   claim result.positions.all(slot => slot is none) and result.parts.all(slot => slot is none)

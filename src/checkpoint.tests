@@ -25,6 +25,6 @@ test "two workers' windows are dealt out to one, three or five" {
   expect dealt_customers(checkpoint, 5) == [[0], [1], [2], [3], []]
 }
 
-fn dealt_customers(checkpoint: Checkpoint, workers: Positive) -> List<List<Size>> {
+fn dealt_customers(checkpoint: Checkpoint, workers: WorkerCount) -> List<List<Size>> {
   checkpoint.deal(workers).map(share => share.map(tally => tally.window.customer))
 }

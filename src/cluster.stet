@@ -7,7 +7,7 @@ import ./machine { Machine }
 import ./network { Faults, Network }
 import ./protocol { Node, Packet }
 import ./publisher { Publisher }
-import ./windows { Event, Positive, Windowing }
+import ./windows { Event, Positive, Windowing, WorkerCount }
 
 // How many ticks a node that crashes takes to come back.
 pub const downtime = 10
@@ -15,7 +15,7 @@ pub const downtime = 10
 pub data Job {
   inputs: List<List<Event>>,  // one for each source
   windowing: Windowing,
-  workers: Positive,
+  workers: WorkerCount,
   checkpoint_interval: Positive,
 }
 
@@ -48,6 +48,9 @@ pub type Cluster {
 
   // Neither a crash nor a tick undoes a resize.
   claim every pub method except [resize] { @coordinator.workers == old @coordinator.workers }
+
+  // There are never more than 1,000 workers, even with those that are switched off.
+  claim @workers.size <= 1000
 
   // Each node that the coordinator counts on is there, and each source is true to its own input.
   claim @workers.size >= @coordinator.workers and are_true(@job, @sources)
@@ -118,7 +121,7 @@ pub fn Cluster.crash(edit self, node: Node) {
 
 // The number of workers is a setting on the coordinator's disk, so it can be changed even while
 // the coordinator is down.
-pub fn Cluster.resize(edit self, workers: Positive) {
+pub fn Cluster.resize(edit self, workers: WorkerCount) {
   claim @coordinator.workers == workers and @coordinator.attempt is none
   claim every index in workers..old @coordinator.workers { @workers[index].has_lost_memory() }
 

@@ -9,7 +9,7 @@ import ./mailbox { Mailbox }
 import ./protocol { Node, Packet, Payload }
 import ./source { Position }
 import ./streams { Streams }
-import ./windows { Positive, Tally, Window, owner, total }
+import ./windows { Positive, Tally, Window, WorkerCount, owner, total }
 import ./worker { Part }
 
 // What the coordinator keeps in memory about the current epoch.
@@ -18,7 +18,7 @@ pub data Attempt { draft: Draft? = none, checkpoint_at: Tick, unfinished_sources
 // All but `attempt` and the mailbox's links is on disk.
 pub type Coordinator {
   interval: Positive,  // ticks from one checkpoint's end to the next one's start
-  pub readonly workers: Positive,
+  pub readonly workers: WorkerCount,
   pub readonly latest: Checkpoint,
   pub readonly results: Outbox<Tally> = Outbox.new(),  // on their way to the publisher
   pub readonly attempt: Attempt? = none,               // none if the pipeline has to be started
@@ -67,7 +67,7 @@ pub type Coordinator {
 
 pub type Progress = started | checkpoint_begun | checkpoint_completed
 
-pub fn Coordinator.new(sources: Size, workers: Positive, interval: Positive) -> Coordinator {
+pub fn Coordinator.new(sources: Size, workers: WorkerCount, interval: Positive) -> Coordinator {
   latest = Checkpoint.initial(sources)
   Coordinator { interval, workers, base: proof_only(latest), latest }
 }
@@ -81,7 +81,7 @@ pub fn Coordinator.crash(edit self) {
   @attempt = none
 }
 
-pub fn Coordinator.resize(edit self, workers: Positive) {
+pub fn Coordinator.resize(edit self, workers: WorkerCount) {
   claim @workers == workers and @attempt is none
 
   @attempt = none
@@ -185,7 +185,7 @@ pub fn Coordinator.flush(edit self, now: Tick, timeout: Tick) -> List<Packet> {
 }
 
 // Begins a new epoch, in which the inputs and the windows both go back to the checkpoint.
-fn start_from(checkpoint: Checkpoint, workers: Positive, edit mailbox: Mailbox) {
+fn start_from(checkpoint: Checkpoint, workers: WorkerCount, edit mailbox: Mailbox) {
   claim mailbox.epoch == old mailbox.epoch + 1 and mailbox.has_moved_on_from(old mailbox)
   claim has_started(mailbox.sent, checkpoint, workers)
     and identical(mailbox.popped, Streams.empty())
@@ -221,7 +221,7 @@ fn start_from(checkpoint: Checkpoint, workers: Positive, edit mailbox: Mailbox) 
 }
 
 // Puts each node's report in that node's own place in the draft.
-fn read_reports(edit attempt: Attempt, edit mailbox: Mailbox, sources: Size, workers: Positive) {
+fn read_reports(edit attempt: Attempt, edit mailbox: Mailbox, sources: Size, workers: WorkerCount) {
   // A place is filled only by a report from its own node, and no report is lost or overwritten.
   spec before = Filing { draft: old attempt.draft, popped: old mailbox.popped }
   claim before.leads_to(attempt.draft, mailbox.popped)

@@ -1,7 +1,7 @@
 part of coordinator
 
 // Whether the first message to each node starts it from this checkpoint.
-pub spec fn has_started(sent: Streams, base: Checkpoint, workers: Positive) -> Bool {
+pub spec fn has_started(sent: Streams, base: Checkpoint, workers: WorkerCount) -> Bool {
   has_started_sources(sent, base, workers, base.positions.size)
     and has_started_workers(sent, base, workers, workers)
 }
@@ -9,7 +9,7 @@ pub spec fn has_started(sent: Streams, base: Checkpoint, workers: Positive) -> B
 spec fn has_started_sources(
   sent: Streams,
   base: Checkpoint,
-  workers: Positive,
+  workers: WorkerCount,
   count: Size,
 ) -> Bool {
   every source in 0..count {
@@ -22,7 +22,7 @@ spec fn has_started_sources(
 spec fn has_started_workers(
   sent: Streams,
   base: Checkpoint,
-  workers: Positive,
+  workers: WorkerCount,
   count: Size,
 ) -> Bool {
   every worker in 0..count {
@@ -32,7 +32,7 @@ spec fn has_started_workers(
   }
 }
 
-pub spec fn is_share(open: [Tally], worker: Int, base: Checkpoint, workers: Positive) -> Bool {
+pub spec fn is_share(open: [Tally], worker: Int, base: Checkpoint, workers: WorkerCount) -> Bool {
   every window: Window {
     total(open, window)
       == if worker == owner(window.customer, workers) { total(base.open, window) } else { 0 }
@@ -51,7 +51,7 @@ pub spec fn are_reported(positions: [Position], base: Checkpoint, popped: Stream
 }
 
 // The nth part that each worker reported.
-pub spec fn nth_parts(popped: Streams, workers: Positive, n: Int) -> [Part?] {
+pub spec fn nth_parts(popped: Streams, workers: WorkerCount, n: Int) -> [Part?] {
   range_list(0, workers).map(worker => saved_parts(popped.of(:worker(worker))).get(n - 1))
 }
 
@@ -84,7 +84,7 @@ spec fn holds_the_next(
   popped: Streams,
   completed: Int,
   sources: Size,
-  workers: Positive,
+  workers: WorkerCount,
 ) -> Bool {
   completed >= 0
     and (every source in 0..sources {

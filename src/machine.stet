@@ -9,14 +9,14 @@ import ./promises { Intake, Reading, is_part_between }
 import ./protocol { Message, Node, Packet, Payload }
 import ./source { Position }
 import ./streams { Streams }
-import ./windows { Event, Positive, Tally, Window, Windowing, mentions, owner, total }
+import ./windows { Event, Tally, Window, Windowing, WorkerCount, mentions, owner, total }
 import ./worker { Part, Worker, is_passed }
 
 // Events in a tick. A source can keep two workers busy, so adding workers shortens a run.
 const source_speed = 8
 const worker_speed = 4
 
-type Task = idle | reading(Position, workers: Positive) | counting(Worker)
+type Task = idle | reading(Position, workers: WorkerCount) | counting(Worker)
 
 pub type Machine { pub readonly mailbox: Mailbox, task: Task = :idle }
   // It does nothing in an epoch until it's started, and then does just as it was told.
@@ -108,7 +108,7 @@ pub fn Machine.flush(edit self, now: Tick, timeout: Tick) -> List<Packet> {
 fn read_events(
   edit position: Position,
   edit mailbox: Mailbox,
-  workers: Positive,
+  workers: WorkerCount,
   input: [Event],
   windowing: Windowing,
 ) {
@@ -146,7 +146,7 @@ fn read_events(
 
 // Cuts the stream at this position, if the coordinator has asked. A source that's backed up or
 // finished still does, since workers may be holding other sources back until its marker comes.
-fn send_markers(position: Position, edit mailbox: Mailbox, workers: Positive) {
+fn send_markers(position: Position, edit mailbox: Mailbox, workers: WorkerCount) {
   // Every worker's marker comes at the position that's saved, with nothing sent in between.
   claim if mailbox.popped.of(:coordinator) != (old mailbox.popped).of(:coordinator) {
     is_cut_at(old mailbox.sent, mailbox.sent, workers, position)
@@ -162,7 +162,7 @@ fn send_markers(position: Position, edit mailbox: Mailbox, workers: Positive) {
   mailbox.send(:coordinator, :source_saved(checkpoint, position))
 }
 
-fn broadcast(edit mailbox: Mailbox, workers: Positive, message: Message) {
+fn broadcast(edit mailbox: Mailbox, workers: WorkerCount, message: Message) {
   claim has_broadcast(old mailbox.sent, mailbox.sent, workers, message)
   claim mailbox.follows(old mailbox) and identical(mailbox.popped, old mailbox.popped)
 

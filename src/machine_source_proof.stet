@@ -50,7 +50,7 @@ spec fn has_broadcast(earlier: Streams, sent: Streams, workers: Int, message: Me
   }
 }
 
-spec fn has_no_new_cut(earlier: Streams, sent: Streams, workers: Positive) -> Bool {
+spec fn has_no_new_cut(earlier: Streams, sent: Streams, workers: WorkerCount) -> Bool {
   earlier.is_prefix_of(sent)
     and saved_positions(sent.of(:coordinator)) == saved_positions(earlier.of(:coordinator))
     and every worker in 0..workers {
@@ -59,7 +59,12 @@ spec fn has_no_new_cut(earlier: Streams, sent: Streams, workers: Positive) -> Bo
 }
 
 // Whether `sent` adds just a marker for each worker, and a report of this position.
-spec fn is_cut_at(earlier: Streams, sent: Streams, workers: Positive, position: Position) -> Bool {
+spec fn is_cut_at(
+  earlier: Streams,
+  sent: Streams,
+  workers: WorkerCount,
+  position: Position,
+) -> Bool {
   some(:source_saved(number, _)) = sent.of(:coordinator).last() else return false
   sent.of(:coordinator) == earlier.of(:coordinator) + [:source_saved(number, position)]
     and every worker in 0..workers {

@@ -325,3 +325,32 @@ test "chaos doesn't resize past 1,000 workers" with scenarios {
     expect result.exit_code == 0 and most_workers(result.stdout.replace(",", "")) == 1000
   })
 }
+
+// Each ends where its number goes. The run never reaches the resize.
+table Limit | option: Str        | low: Int | high: Int {
+  workers   | "--workers "       | 1        | 1000
+  resize    | "--resize 900000=" | 1        | 1000
+  chaos     | "--chaos "         | 0        | 100_000
+  max_delay | "--max-delay "     | 1        | 1000
+}
+
+fn Limit.refusal(self) -> CommandResult {
+  wrong_option("{@option.cut(' ').0} must be {@low} to {@high}")
+}
+
+test "a number is taken if it's within its limits, and else refused before the input is read" (
+  limit: Limit,
+  drawn: Int,
+) with scenarios {
+  (low, high) = (limit.low, limit.high)
+  with_tool(() => {
+    for number in [drawn, drawn.floor_mod(2 * high), low - 1, low, high, high + 1] {
+      command = "run {limit.option}{number}"
+      if low <= number <= high {
+        expect run_command(command, input: "").exit_code == 0
+      } else {
+        expect run_command(command, input: "not an event\n") == limit.refusal()
+      }
+    }
+  })
+}

@@ -3,13 +3,16 @@ import random
 import sorted { SortedMap }
 import ./link { Tick }
 import ./protocol { Packet }
-import ./windows { Positive }
 
 // It stops short of 100, since a run could never end if every packet were lost.
 pub type Percent = Int where 0 <= it <= 99
 
+// In ticks. Every tick is simulated, even an idle one. The owner chose this limit.
+pub const longest_delay = 1000
+pub type Delay = Int where 1 <= it <= longest_delay
+
 // The defaults describe a perfect network.
-pub data Faults { max_delay: Positive = 1, loss: Percent = 0, repeats: Percent = 0 }
+pub data Faults { max_delay: Delay = 1, loss: Percent = 0, repeats: Percent = 0 }
 
 // The longest that a packet and its prompt answer can take.
 pub fn Faults.round_trip(self) -> Tick { 2 * @max_delay }

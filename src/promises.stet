@@ -4,7 +4,7 @@ import ./cuts { cut, declared, events, markers, saved_parts, saved_positions }
 import ./protocol { Message }
 import ./source { Position }
 import ./streams { Streams }
-import ./windows { Event, Positive, Tally, Window, Windowing, mentions, owner, total }
+import ./windows { Event, Tally, Window, Windowing, WorkerCount, mentions, owner, total }
 import ./worker { Part }
 
 // What a source was told to do.
@@ -12,7 +12,7 @@ pub spec data Reading {
   input: List<Event>,
   windowing: Windowing,
   start: Position,
-  workers: Positive,
+  workers: WorkerCount,
 }
 
 // None unless a start as a source is the first thing that the node read from the coordinator.

@@ -1,7 +1,7 @@
 // The nodes of a pipeline, and all that they say to each other.
 import ./link { Batch }
 import ./source { Position }
-import ./windows { Positive, Tally, Window }
+import ./windows { Tally, Window, WorkerCount }
 import ./worker { Part }
 
 pub type Node = coordinator | publisher | source(Size) | worker(Size)
@@ -35,7 +35,7 @@ pub type Epoch = Size
 
 pub type Message =
   // From the coordinator. One of the first two opens each of its links.
-  | start_reading(Position, workers: Positive)
+  | start_reading(Position, workers: WorkerCount)
   | start_counting(watermarks: List<Int>, open: List<Tally>)
   | send_markers(checkpoint: Size)
   // From a source to a worker.

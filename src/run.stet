@@ -5,9 +5,9 @@ import ./exactly_once { is_exactly_once, right_results_agree }
 import ./link { Tick }
 import ./network { Faults, Traffic }
 import ./protocol { Node }
-import ./windows { Positive, Tally }
+import ./windows { Tally, WorkerCount }
 
-pub type Action = crash(Node) | resize(Positive)
+pub type Action = crash(Node) | resize(WorkerCount)
 pub data Disturbance { at: Tick, action: Action }
 
 pub type Happening =

@@ -7,8 +7,12 @@ pub const max_time = 4_000_000_000_000_000_000
 pub type Time = Int where 0 <= it <= max_time
 pub type Width = Int where 1 <= it <= max_time
 
-// A number of workers or ticks. It has 32 bits, so that adding one to the clock can't overflow.
+// A number of ticks or things. It has 32 bits, so that adding one to the clock can't overflow.
 pub type Positive = Int where 1 <= it <= 0xffff_ffff
+
+// Each worker takes memory, and time at every tick. The owner chose this limit.
+pub const max_workers = 1000
+pub type WorkerCount = Int where 1 <= it <= max_workers
 
 // Customers are numbered as the input is read, and only a report needs their names.
 pub type Customer = Size
@@ -51,7 +55,7 @@ pub fn Windowing.window_of(self, event: Event) -> Window {
 }
 
 // Sources route events by this, and recovery deals out windows by it, so the two always meet.
-pub fn owner(customer: Customer, workers: Positive) -> Size {
+pub fn owner(customer: Customer, workers: WorkerCount) -> Size {
   claim result < workers
 
   customer % workers
