@@ -15,9 +15,6 @@
 - **Must it be quick when many windows stay open?** Here each checkpoint copies them all, so twice
   the input can take four times as long: 800,000 events with 400,000 windows take about 6 s, or 1 s
   with `--checkpoint-every 2000`. The alternative is to save only the windows that have changed.
-- **Should the options have practical limits?** Here they don't. `--max-delay 4294967295` would run
-  for hours, and `--resize 5=4294967295` or `--chaos 444444444` takes gigabytes of memory within
-  seconds. The alternative is to refuse numbers above limits that the owner chooses.
 
 ## Rules that must always hold
 1. Each window's count is published once.
@@ -28,6 +25,9 @@
 6. After a crash or a resize, each open window goes to the one worker that gets its customer's
    events, with its count intact.
 7. However it's disturbed, a run publishes the same results as an undisturbed one.
+8. A number outside its limits, which README.md lists, is refused before any work is done, and every
+   number within them is taken.
+9. No run ever has more than 1,000 workers, whoever chose the resize.
 
 ## Other rules
 - Windows don't overlap, start at multiples of `--window`, and include their start but not their
@@ -35,8 +35,8 @@
 - An event is late if its source has already read a time that's at least `--lateness` past the end
   of the event's window. So one event far in the future makes that source's ordinary events late.
 - The end of an input declares that it's past every window.
-- Times are whole numbers from 0 to 4e18. Numbers of workers and lengths in ticks fit in 32 bits.
-  `--loss` and `--repeats` go up to 99. Nothing else is limited, except by memory.
+- Times are whole numbers from 0 to 4e18. `--checkpoint-every`, and `generate`'s sources and
+  customers, fit in 32 bits. Beyond those and README.md's limits, only memory limits a run.
 - Blank lines, and lines that start with `#`, are skipped. Any other bad line stops the command.
 - A control character or a direction mark in a name is printed as an escape, such as `\u{1b}`, and
   no two names are printed alike.
@@ -55,5 +55,5 @@
   running at that tick, or any disturbance after the run has ended, is reported, even with
   `--quiet`, and doesn't change the exit code.
 - `--chaos` spreads its disturbances over the length of the undisturbed run, and resizes to at most
-  4 more workers than the run started with. It crashes only workers that there are at that tick,
-  but may choose a node that's already down.
+  4 more workers than the run started with, and never to more than 1,000. It crashes only workers
+  that there are at that tick, but may choose a node that's already down.

@@ -52,13 +52,24 @@ Your own events go in a file or on standard input, as lines of `SOURCE CUSTOMER 
 same `--seed` gives the same run. `run` exits with 0 if the results are the same, 1 if they differ,
 2 for wrong input or a wrong option, 3 if its output was lost, and 102 if it's refused memory.
 
+These are the limits, with both ends allowed. A number outside them is a wrong option, which is
+refused before any input is read. The resizes that `--chaos` chooses keep to the limit too.
+
+| Option | From | To |
+|-|-|-|
+| `--workers`, and the workers of each `--resize` | 1 | 1,000 |
+| `--chaos` | 0 | 100,000 |
+| `--max-delay` | 1 | 1,000 |
+| `--loss` and `--repeats` | 0 | 99 |
+
 A million events from a few sources take about a second. These make a run much slower, or larger:
 - **Many open windows.** Each checkpoint copies them all, so if hundreds of thousands stay open, as
   when one source's times run far ahead of another's, raise `--checkpoint-every`.
 - **Many sources.** Every tick visits each of them, so the time grows with the events times the
   sources. 300,000 events from 300 sources take about 10 seconds.
-- **Slow packets.** Every tick is simulated, even an idle one, so the time grows with `--max-delay`.
-- **Millions of workers or disturbances.** Nothing stops them from using up the machine's memory.
+- **Slow or lost packets.** Every tick is simulated, even an idle one, and a lost packet waits a
+  round trip to be sent again. So heavy loss and long delays multiply each other's cost. On 2,000
+  events, `--loss 99` or `--max-delay 1000` takes under a second, and the two together about a minute.
 
 ## How it works
 
@@ -79,8 +90,9 @@ The nodes share nothing but packets (src/protocol.stet). src/cluster.stet runs t
 simulated network, and their disks are just the fields that a crash leaves alone.
 
 ## What's proved
-**The whole pipeline.** These are proved of the code that runs, for any events, any numbers of
-sources and workers, any crashes and resizes, and any loss, repeating or reordering of packets.
+**The whole pipeline.** These are proved of the code that runs, for any events, any number of
+sources, 1 to 1,000 workers, any crashes and resizes, and any loss, repeating or reordering of
+packets.
 - A run that ends has published one result for each window that has accepted events, and no others.
   Its count has each of those events once. So it has the same results as an undisturbed run.
 - At every tick before that, no window has been published twice or with a wrong count, and nothing
@@ -89,6 +101,7 @@ sources and workers, any crashes and resizes, and any loss, repeating or reorder
   declared that it was past the window's end.
 - Every checkpoint counts each accepted event before its positions once, in a window that's either
   open or released.
+- There are never more than 1,000 workers.
 
 "Accepted" is defined from the input alone, in src/accepted.stet, and the results are held to it by
 `is_exactly_once` in src/exactly_once.stet. Those two are what a reader has to agree with.
@@ -139,6 +152,7 @@ result. No test has made a run fail one.
 - That every run ends, without a panic, and that a crash leads to a recovery when it should.
 - That the customers are spread over all the workers.
 - Reading the input, and passing the options and the disturbances on to the run.
+- That a number outside its limits is refused, before the input is read, and that the rest are taken.
 - The report: its words, the count of late events, and the timeline's numbers. Of those, only the
   checkpoint and the offsets in a recovery's entry are proved, and not that the entry is shown.
 - That the network is as faulty as was asked, what `--chaos` chooses, and how long things take.

@@ -3,6 +3,7 @@ import random
 import ./cluster { Job }
 import ./link { Tick }
 import ./run { Action, Disturbance }
+import ./windows { max_workers }
 
 // All the disturbances are chosen before the run, and kept in memory. The owner chose this limit.
 pub const max_count = 100_000
@@ -36,7 +37,7 @@ pub fn disturbances(
       2 => :crash(:source(rng.below(job.inputs.size)))
       3..=5 => :crash(:worker(rng.below(workers)))
       else => {
-        workers = rng.between(1, job.workers + 4)
+        workers = rng.between(1, min(job.workers + 4, max_workers))
         :resize(workers)
       }
     }

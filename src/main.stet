@@ -7,11 +7,11 @@ import ./compare
 import ./generate
 import ./input { Input, Problem }
 import ./link { Tick }
-import ./network { Faults, Percent }
+import ./network { Delay, Faults, Percent }
 import ./protocol { Node }
 import ./report
 import ./run { Disturbance }
-import ./windows { Positive, Time, Width, Windowing }
+import ./windows { Positive, Time, Width, Windowing, WorkerCount }
 
 // Simulates a stream pipeline that counts events per customer, as it crashes and is resized.
 type Command =
@@ -26,19 +26,19 @@ data GenerateOptions {
 }
 
 data RunOptions {
-  window: Width = 60,               // the length of a window, in the events' time
-  lateness: Time = 10,              // how far an event may trail its source's newest
-  workers: Positive = 2,            // how many workers to start with
-  checkpoint_every: Positive = 20,  // the pause between checkpoints
-  resize: List<(Tick, Positive)>,   // change the number of workers
-  crash: List<(Tick, Node)>,        // crash the coordinator, the publisher, source-N or worker-N
-  chaos: Size = 0,                  // add this many crashes and resizes at random
-  max_delay: Positive = 3,          // the longest that a packet takes
-  loss: Percent = 0,                // how many packets are lost
-  repeats: Percent = 0,             // how many packets come twice
-  seed: Int = 1,                    // decides all that's random
-  results: Bool,                    // list the published results
-  quiet: Bool,                      // leave out the timeline
+  window: Width = 60,                 // the length of a window, in the events' time
+  lateness: Time = 10,                // how far an event may trail its source's newest
+  workers: WorkerCount = 2,           // how many workers to start with
+  checkpoint_every: Positive = 20,    // the pause between checkpoints
+  resize: List<(Tick, WorkerCount)>,  // change the number of workers (1 to 1000)
+  crash: List<(Tick, Node)>,          // crash the coordinator, the publisher, source-N or worker-N
+  chaos: chaos.Count = 0,             // add this many crashes and resizes at random
+  max_delay: Delay = 3,               // the longest that a packet takes
+  loss: Percent = 0,                  // how many packets are lost
+  repeats: Percent = 0,               // how many packets come twice
+  seed: Int = 1,                      // decides all that's random
+  results: Bool,                      // list the published results
+  quiet: Bool,                        // leave out the timeline
 }
 
 Command is cli.Cli

@@ -354,3 +354,13 @@ test "a number is taken if it's within its limits, and else refused before the i
     }
   })
 }
+
+test "the help gives each limit" with scenarios {
+  limit = each(Limit.all)
+  with_tool(() => {
+    lines = run_command("run --help").stdout.lines().map(line => "{line.trim()}")
+    expect lines.any(line => {
+      line.starts_with(limit.option.cut(' ').0) and line.contains("({limit.low} to {limit.high})")
+    })
+  })
+}
