@@ -364,3 +364,10 @@ test "the help gives each limit" with scenarios {
     })
   })
 }
+
+test "a number too long for 64 bits is told its option's range too" with scenarios {
+  with_tool(() => {
+    expect run_command("run events --workers 99999999999999999999")
+      == wrong_option("--workers must be 1 to 1000")
+  })
+}
