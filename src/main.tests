@@ -371,3 +371,28 @@ test "a number too long for 64 bits is told its option's range too" with scenari
       == wrong_option("--workers must be 1 to 1000")
   })
 }
+
+test "a refusal gives the range, however many digits the number has" (limit: Limit, more: u8)
+    with scenarios {
+  with_tool(
+    () => for sign in ["", "-"] {
+      for option in [limit.option, limit.option.replace(" ", "=")] {
+        number = "{sign}{"9".repeat(6 + Int(more))}"
+        expect run_command("run --seed 2 {option}{number} -q events") == limit.refusal()
+      }
+    }
+  )
+}
+
+test "an option's other mistakes aren't blamed on its limits" with scenarios {
+  (option, message) = each(
+    ("--workers many", "--workers has to be an integer"),
+    ("--resize -1=3", "--resize must be at least 0, and not too large"),
+    ("--resize 99999999999999999999=3", "--resize is out of range"),
+    ("--seed 99999999999999999999", "--seed is out of range"),
+  )
+
+  with_tool(() => {
+    expect run_command("run events {option}") == wrong_option(message)
+  })
+}
