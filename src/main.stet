@@ -7,11 +7,11 @@ import ./compare
 import ./generate
 import ./input { Input, Problem }
 import ./link { Tick }
-import ./network { Delay, Faults, Percent }
+import ./network { Delay, Faults, Percent, longest_delay }
 import ./protocol { Node }
 import ./report
 import ./run { Disturbance }
-import ./windows { Positive, Time, Width, Windowing, WorkerCount }
+import ./windows { Positive, Time, Width, Windowing, WorkerCount, max_workers }
 
 // Simulates a stream pipeline that counts events per customer, as it crashes and is resized.
 type Command =
@@ -165,11 +165,30 @@ fn print_events(options: GenerateOptions) -> u8 {
 
 fn report_lost_output(error: io.Error) -> u8 { io.report(3, "restream: output was lost: {error}") }
 
+// std/cli gives an option's range when it refuses a number, unless that's too long for an Int.
+fn with_range(error: cli.Error) -> cli.Error {
+  if error.reason is not :invalid { return error }
+
+  // The number may follow an equals sign, as in `--chaos=N` or `--resize TICK=N`.
+  position = error.position else return error
+  (before, after) = Env.args()[position].cut_last('=')
+  if (after else before).to_int() is not none { return error }
+
+  (low, high) = match error.name.unquoted() {
+    "--workers" | "--resize" => (1, max_workers)
+    "--chaos" => (0, chaos.max_count)
+    "--max-delay" => (1, longest_delay)
+    else => return error
+  }
+
+  cli.invalid("restream", "{error.name} must be {low} to {high}")
+}
+
 fn main() -> u8 {
   claim after cli.read<Command> returned :run(_, _) { run_file returned _ }
   claim every run_file returned code { result == code }
 
-  command = cli.read<Command>("restream") catch e { return cli.report(e) }
+  command = cli.read<Command>("restream") catch e { return cli.report(with_range(e)) }
   match command {
     :run(file, options) => run_file(file, options)
     :generate(options) => print_events(options)
