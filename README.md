@@ -159,4 +159,4 @@ result. No test has made a run fail one.
 
 The tests also compare the pipeline with a plain model at every checkpoint. They crash each node,
 and resize, at every tick of a small job, counting the recoveries, and run random jobs with random
-faults. test/large.sh checks a million events against awk.
+faults. test/large.sh checks a million events against awk, and test/limits.sh runs at the limits.
