@@ -1,20 +1,7 @@
 # Notes
 
 ## Open questions about the spec
-- **Which events are "accepted"?** The spec doesn't say. Here a source accepts an event unless it has
-  already declared that it's past the end of the event's window. That depends only on the source's
-  own earlier events, so a rerun accepts the same ones. The rest are reported as late.
-- **Does a resize wait for a fresh checkpoint?** Here it doesn't. Like a crash, it goes back to the
-  latest complete one, and the work since then is done again.
-- **What may fail?** Here any node may crash, but it comes back, and its disk survives. The network
-  loses, repeats and reorders packets, but doesn't damage them.
-- **Must it be quick with hundreds of sources?** Here the time grows with the events times the
-  sources: 32,000 lines, each from a source of its own, take about 20 s. To avoid that, the
-  simulation would wake only the nodes and links that have work, and a blocked source would resend
-  less often, which would change the ticks and the packets that a seed gives.
-- **Must it be quick when many windows stay open?** Here each checkpoint copies them all, so twice
-  the input can take four times as long: 800,000 events with 400,000 windows take about 6 s, or 1 s
-  with `--checkpoint-every 2000`. The alternative is to save only the windows that have changed.
+None.
 
 ## Rules that must always hold
 1. Each window's count is published once.
@@ -34,6 +21,7 @@
   end. A customer's window with no accepted events publishes nothing.
 - An event is late if its source has already read a time that's at least `--lateness` past the end
   of the event's window. So one event far in the future makes that source's ordinary events late.
+  Every other event is accepted, whatever the other sources have declared.
 - The end of an input declares that it's past every window.
 - Times are whole numbers from 0 to 4e18. `--checkpoint-every`, and `generate`'s sources and
   customers, fit in 32 bits. Beyond those and README.md's limits, only memory limits a run.
@@ -43,10 +31,13 @@
 - Sources are numbered from 0 in the order that they first appear, and workers from 0.
 - Ticks are the simulation's clock, and have nothing to do with the events' times. In a tick a source
   reads up to 8 events and a worker counts up to 4. A node that crashes is back after 10 ticks.
+- Any node may crash, and it comes back with its disk. The network may lose, repeat and reorder
+  packets, but never damages them.
 - A crash of any node but the publisher sends the whole pipeline back to the latest checkpoint, once
   that node is back. It doesn't if the node hadn't yet heard of the pipeline's latest start, and so
   lost nothing, or if the run ends first.
-- A resize goes back to the latest checkpoint too, even if it's to the same number of workers.
+- A resize goes back to the latest complete checkpoint too, even if it's to the same number of
+  workers. It doesn't wait for a fresh one.
 - The undisturbed run has the starting number of workers and a perfect network. The comparison
   ignores the order of publication.
 - At one tick, the resizes that were asked for come before the crashes.
@@ -57,3 +48,4 @@
 - `--chaos` spreads its disturbances over the length of the undisturbed run, and resizes to at most
   4 more workers than the run started with, and never to more than 1,000. It crashes only workers
   that there are at that tick, but may choose a node that's already down.
+- A run needn't be quick with hundreds of sources, or with hundreds of thousands of open windows.
