@@ -52,8 +52,9 @@ Your own events go in a file or on standard input, as lines of `SOURCE CUSTOMER 
 same `--seed` gives the same run. `run` exits with 0 if the results are the same, 1 if they differ,
 2 for wrong input or a wrong option, 3 if its output was lost, and 102 if it's refused memory.
 
-These are the limits, with both ends allowed. A number outside them is a wrong option, which is
-refused before any input is read. The resizes that `--chaos` chooses keep to the limit too.
+These limits allow both ends, and `run --help` gives the other options' ranges. A number outside
+them is a wrong option, which is refused before any input is read. The resizes that `--chaos`
+chooses keep to the limit on workers too.
 
 | Option | From | To |
 |-|-|-|
@@ -69,7 +70,7 @@ A million events from a few sources take about a second. These make a run much s
   sources. 300,000 events from 300 sources take about 10 seconds.
 - **Slow or lost packets.** Every tick is simulated, even an idle one, and a lost packet waits a
   round trip to be sent again. So heavy loss and long delays multiply each other's cost. On 2,000
-  events, `--loss 99` or `--max-delay 1000` takes under a second, and the two together about a minute.
+  events, `--loss 99` or `--max-delay 1000` takes under a second, but together about a minute.
 
 ## How it works
 
@@ -152,7 +153,7 @@ result. No test has made a run fail one.
 - That every run ends, without a panic, and that a crash leads to a recovery when it should.
 - That the customers are spread over all the workers.
 - Reading the input, and passing the options and the disturbances on to the run.
-- That a number outside its limits is refused, before the input is read, and that the rest are taken.
+- That a number outside its limits is refused, before the input is read, and the rest are taken.
 - The report: its words, the count of late events, and the timeline's numbers. Of those, only the
   checkpoint and the offsets in a recovery's entry are proved, and not that the entry is shown.
 - That the network is as faulty as was asked, what `--chaos` chooses, and how long things take.
