@@ -15,6 +15,9 @@ None.
 8. A number outside its limits, which README.md lists, is refused before any work is done, and every
    number within them is taken.
 9. No run ever has more than 1,000 workers, whoever chose the resize.
+10. No event is read before it arrives.
+11. Neither `--pace` nor `--autoscale` changes the published results, or which events are late.
+12. Autoscaling resizes only on the tick after a checkpoint completes, and only to within its range.
 
 ## Other rules
 - Windows don't overlap, start at multiples of `--window`, and include their start but not their
@@ -29,8 +32,8 @@ None.
 - A control character or a direction mark in a name is printed as an escape, such as `\u{1b}`, and
   no two names are printed alike.
 - Sources are numbered from 0 in the order that they first appear, and workers from 0.
-- Ticks are the simulation's clock, and have nothing to do with the events' times. In a tick a source
-  reads up to 8 events and a worker counts up to 4. A node that crashes is back after 10 ticks.
+- Ticks are the simulation's clock, and only `--pace` ties them to the events' times. In a tick a
+  source reads up to 8 events and a worker counts up to 4. A node that crashes is back after 10 ticks.
 - Any node may crash, and it comes back with its disk. The network may lose, repeat and reorder
   packets, but never damages them.
 - A crash of any node but the publisher sends the whole pipeline back to the latest checkpoint, once
@@ -40,12 +43,29 @@ None.
   workers. It doesn't wait for a fresh one.
 - The undisturbed run has the starting number of workers and a perfect network. The comparison
   ignores the order of publication.
-- At one tick, the resizes that were asked for come before the crashes.
+- At one tick, a resize by `--autoscale` comes first, then the resizes that were asked for, and then
+  the crashes.
 - A crash is refused if the input has no such source, or if neither `--workers` nor any resize gives
-  the run that worker. The resizes that `--chaos` chooses count too. A crash of a node that isn't
-  running at that tick, or any disturbance after the run has ended, is reported, even with
-  `--quiet`, and doesn't change the exit code.
+  the run that worker. The resizes that `--chaos` chooses count too, and so does `--autoscale`'s MAX.
+  A crash of a node that isn't running at that tick, or any disturbance after the run has ended, is
+  reported, even with `--quiet`, and doesn't change the exit code.
 - `--chaos` spreads its disturbances over the length of the undisturbed run, and resizes to at most
   4 more workers than the run started with, and never to more than 1,000. It crashes only workers
-  that there are at that tick, but may choose a node that's already down.
+  that there are at that tick, but may choose a node that's already down. It takes no account of
+  `--autoscale`, so it may also choose a worker that autoscaling has dropped.
+- With `--pace N`, time T falls at tick (T − origin) / N, rounded down, where the origin is the
+  earliest of the sources' first times. An event arrives at the tick of the newest time in its source
+  up to and including it, in both runs and whatever has crashed. The end of an input needs no wait.
+- An input with an arrival after tick 10,000,000 is refused before either run.
+- The backlog is measured at a tick's end, and includes late events. A tick's cost is its workers
+  after its resizes, crashed ones included. With nothing to measure, a figure is 0.
+- A result's wait is never below 0. A window that ends before the origin ends at a tick below 0, and
+  its wait counts from there.
+- A checkpoint's need is (that tick's backlog + the last 100 ticks' arrivals) / 300, rounded up.
+  `--workers` is a need at tick 0, and a resize by `--resize` or `--chaos` is one at its tick, and
+  takes effect even outside the range. No crash makes autoscaling forget a need.
+- At each completion but the final one, the target is the greatest need of the last 300 ticks,
+  brought within MIN..MAX. "Last" includes the present tick. If the target differs from the present
+  workers, an ordinary resize follows at the next tick.
+- Arrivals and the choice of a target send no packets.
 - A run needn't be quick with hundreds of sources, or with hundreds of thousands of open windows.
