@@ -27,6 +27,18 @@ pub fn all_counts(job: Job) -> List<Tally> {
 
 pub fn in_order(tallies: [Tally]) -> List<Tally> { tallies.sorted_by(tally => tally.window) }
 
+// The earliest of the sources' first times.
+pub fn origin(inputs: [List<Event>]) -> Int {
+  inputs.filter(input => not input.is_empty()).map(input => input[0].time).min() else 0
+}
+
+// How many of each source's events have arrived by a tick: those before the first whose time
+// belongs to a later tick.
+pub fn arrived_by(inputs: [List<Event>], pace: Int, now: Int) -> List<Size> {
+  next_tick_starts = origin(inputs) + (now + 1) * pace
+  inputs.map(input => input.find_where(event => event.time >= next_tick_starts) else input.size)
+}
+
 // The sources' clocks run at different speeds, and their events are out of order.
 pub fn random_job(edit rng: random.Rng) -> Job {
   customers = rng.between(1, 9)
