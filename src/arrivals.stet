@@ -4,6 +4,9 @@ import ./windows { Event, Time, max_time }
 // How many units of the events' time pass in a tick.
 pub type Pace = Int where 1 <= it <= max_time
 
+// Every tick is simulated, even an idle one. The owner chose this limit.
+pub const max_arrival_tick = 10_000_000
+
 // The earliest of the sources' first times, which falls at tick 0.
 pub fn origin_of(inputs: [List<Event>]) -> Time {
   inputs.filter_map(input => input.first()?.time).min() else 0

@@ -1,4 +1,5 @@
 // The simulation: all the nodes and the network between them, moved on one tick at a time.
+import ./arrivals { Arrivals, Pace }
 import ./coordinator { Coordinator, Progress }
 import ./delivery { Mail, is_true_of_results }
 import ./exactly_once { Completion, are_right, are_true, is_exactly_once, is_right, is_safe_so_far }
@@ -17,10 +18,14 @@ pub data Job {
   windowing: Windowing,
   workers: WorkerCount,
   checkpoint_interval: Positive,
+  pace: Pace? = none,  // none if the sources read flat out
 }
+
+pub fn Job.arrivals(self) -> Arrivals? { Arrivals(@inputs, try @pace) }
 
 pub type Cluster {
   pub readonly job: read Job,
+  pub readonly arrivals: Arrivals?,  // if the job has a pace
   timeout: Tick,
   pub readonly now: Tick = 0,
   pub readonly network: Network,
@@ -76,6 +81,7 @@ pub fn Cluster.new(job: Job, faults: Faults, seed: Int) -> Cluster {
   proof exactly_once.first_checkpoint_is_right(job, coordinator.latest)
   Cluster {
     job,
+    arrivals: job.arrivals(),
     timeout: faults.round_trip(),
     network: Network(faults, seed),
     coordinator,
@@ -219,7 +225,8 @@ fn Cluster.flush_coordinator(edit self) {
 }
 
 fn Cluster.run_source(edit self, index: Size) {
-  @sources[index].work(@now, @job.inputs[index], @job.windowing)
+  arrived = @arrivals?.count(index, @now) else @job.inputs[index].size
+  @sources[index].work(@now, @job.inputs[index], arrived, @job.windowing)
   packets = @sources[index].flush(@now, @timeout)
   proof delivery.work_keeps_order((old self).mail(), @mail())
   proof delivery.knows_its_name(@mail(), :source(index))
@@ -227,7 +234,7 @@ fn Cluster.run_source(edit self, index: Size) {
 }
 
 fn Cluster.run_worker(edit self, index: Size) {
-  @workers[index].work(@now, [], @job.windowing)
+  @workers[index].work(@now, [], 0, @job.windowing)
   packets = @workers[index].flush(@now, @timeout)
   proof delivery.work_keeps_order((old self).mail(), @mail())
   proof delivery.knows_its_name(@mail(), :worker(index))

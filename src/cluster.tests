@@ -1,5 +1,5 @@
 import random
-import ./model { all_counts, counts_up_to, in_order, random_faults, random_job }
+import ./model { all_counts, arrived_by, counts_up_to, in_order, random_faults, random_job }
 import ./windows { Tally }
 
 // Runs to the end, calling `disturb` before each tick. It checks the whole pipeline against the
@@ -18,6 +18,12 @@ fn Cluster.finish_checked(edit self, disturb: fn(edit Cluster)) -> ignorable Int
       // Each accepted event before the markers is in one window, which is either open or released.
       offsets = latest.positions.map(position => position.offset)
       expect in_order(released + latest.open) == counts_up_to(@job, offsets)
+
+      // The sources saved their positions at least a tick before this one.
+      if @job.pace is some(pace) {
+        arrived = arrived_by(@job.inputs, pace, @now - 2)
+        for source, offset in offsets { expect offset <= arrived[source] }
+      }
 
       for tally in latest.closed {
         expect latest.positions.all(position => position.watermark >= tally.window.end)
@@ -46,9 +52,7 @@ test "a pipeline publishes the model's counts over a faulty network" (seed: u32)
   cluster.finish_checked((edit _) => {})
 }
 
-test "crashes and resizes at random, even several at once, change nothing" (seed: u32) {
-  var rng = random.new(seed)
-  job = random_job(edit rng)
+fn disturb_at_random(job: Job, edit rng: random.Rng, seed: Int) {
   one_in = rng.between(2, 80)
   var cluster = Cluster(job, random_faults(edit rng), seed)
   cluster.finish_checked((edit running) => {
@@ -60,6 +64,18 @@ test "crashes and resizes at random, even several at once, change nothing" (seed
       }
     }
   })
+}
+
+test "crashes and resizes at random, even several at once, change nothing" (seed: u32) {
+  var rng = random.new(seed)
+  job = random_job(edit rng)
+  disturb_at_random(job, edit rng, seed)
+}
+
+test "a pace changes nothing, and no checkpoint has an event that hadn't arrived" (seed: u32) {
+  var rng = random.new(seed)
+  job = Job { ..random_job(edit rng), pace: rng.between(1, 6) }
+  disturb_at_random(job, edit rng, seed)
 }
 
 // Two sources and two workers, with several checkpoints and a few late events.

@@ -68,7 +68,8 @@ pub fn Machine.receive(edit self, sender: Node, payload: Payload) {
 }
 
 // Does one tick's work. `input` is a source's events, which it can read again from any offset.
-pub fn Machine.work(edit self, now: Tick, input: [Event], windowing: Windowing) {
+// Only the first `arrived` of them are there to be read yet.
+pub fn Machine.work(edit self, now: Tick, input: [Event], arrived: Size, windowing: Windowing) {
   claim if (old self).is_true_to(input, windowing) { @is_true_to(input, windowing) }
 
   if @task is :idle {
@@ -88,7 +89,7 @@ pub fn Machine.work(edit self, now: Tick, input: [Event], windowing: Windowing) 
     :idle => {}
     :reading(position, workers) => {
       spec from = position
-      read_events(edit position, edit @mailbox, workers, input, windowing)
+      read_events(edit position, edit @mailbox, workers, input, arrived, windowing)
       spec uncut = @mailbox.sent
       send_markers(position, edit @mailbox, workers)
       proof if Reading.told_in(started.mailbox.popped, input, windowing) is some(reading) {
@@ -110,6 +111,7 @@ fn read_events(
   edit mailbox: Mailbox,
   workers: WorkerCount,
   input: [Event],
+  arrived: Size,
   windowing: Windowing,
 ) {
   // Each event that's accepted goes to its customer's owner, once, and to no other worker.
@@ -129,6 +131,9 @@ fn read_events(
     invariant has_declared(old mailbox.sent, mailbox.sent, step, told)
       and position.watermark >= told
     invariant has_no_new_cut(old mailbox.sent, mailbox.sent, workers)
+
+    // The next event has to arrive first, but the end of the input needs no wait.
+    if arrived <= position.offset < input.size { break }
 
     if position.advance(input, windowing) is some(window) {
       mailbox.send(:worker(owner(window.customer, workers)), :event(window))

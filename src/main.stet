@@ -1,6 +1,7 @@
 // The command: it reads events, runs them undisturbed and disturbed, and compares the results.
 import cli
 import io
+import ./arrivals { Pace, max_arrival_tick }
 import ./chaos
 import ./cluster { Job }
 import ./compare
@@ -11,7 +12,7 @@ import ./network { Delay, Faults, Percent, longest_delay }
 import ./protocol { Node }
 import ./report
 import ./run { Disturbance }
-import ./windows { Positive, Time, Width, Windowing, WorkerCount, max_workers }
+import ./windows { Positive, Time, Width, Windowing, WorkerCount, max_time, max_workers }
 
 // Simulates a stream pipeline that counts events per customer, as it crashes and is resized.
 type Command =
@@ -39,6 +40,8 @@ data RunOptions {
   seed: Int = 1,                      // decides all that's random
   results: Bool,                      // list the published results
   quiet: Bool,                        // leave out the timeline
+  // pass N units of the events' time in each tick, with no arrival after tick 10000000
+  pace: Pace?,
 }
 
 Command is cli.Cli
@@ -51,6 +54,13 @@ RunOptions is cli.Cli {
   loss as "--loss PERCENT",
   repeats as "--repeats PERCENT",
   quiet as "-q --quiet"
+}
+
+type SlowPace { last_tick: Int }
+
+fn check_pace(job: Job) {
+  last_tick = job.arrivals()?.last_tick() else return
+  if last_tick > max_arrival_tick { fail SlowPace { last_tick } }
 }
 
 type UnknownNode { node: Node }
@@ -107,10 +117,12 @@ fn run_and_compare(input: Input, options: RunOptions) -> Bool {
     windowing: Windowing { width: options.window, lateness: options.lateness },
     workers: options.workers,
     checkpoint_interval: options.checkpoint_every,
+    pace: options.pace,
   }
 
   faults = Faults { max_delay: options.max_delay, loss: options.loss, repeats: options.repeats }
 
+  check_pace(job)
   expected = run.undisturbed(job)
   asked = options.disturbances()
   disturbances = asked + chaos.disturbances(job, asked, options.chaos, expected.ticks, options.seed)
@@ -145,6 +157,7 @@ fn run_file(file: cli.File?, options: RunOptions) -> u8 {
 
   are_same = run_and_compare(input, options) catch e {
     return match e {
+      SlowPace(slow) => report_slow_pace(slow)
       UnknownNode(unknown) =>
         io.report(2, "restream: --crash names {unknown.node}, which this run doesn't have")
       io.Error(error) => report_lost_output(error)
@@ -163,6 +176,11 @@ fn print_events(options: GenerateOptions) -> u8 {
   0
 }
 
+fn report_slow_pace(slow: SlowPace) -> u8 {
+  reason: LogLine = "an event arrives at tick {slow.last_tick}, and the limit is {max_arrival_tick}"
+  io.report(2, "restream: --pace is too slow for this input: {reason}")
+}
+
 fn report_lost_output(error: io.Error) -> u8 { io.report(3, "restream: output was lost: {error}") }
 
 // std/cli gives an option's range when it refuses a number, unless that's too long for an Int.
@@ -176,6 +194,7 @@ fn with_range(error: cli.Error) -> cli.Error {
 
   (low, high) = match error.name.unquoted() {
     "--workers" | "--resize" => (1, max_workers)
+    "--pace" => (1, max_time)
     "--chaos" => (0, chaos.max_count)
     "--max-delay" => (1, longest_delay)
     else => return error

@@ -1,6 +1,7 @@
 // These tests run the real main on a simulated machine.
 import random
 import server/scenarios { CommandResult, run_command, start_command }
+import ./windows { Event }
 
 // The last line is late, since web had already passed 60 by more than the lateness.
 const events = "web ada 5\napp ada 59\nweb bo 65\nweb ada 58\napp bo 61\nweb ada 70\nweb bo 3\n"
@@ -395,4 +396,46 @@ test "an option's other mistakes aren't blamed on its limits" with scenarios {
   with_tool(() => {
     expect run_command("run events {option}") == wrong_option(message)
   })
+}
+
+test "a paced run lasts until its last event arrives" with scenarios {
+  with_tool(() => {
+    lines =
+      run_command("run -q --pace 10 --max-delay 1", input: "s a 500\ns a 1509\n").stdout.lines()
+    expect lines[0] == "undisturbed: 2 results counting 2 events (0 late), in 107 ticks"
+    expect lines[1] == "disturbed:   2 results counting 2 events (0 late), in 107 ticks"
+  })
+}
+
+test "--pace takes 1 to 4e18, and other numbers are refused before the input is read"
+    with scenarios {
+  with_tool(() => {
+    for pace in [1, max_time] {
+      expect run_command("run events --pace {pace}").exit_code == 0
+    }
+
+    for pace in ["0", "-1", "4000000000000000001", "99999999999999999999"] {
+      expect run_command("run --pace {pace}", input: "not an event\n")
+        == wrong_option("--pace must be 1 to 4000000000000000000")
+    }
+  })
+}
+
+test "an input with an arrival after tick 10,000,000 is refused" with scenarios {
+  (pace, input, tick) = each(
+    (2, "web ada 7\napp bo 9\napp bo 20000009\napp bo 12\n", 10_000_001),
+    (1, "web ada 4000000000000000000\napp bo 0\n", max_time),
+  )
+
+  with_tool(() => {
+    reason = "an event arrives at tick {tick}, and the limit is 10000000"
+    expect run_command("run --pace {pace}", input: input)
+      == refusal("--pace is too slow for this input: {reason}")
+  })
+}
+
+test "an arrival at tick 10,000,000 is taken" {
+  inputs = [[7], [9, 20_000_008]].map(times => times.map(time => Event { customer: 0, time }))
+  windowing = Windowing { width: 60, lateness: 10 }
+  check_pace(Job { inputs, windowing, workers: 2, checkpoint_interval: 20, pace: 2 })
 }

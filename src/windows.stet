@@ -3,7 +3,7 @@
 // Two of these add up without overflow, so every event's window has an end.
 pub const max_time = 4_000_000_000_000_000_000
 
-// A time on the events' own clock. It has nothing to do with the simulation's ticks.
+// A time on the events' own clock. Only a pace ties it to the simulation's ticks.
 pub type Time = Int where 0 <= it <= max_time
 pub type Width = Int where 1 <= it <= max_time
 
