@@ -36,9 +36,18 @@ fn arrival_ticks(input: [Event], origin: Time, pace: Pace) -> List<Int> {
 // A time before the origin falls at a tick below 0.
 fn tick_of(time: Int, origin: Time, pace: Pace) -> Int { (time - origin).floor_div(pace) }
 
+pub fn Arrivals.tick_of(self, time: Int) -> Int { tick_of(time, @origin, @pace) }
+
 // How many of a source's events have arrived by this tick.
 pub fn Arrivals.count(self, source: Size, now: Int) -> Size {
   @ticks[source].partition_point(tick => tick <= now)
+}
+
+// How many events have arrived by this tick, from all the sources.
+pub fn Arrivals.total(self, now: Int) -> Size {
+  var total = 0
+  for source in 0..@ticks.size { total += @count(source, now) }
+  total
 }
 
 // The tick of the last arrival, or 0 if there are no events.

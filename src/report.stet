@@ -1,4 +1,5 @@
 // Puts a run into words.
+import ./figures { Figures }
 import ./run { Action, Happening, Outcome }
 import ./windows { Tally, Width }
 
@@ -46,8 +47,9 @@ fn describe(happening: Happening) -> Text {
     :started(checkpoint, offsets, shares) =>
       "back to checkpoint {checkpoint}: inputs rewind to {offsets}, windows are dealt {shares}"
     :checkpoint_begun(number) => "checkpoint {number} begins"
-    :checkpoint_completed(number, open, released) =>
+    :checkpoint_completed(number, open, released, backlog) =>
       "checkpoint {number} completes: {open.with_noun("window")} open, {released} closed"
+        + (backlog.map(events => ", backlog {events.with_commas()}") else "")
     :published(count) => "{count.with_noun("result")} published"
   }
 }
@@ -69,6 +71,9 @@ pub fn summary(undisturbed: Outcome, disturbed: Outcome) -> Text {
   var text = "undisturbed: {totals(undisturbed)}\ndisturbed:   {totals(disturbed)}\n"
   text.add("network:     {traffic.sent.with_noun("packet")} sent, ")
   text.add("{traffic.lost.with_commas()} lost, {traffic.repeated.with_commas()} repeated\n")
+  if undisturbed.figures is some(calm) and disturbed.figures is some(rough) {
+    text.add(compare_figures(calm, rough))
+  }
 
   // The timeline may be left out, and a disturbance that didn't happen mustn't pass for a recovery.
   for (tick, happening) in disturbed.timeline {
@@ -90,6 +95,15 @@ fn totals(outcome: Outcome) -> Text {
   counted = outcome.published.sum(tally => tally.count).with_noun("event")
   late = outcome.late.with_commas()
   "{results} counting {counted} ({late} late), in {outcome.ticks.with_noun("tick")}"
+}
+
+fn compare_figures(undisturbed: Figures, disturbed: Figures) -> Text {
+  lines = [
+    ("cost:        {disturbed.cost.with_noun("worker-tick")}", undisturbed.cost),
+    ("backlog:     at most {disturbed.backlog.with_noun("event")}", undisturbed.backlog),
+    ("wait:        at most {disturbed.wait.with_noun("tick")}", undisturbed.wait),
+  ]
+  lines.map(((start, figure)) => "{start} ({figure.with_commas()} undisturbed)\n").join("")
 }
 
 pub fn verdict(differences: Map<Tally, Int>, legend: Legend) -> Text {

@@ -69,3 +69,17 @@ test "each name is shown in a way of its own, with nothing unsafe in it" {
 }
 
 expect listing_for(`sales\zoë`) == "sales\\zoë 0..60 3\n"
+
+test "a paced run's figures follow the network's, the disturbed run's first" {
+  calm = Outcome { ..outcome, figures: Figures { cost: 172_818, backlog: 42_218, wait: 5588 } }
+  rough = Outcome { ..outcome, figures: Figures { cost: 1, backlog: 1, wait: 1 } }
+  expect summary(calm, rough).lines()[3..] == [
+    "cost:        1 worker-tick (172,818 undisturbed)",
+    "backlog:     at most 1 event (42,218 undisturbed)",
+    "wait:        at most 1 tick (5,588 undisturbed)",
+    "the run ended before the crash of worker-1 at tick 99",
+  ]
+}
+
+expect describe(:checkpoint_completed(2, 1, 0, 1204))
+  == "checkpoint 2 completes: 1 window open, 0 closed, backlog 1,204"

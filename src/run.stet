@@ -2,6 +2,7 @@
 import ./cluster { Cluster, Job }
 import ./coordinator { Coordinator, Progress }
 import ./exactly_once { is_exactly_once, right_results_agree }
+import ./figures { Figures }
 import ./link { Tick }
 import ./network { Faults, Traffic }
 import ./protocol { Node }
@@ -15,7 +16,7 @@ pub type Happening =
   | not_running(Node)  // so it couldn't crash
   | started(checkpoint: Size, offsets: List<Size>, shares: List<Size>)
   | checkpoint_begun(Size)
-  | checkpoint_completed(number: Size, open: Size, released: Size)
+  | checkpoint_completed(number: Size, open: Size, released: Size, backlog: Size?)
   | published(Size)
 
 pub data Outcome {
@@ -25,6 +26,7 @@ pub data Outcome {
   traffic: Traffic,
   timeline: List<(Tick, Happening)>,
   unreached: List<Disturbance>,  // those set for after the run had ended
+  figures: Figures? = none,      // if the job has a pace
 }
 
 pub fn undisturbed(job: Job) -> Outcome {
@@ -39,6 +41,7 @@ pub fn disturbed(job: Job, disturbances: [Disturbance], faults: Faults, seed: In
 
   var cluster = Cluster(job, faults, seed), timeline = List<(Tick, Happening)>()
   var upcoming = Deque.of(disturbances.sorted_by(disturbance => disturbance.at))
+  var measured = Figures {}
   while not cluster.is_done() {
     now = cluster.now
     while upcoming.first() is some(next) and next.at == now {
@@ -48,9 +51,12 @@ pub fn disturbed(job: Job, disturbances: [Disturbance], faults: Faults, seed: In
 
     published_before = cluster.publisher.published.size
     progress = cluster.tick()
-    newly_published = cluster.publisher.published.size - published_before
-    if newly_published > 0 { timeline.push((now, :published(newly_published))) }
-    if progress is some(made) { timeline.push((now, describe(made, cluster.coordinator))) }
+    results = cluster.publisher.published[published_before..]
+    backlog = measure(edit measured, cluster, results, now)
+    if not results.is_empty() { timeline.push((now, :published(results.size))) }
+    if progress is some(made) {
+      timeline.push((now, describe(made, cluster.coordinator, backlog)))
+    }
   }
 
   Outcome {
@@ -60,6 +66,7 @@ pub fn disturbed(job: Job, disturbances: [Disturbance], faults: Faults, seed: In
     traffic: cluster.network.traffic,
     timeline,
     unreached: upcoming.into_list(),
+    figures: if job.pace is none { none } else { measured },
   }
 }
 
@@ -92,7 +99,16 @@ fn apply(edit cluster: Cluster, action: Action) -> Happening {
   :disturbed(action)
 }
 
-fn describe(progress: Progress, coordinator: Coordinator) -> Happening {
+// Adds the tick that has just ended, and returns its backlog. Does nothing if the job has no pace.
+fn measure(edit measured: Figures, cluster: Cluster, results: [Tally], now: Tick) -> Size? {
+  arrivals = try cluster.arrivals
+  backlog = figures.backlog(arrivals, cluster.coordinator.latest, now)
+  measured.add_tick(cluster.coordinator.workers, backlog)
+  measured.add_results(results, arrivals, now)
+  backlog
+}
+
+fn describe(progress: Progress, coordinator: Coordinator, backlog: Size?) -> Happening {
   // The timeline gives the offsets that recovery sends to the sources.
   claim if progress is :started {
     result is :started(number, offsets, _)
@@ -109,6 +125,6 @@ fn describe(progress: Progress, coordinator: Coordinator) -> Happening {
     )
     :checkpoint_begun => :checkpoint_begun(latest.number + 1)
     :checkpoint_completed =>
-      :checkpoint_completed(latest.number, latest.open.size, latest.closed.size)
+      :checkpoint_completed(latest.number, latest.open.size, latest.closed.size, backlog)
   }
 }

@@ -1,6 +1,6 @@
 import random
 import ./model { all_counts, in_order, random_job }
-import ./windows { Event, Windowing }
+import ./windows { Event, Time, Windowing, max_time }
 
 // Three sources, which two workers can't keep up with.
 fn busy_job() -> Job {
@@ -63,7 +63,7 @@ test "the timeline accounts for every checkpoint and every result" {
         is_last = outcome.timeline.all(((_, later)) => later != :checkpoint_begun(number + 1))
         expect number == completed + 1 and (tick == due_at or (is_last and tick < due_at))
       }
-      :checkpoint_completed(number, open, closed) => {
+      :checkpoint_completed(number, open, closed, none) => {
         completed += 1
         due_at = tick + job.checkpoint_interval
         released += closed
@@ -92,4 +92,20 @@ test "each event is either counted or late, however the run is disturbed" (seed:
   outcome = disturbed(job, [resize], Faults {}, seed)
   counted = all_counts(job).sum(tally => tally.count)
   expect outcome.late == job.inputs.sum(input => input.size) - counted
+}
+
+// The figures of an undisturbed run of one source, whose results are published at tick 6.
+fn figures_of(times: [Time], pace: Int) -> Figures? {
+  inputs = [times.map(time => Event { customer: 0, time })]
+  windowing = Windowing { width: 10, lateness: max_time }
+  undisturbed(Job { ..busy_job(), inputs, windowing, pace }).figures
+}
+
+test "a result that's published before its window ends hasn't waited" {
+  expect figures_of([0], 1) == Figures { cost: 16, backlog: 1, wait: 0 }
+}
+
+test "a window that ends before the origin has waited since then" {
+  expect figures_of([105, 3], 10)?.wait == 6 + 10
+  expect figures_of([max_time, 3], 1)?.wait == 6 + max_time - 10
 }
