@@ -2,6 +2,7 @@
 import cli
 import io
 import ./arrivals { Pace, max_arrival_tick }
+import ./autoscale { WorkerRange }
 import ./chaos
 import ./cluster { Job }
 import ./compare
@@ -42,7 +43,9 @@ data RunOptions {
   quiet: Bool,                        // leave out the timeline
   // pass N units of the events' time in each tick, with no arrival after tick 10000000
   pace: Pace?,
-}
+  // let the load choose the workers, which needs --pace (1 <= MIN <= MAX <= 1000)
+  autoscale: WorkerRange?,
+} where autoscale is none or pace is not none, "--autoscale needs --pace"
 
 Command is cli.Cli
 
@@ -53,6 +56,7 @@ RunOptions is cli.Cli {
   max_delay as "--max-delay TICKS",
   loss as "--loss PERCENT",
   repeats as "--repeats PERCENT",
+  autoscale as "--autoscale MIN..MAX",
   quiet as "-q --quiet"
 }
 
@@ -66,8 +70,8 @@ fn check_pace(job: Job) {
 type UnknownNode { node: Node }
 
 // A crash of a node that the run never has is a mistake, which mustn't pass for a clean recovery.
-fn check_nodes(job: Job, disturbances: [Disturbance]) {
-  var most_workers = job.workers
+fn check_nodes(job: Job, disturbances: [Disturbance], range: WorkerRange?) {
+  var most_workers = max(job.workers, range?.most else job.workers)
   for disturbance in disturbances {
     if disturbance.action is :resize(workers) { most_workers = max(most_workers, workers) }
   }
@@ -126,8 +130,8 @@ fn run_and_compare(input: Input, options: RunOptions) -> Bool {
   expected = run.undisturbed(job)
   asked = options.disturbances()
   disturbances = asked + chaos.disturbances(job, asked, options.chaos, expected.ticks, options.seed)
-  check_nodes(job, disturbances)
-  actual = run.disturbed(job, disturbances, faults, options.seed)
+  check_nodes(job, disturbances, options.autoscale)
+  actual = run.disturbed(job, disturbances, faults, options.seed, options.autoscale)
   differences = compare.differences(expected.published, actual.published)
 
   legend = report.Legend { customers: input.customer_names(), width: options.window }

@@ -43,6 +43,7 @@ fn describe(happening: Happening) -> Text {
   match happening {
     :disturbed(action) => "! {describe_action(action)}"
     :not_running(node) => "! {node} can't crash, since it isn't running"
+    :autoscaled(workers) => "autoscale to {workers.with_noun("worker")}"
     :started(0, _, shares) => "start from the beginning, with {shares.size.with_noun("worker")}"
     :started(checkpoint, offsets, shares) =>
       "back to checkpoint {checkpoint}: inputs rewind to {offsets}, windows are dealt {shares}"

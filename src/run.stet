@@ -1,4 +1,5 @@
 // One run of a job from start to end, with its disturbances and a timeline of what happened.
+import ./autoscale { Autoscaler, WorkerRange }
 import ./cluster { Cluster, Job }
 import ./coordinator { Coordinator, Progress }
 import ./exactly_once { is_exactly_once, right_results_agree }
@@ -14,6 +15,7 @@ pub data Disturbance { at: Tick, action: Action }
 pub type Happening =
   | disturbed(Action)
   | not_running(Node)  // so it couldn't crash
+  | autoscaled(WorkerCount)
   | started(checkpoint: Size, offsets: List<Size>, shares: List<Size>)
   | checkpoint_begun(Size)
   | checkpoint_completed(number: Size, open: Size, released: Size, backlog: Size?)
@@ -35,17 +37,28 @@ pub fn undisturbed(job: Job) -> Outcome {
   disturbed(job, [], Faults {}, 0)
 }
 
-pub fn disturbed(job: Job, disturbances: [Disturbance], faults: Faults, seed: Int) -> Outcome {
+// With a range, the run is also resized by its load. The job then has to have a pace.
+pub fn disturbed(
+  job: Job,
+  disturbances: [Disturbance],
+  faults: Faults,
+  seed: Int,
+  range: WorkerRange? = none,
+) -> Outcome {
   // Each window's count is published once, and includes each accepted event once.
   claim is_exactly_once(job, result.published)
 
   var cluster = Cluster(job, faults, seed), timeline = List<(Tick, Happening)>()
   var upcoming = Deque.of(disturbances.sorted_by(disturbance => disturbance.at))
-  var measured = Figures {}
+  var measured = Figures {}, scaler = range.map(limits => Autoscaler(limits, job.workers))
   while not cluster.is_done() {
     now = cluster.now
     while upcoming.first() is some(next) and next.at == now {
       timeline.push((now, apply(edit cluster, next.action)))
+      if next.action is :resize(workers) and edit scaler is some(told) {
+        told.add_need(now, workers)
+      }
+
       upcoming.pop_front()
     }
 
@@ -56,6 +69,14 @@ pub fn disturbed(job: Job, disturbances: [Disturbance], faults: Faults, seed: In
     if not results.is_empty() { timeline.push((now, :published(results.size))) }
     if progress is some(made) {
       timeline.push((now, describe(made, cluster.coordinator, backlog)))
+    }
+
+    // The cluster is now at the start of the next tick, whose disturbances have yet to come.
+    if progress == :checkpoint_completed and edit scaler is some(asked) {
+      if new_size(edit asked, cluster, now) is some(workers) {
+        cluster.resize(workers)
+        timeline.push((cluster.now, :autoscaled(workers)))
+      }
     }
   }
 
@@ -106,6 +127,17 @@ fn measure(edit measured: Figures, cluster: Cluster, results: [Tally], now: Tick
   measured.add_tick(cluster.coordinator.workers, backlog)
   measured.add_results(results, arrivals, now)
   backlog
+}
+
+// Returns the number of workers to resize to, if any, after a checkpoint has completed.
+fn new_size(edit scaler: Autoscaler, cluster: Cluster, now: Tick) -> WorkerCount? {
+  arrivals = cluster.arrivals else panic("autoscaling needs a pace")
+  latest = cluster.coordinator.latest
+  if latest.is_final() { return none }
+
+  need = autoscale.need(figures.backlog(arrivals, latest, now), arrivals, now)
+  target = scaler.choose(now, need)
+  if target == cluster.coordinator.workers { none } else { target }
 }
 
 fn describe(progress: Progress, coordinator: Coordinator, backlog: Size?) -> Happening {
