@@ -61,6 +61,32 @@ pub fn random_job(edit rng: random.Rng) -> Job {
   }
 }
 
+// Each source has busy spells, of many events in each unit of time, and quiet ones.
+pub fn random_busy_job(edit rng: random.Rng) -> Job {
+  var inputs = List<List<Event>>()
+  for _ in 0..rng.between(1, 4) {
+    var input = List<Event>(), start = rng.below(100)
+    for _ in 0..rng.between(1, 3) {
+      density = rng.between(1, 20)
+      for index in 0..rng.below(500) {
+        input.push(Event { customer: rng.below(9), time: start + index / density + rng.below(15) })
+      }
+
+      start += rng.below(700)
+    }
+
+    inputs.push(input)
+  }
+
+  Job {
+    inputs,
+    windowing: Windowing { width: rng.between(1, 80), lateness: rng.below(15) },
+    workers: rng.between(1, 5),
+    checkpoint_interval: rng.between(1, 40),
+    pace: rng.between(1, 3),
+  }
+}
+
 pub fn random_faults(edit rng: random.Rng) -> Faults {
   Faults { max_delay: rng.between(1, 6), loss: rng.below(30), repeats: rng.below(50) }
 }

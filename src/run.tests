@@ -1,5 +1,8 @@
 import random
-import ./model { all_counts, in_order, random_job }
+import ./chaos
+import ./model {
+  all_counts, arrived_by, in_order, origin, random_busy_job, random_faults, random_job,
+}
 import ./windows { Event, Time, Windowing, max_time }
 
 // Three sources, which two workers can't keep up with.
@@ -108,4 +111,115 @@ test "a result that's published before its window ends hasn't waited" {
 test "a window that ends before the origin has waited since then" {
   expect figures_of([105, 3], 10)?.wait == 6 + 10
   expect figures_of([max_time, 3], 1)?.wait == 6 + max_time - 10
+}
+
+// A paced run's figures, and the ticks of its completions' backlogs and of its autoscaling.
+data Account {
+  figures: Figures? = none,
+  backlogs: List<(Tick, Size?)> = [],
+  resizes: List<(Tick, WorkerCount)> = [],
+}
+
+fn account_of(outcome: Outcome) -> Account {
+  var account = Account { figures: outcome.figures }
+  for (tick, happening) in outcome.timeline {
+    if happening is :checkpoint_completed(_, _, _, backlog) {
+      account.backlogs.push((tick, backlog))
+    }
+
+    if happening is :autoscaled(workers) { account.resizes.push((tick, workers)) }
+  }
+
+  account
+}
+
+// Drives a cluster by the words of NOTES.md, slowly and forgetting nothing.
+fn model_account(
+  job: Job,
+  chosen: [Disturbance],
+  faults: Faults,
+  seed: Int,
+  range: WorkerRange?,
+) -> Account {
+  pace = job.pace else panic("the job has a pace")
+  var cluster = Cluster(job, faults, seed), account = Account {}
+  var workers = job.workers, needs: List<(Int, Int)> = [(0, job.workers)]
+  var costs = List<Int>(), backlogs: List<Int> = [0], waits: List<Int> = [0]
+  while not cluster.is_done() {
+    now = cluster.now
+    if account.resizes.last() is some((at, target)) and at == now {
+      cluster.resize(target)
+      workers = target
+    }
+
+    for disturbance in chosen.filter(disturbance => disturbance.at == now) {
+      _ = apply(edit cluster, disturbance.action)
+      if disturbance.action is :resize(asked) {
+        workers = asked
+        needs.push((now, asked))
+      }
+    }
+
+    earlier = cluster.publisher.published.size
+    progress = cluster.tick()
+    for tally in cluster.publisher.published[earlier..] {
+      waits.push(now - (tally.window.end - origin(job.inputs)).floor_div(pace))
+    }
+
+    arrived = arrived_by(job.inputs, pace, now).sum()
+    backlog = arrived - cluster.coordinator.latest.positions.sum(position => position.offset)
+    backlogs.push(backlog)
+    costs.push(workers)
+    if progress != :checkpoint_completed { continue }
+
+    account.backlogs.push((now, backlog))
+    recent = arrived - (if now < 100 { 0 } else { arrived_by(job.inputs, pace, now - 100).sum() })
+    needs.push((now, (backlog + recent + 299) / 300))
+    if range is some(limits) and not cluster.coordinator.latest.is_final() {
+      greatest = needs.filter(((at, _)) => at >= now - 299).map(need => need.1).max() else 0
+      target = greatest.clamp(limits.fewest, limits.most)
+      if target != workers { account.resizes.push((now + 1, target)) }
+    }
+  }
+
+  figures = Figures { cost: costs.sum(), backlog: backlogs.max() else 0, wait: waits.max() else 0 }
+  Account { ..account, figures }
+}
+
+test "under chaos, the figures, the autoscaling and the results are the model's" (seed: u32) {
+  var rng = random.new(seed)
+  job = random_busy_job(edit rng)
+  faults = random_faults(edit rng)
+  fewest = rng.between(1, 3)
+  range: WorkerRange? = if rng.below(4) == 0 {
+    none
+  } else {
+    WorkerRange { fewest, most: fewest + rng.below(6) }
+  }
+
+  calm = undisturbed(job)
+  expect account_of(calm) == model_account(job, [], Faults {}, 0, none)
+
+  chosen = chaos.disturbances(job, [], rng.below(12), calm.ticks, seed)
+  rough = disturbed(job, chosen, faults, seed, range)
+  expect account_of(rough) == model_account(job, chosen, faults, seed, range)
+  expect in_order(rough.published) == all_counts(job)
+  expect rough.late == undisturbed(Job { ..job, pace: none }).late
+}
+
+test "autoscaling comes before the disturbances of its tick" {
+  job = Job { ..busy_job(), pace: 1 }
+  range = WorkerRange { fewest: 5, most: 5 }
+  (at, _) = account_of(disturbed(job, [], Faults {}, 1, range)).resizes[0]
+  actions: List<Action> = [:crash(:worker(4)), :resize(7)]
+  outcome = disturbed(job, actions.map(action => Disturbance { at, action }), Faults {}, 1, range)
+  happenings = outcome.timeline.filter(entry => entry.0 == at).map(entry => entry.1)
+  expect happenings[..3] == [:autoscaled(5), :disturbed(actions[0]), :disturbed(actions[1])]
+}
+
+test "a pace at which everything arrives at once changes nothing but the figures" {
+  faults = Faults { max_delay: 4, loss: 10, repeats: 10 }
+  paced = disturbed(Job { ..busy_job(), pace: max_time }, [], faults, 1)
+  flat_out = disturbed(busy_job(), [], faults, 1)
+  expect Outcome { ..paced, timeline: flat_out.timeline, figures: none } == flat_out
 }
