@@ -45,10 +45,21 @@ pub fn Autoscaler.add_need(edit self, now: Tick, workers: Size) {
 // Returns the target at a checkpoint that completes with this need: the greatest need of the last
 // 300 ticks, brought within the range.
 pub fn Autoscaler.choose(edit self, now: Tick, need: Size) -> WorkerCount {
+  claim @range.fewest <= result <= @range.most
+
+  // No recent need that the range allows is left unmet, and no worker is kept without one.
+  claim result >= min(need, @range.most)
+  claim every earlier in old @needs {
+    if earlier.at > now - 300 { result >= min(earlier.workers, @range.most) }
+  }
+
+  claim result == @range.fewest
+    or result <= need
+    or (old @needs).any(earlier => earlier.at > now - 300 and result <= earlier.workers)
+
   @add_need(now, need)
   @needs.retain(earlier => now - earlier.at < patience)
 
-  var target = @range.fewest
-  for recent in @needs { target = max(target, min(recent.workers, @range.most)) }
-  target
+  greatest = @needs.max_by(recent => recent.workers) else panic("this tick has a need")
+  greatest.workers.clamp(@range.fewest, @range.most)
 }

@@ -1,5 +1,5 @@
 // The simulation: all the nodes and the network between them, moved on one tick at a time.
-import ./arrivals { Arrivals, Pace }
+import ./arrivals { Arrivals, Pace, have_arrived, origin_of }
 import ./coordinator { Coordinator, Progress }
 import ./delivery { Mail, is_true_of_results }
 import ./exactly_once { Completion, are_right, are_true, is_exactly_once, is_right, is_safe_so_far }
@@ -22,6 +22,22 @@ pub data Job {
 }
 
 pub fn Job.arrivals(self) -> Arrivals? { Arrivals(@inputs, try @pace) }
+
+// Whether the first `count` events of an input have arrived by a tick.
+spec fn Job.has_arrived(self, input: [Event], count: Size, now: Tick) -> Bool {
+  opaque
+
+  claim if count == 0 { result }
+
+  pace = @pace else return true
+  count <= input.size and have_arrived(input[..count], origin_of(@inputs), pace, now)
+}
+
+spec fn Job.is_timed_by(self, arrivals: Arrivals?) -> Bool {
+  opaque
+  given = arrivals else return @pace is none
+  given.inputs == @inputs and given.origin == origin_of(@inputs) and @pace == given.pace
+}
 
 pub type Cluster {
   pub readonly job: read Job,
@@ -56,6 +72,9 @@ pub type Cluster {
 
   // There are never more than 1,000 workers, even with those that are switched off.
   claim @workers.size <= 1000
+
+  // The arrivals are those of the job's own inputs and pace.
+  claim @job.is_timed_by(@arrivals)
 
   // Each node that the coordinator counts on is there, and each source is true to its own input.
   claim @workers.size >= @coordinator.workers and are_true(@job, @sources)
@@ -141,12 +160,21 @@ pub fn Cluster.resize(edit self, workers: WorkerCount) {
 
 // Returns what the coordinator achieved, if anything.
 pub fn Cluster.tick(edit self) -> Progress? {
+  // No event is read before it arrives, since a machine reads no more than it's told have arrived.
+  claim before Machine.work(_, _, input, arrived, _) {
+    (old @job).has_arrived(input, arrived, old @now)
+  }
+
   for packet in @network.arrivals(@now) {
+    invariant identical(@job, old @job) and @now == old @now
+
     if @is_running(packet.receiver) { @deliver(packet) }
   }
 
   progress = if @is_running(:coordinator) { @run_coordinator() } else { none }
   for index in 0..@sources.size {
+    invariant identical(@job, old @job) and @now == old @now
+
     if @is_running(:source(index)) { @run_source(index) }
   }
 
@@ -225,17 +253,34 @@ fn Cluster.flush_coordinator(edit self) {
 }
 
 fn Cluster.run_source(edit self, index: Size) {
-  arrived = @arrivals?.count(index, @now) else @job.inputs[index].size
+  claim before Machine.work(_, _, input, count, _) {
+    (old @job).has_arrived(input, count, old @now)
+  }
+
+  arrived = arrived_count(@job, @arrivals, index, @now)
   @sources[index].work(@now, @job.inputs[index], arrived, @job.windowing)
   packets = @sources[index].flush(@now, @timeout)
+  prove @mail().differs_only_at(:source(index), (old self).mail())
   proof delivery.work_keeps_order((old self).mail(), @mail())
   proof delivery.knows_its_name(@mail(), :source(index))
   @post(packets)
 }
 
+// How many of a source's events are there to be read. Without a pace, they all are.
+fn arrived_count(job: Job, arrivals: Arrivals?, source: Size, now: Tick) -> Size {
+  require source < job.inputs.size
+  proved require job.is_timed_by(arrivals)
+  claim job.has_arrived(job.inputs[source], result, now)
+
+  arrivals?.count(source, now) else job.inputs[source].size
+}
+
 fn Cluster.run_worker(edit self, index: Size) {
+  claim before Machine.work(_, _, _, arrived, _) { arrived == 0 }
+
   @workers[index].work(@now, [], 0, @job.windowing)
   packets = @workers[index].flush(@now, @timeout)
+  prove @mail().differs_only_at(:worker(index), (old self).mail())
   proof delivery.work_keeps_order((old self).mail(), @mail())
   proof delivery.knows_its_name(@mail(), :worker(index))
   @post(packets)

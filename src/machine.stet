@@ -71,6 +71,9 @@ pub fn Machine.receive(edit self, sender: Node, payload: Payload) {
 // Only the first `arrived` of them are there to be read yet.
 pub fn Machine.work(edit self, now: Tick, input: [Event], arrived: Size, windowing: Windowing) {
   claim if (old self).is_true_to(input, windowing) { @is_true_to(input, windowing) }
+  claim before Position.advance(position, given, _) {
+    given == input and (position.offset < arrived or position.offset >= input.size)
+  }
 
   if @task is :idle {
     @task = match @mailbox.pop(:coordinator) {

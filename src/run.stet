@@ -48,12 +48,28 @@ pub fn disturbed(
   // Each window's count is published once, and includes each accepted event once.
   claim is_exactly_once(job, result.published)
 
+  // Unless a resize was asked for at its tick, it's autoscaling's. That comes only on the tick
+  // after a checkpoint completes, and only to within the range.
+  claim before Cluster.resize(resized, workers) {
+    disturbances.has(Disturbance { at: resized.now, action: :resize(workers) })
+      or (last Cluster.tick returned progress
+        and progress == :checkpoint_completed
+        and range is some(limits)
+        and limits.fewest <= workers <= limits.most)
+  }
+
   var cluster = Cluster(job, faults, seed), timeline = List<(Tick, Happening)>()
   var upcoming = Deque.of(disturbances.sorted_by(disturbance => disturbance.at))
   var measured = Figures {}, scaler = range.map(limits => Autoscaler(limits, job.workers))
   while not cluster.is_done() {
+    invariant scaler?.range == range
+    invariant every waiting in upcoming.items() { disturbances.has(waiting) }
+
     now = cluster.now
     while upcoming.first() is some(next) and next.at == now {
+      invariant scaler?.range == range and cluster.now == now
+      invariant every waiting in upcoming.items() { disturbances.has(waiting) }
+
       timeline.push((now, apply(edit cluster, next.action)))
       if next.action is :resize(workers) and edit scaler is some(told) {
         told.add_need(now, workers)
@@ -91,21 +107,34 @@ pub fn disturbed(
   }
 }
 
-// However it's disturbed, a run publishes the same results as an undisturbed one.
+// However it's disturbed or autoscaled, a run publishes the same results as an undisturbed one.
 pub proof fn disturbances_change_nothing(
   job: Job,
   disturbances: [Disturbance],
   faults: Faults,
   seed: Int,
+  range: WorkerRange?,
   tally: Tally,
 ) {
   claim if undisturbed(job) returns expected
-      and disturbed(job, disturbances, faults, seed) returns actual {
+      and disturbed(job, disturbances, faults, seed, range) returns actual {
     actual.published.count_of(tally) == expected.published.count_of(tally)
   }
 
   if undisturbed(job) returns expected
-      and disturbed(job, disturbances, faults, seed) returns actual {
+      and disturbed(job, disturbances, faults, seed, range) returns actual {
+    right_results_agree(job, expected.published, actual.published, tally)
+  }
+}
+
+// A pace changes nothing in the results either.
+pub proof fn pace_changes_nothing(job: Job, tally: Tally) {
+  spec flat_out = Job { ..job, pace: none }
+  claim if undisturbed(flat_out) returns expected and undisturbed(job) returns actual {
+    actual.published.count_of(tally) == expected.published.count_of(tally)
+  }
+
+  if undisturbed(flat_out) returns expected and undisturbed(job) returns actual {
     right_results_agree(job, expected.published, actual.published, tally)
   }
 }
@@ -131,6 +160,9 @@ fn measure(edit measured: Figures, cluster: Cluster, results: [Tally], now: Tick
 
 // Returns the number of workers to resize to, if any, after a checkpoint has completed.
 fn new_size(edit scaler: Autoscaler, cluster: Cluster, now: Tick) -> WorkerCount? {
+  claim scaler.range == old scaler.range
+  claim if result is some(workers) { scaler.range.fewest <= workers <= scaler.range.most }
+
   arrivals = cluster.arrivals else panic("autoscaling needs a pace")
   latest = cluster.coordinator.latest
   if latest.is_final() { return none }
