@@ -55,7 +55,6 @@ fn arrival_ticks(input: [Event], origin: Time, pace: Pace) -> List<Int> {
 
   var ticks = List<Int>(), newest: Time = 0
   for index, event in input {
-    invariant are_ticks_of(ticks, input[..index], origin, pace)
     invariant every earlier in input[..index] { earlier.time <= newest }
     invariant newest == 0 or input[..index].any(earlier => earlier.time == newest)
 

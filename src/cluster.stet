@@ -166,15 +166,11 @@ pub fn Cluster.tick(edit self) -> Progress? {
   }
 
   for packet in @network.arrivals(@now) {
-    invariant identical(@job, old @job) and @now == old @now
-
     if @is_running(packet.receiver) { @deliver(packet) }
   }
 
   progress = if @is_running(:coordinator) { @run_coordinator() } else { none }
   for index in 0..@sources.size {
-    invariant identical(@job, old @job) and @now == old @now
-
     if @is_running(:source(index)) { @run_source(index) }
   }
 

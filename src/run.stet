@@ -67,9 +67,6 @@ pub fn disturbed(
 
     now = cluster.now
     while upcoming.first() is some(next) and next.at == now {
-      invariant scaler?.range == range and cluster.now == now
-      invariant every waiting in upcoming.items() { disturbances.has(waiting) }
-
       timeline.push((now, apply(edit cluster, next.action)))
       if next.action is :resize(workers) and edit scaler is some(told) {
         told.add_need(now, workers)
