@@ -62,6 +62,9 @@ chooses keep to the limit on workers too.
 | `--chaos` | 0 | 100,000 |
 | `--max-delay` | 1 | 1,000 |
 | `--loss` and `--repeats` | 0 | 99 |
+| `--pace` | 1 | 4e18 |
+| `--autoscale`'s MIN | 1 | MAX |
+| `--autoscale`'s MAX | MIN | 1,000 |
 
 A million events from a few sources take about a second. These make a run much slower, or larger:
 - **Many open windows.** Each checkpoint copies them all, so if hundreds of thousands stay open, as
@@ -71,6 +74,61 @@ A million events from a few sources take about a second. These make a run much s
 - **Slow or lost packets.** Every tick is simulated, even an idle one, and a lost packet waits a
   round trip to be sent again. So heavy loss and long delays multiply each other's cost. On 2,000
   events, `--loss 99` or `--max-delay 1000` takes under a second, but together about a minute.
+- **A slow pace.** Idle ticks visit every node too. Ten million ticks take about 10 seconds and
+  160 MB with a few workers, while 1,000 workers take that long for each 100,000 ticks.
+
+## Busy hours
+Sources normally read flat out. With `--pace N`, N units of the events' time pass in each tick,
+starting from the earliest of the sources' first times. An event *arrives* at the tick of the newest
+time so far in its source, and isn't read before then. An input with an arrival after tick
+10,000,000 is refused, with exit code 2. A paced run reports three more figures:
+- The **cost** adds up each tick's workers.
+- The **backlog** is the events that have arrived, and that the latest complete checkpoint doesn't
+  cover. The timeline gives it at each completion too.
+- A result's **wait** runs from the end of its window to its publication.
+
+`--autoscale MIN..MAX` needs `--pace`, and resizes the disturbed run by its load. When a checkpoint
+completes, it needs one worker for each 300 of the backlog plus the last 100 ticks' arrivals. The
+run is resized to the greatest need of the last 300 ticks, within MIN..MAX, so it grows at once and
+shrinks patiently. `--workers` and other resizes count as needs, and take effect even outside the
+range. `--crash` may also name any worker numbered below MAX.
+
+The undisturbed run keeps its `--workers`, so one command compares fixed workers with autoscaling.
+This day has three hours that are ten times as busy as the rest:
+
+    awk 'BEGIN { for (t = 0; t < 24000; t++) for (i = (t >= 9000 && t < 12000) ? 20 : 2; i; i--) {
+      n++; print "shop-" (n % 4), "customer-" (n % 60), t } }' > tmp/day
+    tmp/restream run tmp/day -q --pace 1 --workers 2 --autoscale 1..8
+
+    undisturbed: 24,000 results counting 102,000 events (0 late), in 24,006 ticks
+    disturbed:   24,000 results counting 102,000 events (0 late), in 24,012 ticks
+    network:     79,027 packets sent, 0 lost, 0 repeated
+    cost:        47,247 worker-ticks (48,012 undisturbed)
+    backlog:     at most 1,832 events (36,410 undisturbed)
+    wait:        at most 77 ticks (4,576 undisturbed)
+    The published results are the same.
+
+Two fixed workers cost about the same, but fall far behind. Five keep up, at well over twice the
+cost:
+
+    tmp/restream run tmp/day -q --pace 1 --workers 5 --autoscale 1..8
+
+    undisturbed: 24,000 results counting 102,000 events (0 late), in 24,007 ticks
+    disturbed:   24,000 results counting 102,000 events (0 late), in 24,016 ticks
+    network:     79,763 packets sent, 0 lost, 0 repeated
+    cost:        47,864 worker-ticks (120,035 undisturbed)
+    backlog:     at most 2,386 events (560 undisturbed)
+    wait:        at most 115 ticks (37 undisturbed)
+    The published results are the same.
+
+The undisturbed run also has the faster network, unless you add `--max-delay 1`.
+
+More workers don't always help:
+- **They can't speed up one busy customer or source.** A customer's events all go to one worker,
+  which counts 4 in a tick, and a source reads 8. Autoscaling still sees the backlog, and pays for
+  workers that can't reduce it.
+- **A quiet source holds back results.** A window closes only when every source is past its end, and
+  a source gets past it only by reading a later event or the end of its input.
 
 ## How it works
 
@@ -88,14 +146,16 @@ A million events from a few sources take about a second. These make a run much s
 - The **publisher** (src/publisher.stet) publishes the released results, and skips repeats.
 
 The nodes share nothing but packets (src/protocol.stet). src/cluster.stet runs them over the
-simulated network, and their disks are just the fields that a crash leaves alone.
+simulated network, and their disks are just the fields that a crash leaves alone. Arrivals
+(src/arrivals.stet) and autoscaling (src/autoscale.stet) are outside the nodes, and send no packets.
 
 ## What's proved
 **The whole pipeline.** These are proved of the code that runs, for any events, any number of
-sources, 1 to 1,000 workers, any crashes and resizes, and any loss, repeating or reordering of
-packets.
+sources, 1 to 1,000 workers, any pace, any crashes, resizes and autoscaling, and any loss, repeating
+or reordering of packets.
 - A run that ends has published one result for each window that has accepted events, and no others.
-  Its count has each of those events once. So it has the same results as an undisturbed run.
+  Its count has each of those events once. So it has the same results as an undisturbed run, with
+  or without a pace.
 - At every tick before that, no window has been published twice or with a wrong count, and nothing
   that was published has been taken back.
 - A result is published only after a complete checkpoint has released it, in which every source had
@@ -103,9 +163,13 @@ packets.
 - Every checkpoint counts each accepted event before its positions once, in a window that's either
   open or released.
 - There are never more than 1,000 workers.
+- No event is read before it arrives.
+- A resize that isn't among that tick's disturbances comes only on the tick after a checkpoint
+  completes, and only to within `--autoscale`'s range.
 
 "Accepted" is defined from the input alone, in src/accepted.stet, and the results are held to it by
-`is_exactly_once` in src/exactly_once.stet. Those two are what a reader has to agree with.
+`is_exactly_once` in src/exactly_once.stet. "Arrives" is defined by `have_arrived` and
+`origin_of` in src/arrivals.stet. Those are what a reader has to agree with.
 
 **Each node.**
 - A source accepts each event that it reads unless it has declared that it's past that window, and
@@ -126,6 +190,9 @@ packets.
   That the nodes pass on their acknowledgments faithfully is only tested.
 - A source or a worker that crashes, or that a resize drops, loses its task and its links. A
   coordinator that crashes loses its links and its unfinished checkpoint.
+
+**The autoscaler.** Its target is the greatest of the needs that it holds from the last 300 ticks,
+brought within its range. Working out the needs, and that it's given and keeps each, is only tested.
 
 **The verdict.** It compares the undisturbed run's results with those of the run that follows it,
 and finds every result that the two didn't publish equally often. `run` exits with 0 only if it
@@ -154,10 +221,15 @@ result. No test has made a run fail one.
 - That the customers are spread over all the workers.
 - Reading the input, and passing the options and the disturbances on to the run.
 - That a number outside its limits is refused, before the input is read, and the rest are taken.
+- That an input is refused if its last arrival is too late, and `--autoscale` without `--pace`.
+- That a source reads an event as soon as it may, and that autoscaling resizes when it should.
+- The cost, the backlog and the wait.
 - The report: its words, the count of late events, and the timeline's numbers. Of those, only the
   checkpoint and the offsets in a recovery's entry are proved, and not that the entry is shown.
 - That the network is as faulty as was asked, what `--chaos` chooses, and how long things take.
 
 The tests also compare the pipeline with a plain model at every checkpoint. They crash each node,
 and resize, at every tick of a small job, counting the recoveries, and run random jobs with random
-faults. test/large.sh checks a million events against awk, and test/limits.sh runs at the limits.
+faults. Paced runs under chaos are compared with a plain model of the figures and of autoscaling.
+test/large.sh checks a million events against awk, test/limits.sh runs at the limits, and
+test/busy_hours.sh runs the example above.

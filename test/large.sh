@@ -15,3 +15,8 @@ awk '{
 END { for (window in counts) print window, counts[window] }' events | sort > expected
 test -s expected
 grep '^customer-' out | sort | cmp expected -
+
+# The same events at a pace that four workers can't keep up with, and with autoscaling.
+"$PROGRAM" run events --results --workers 4 --chaos 200 --loss 10 --pace 5 --autoscale 1..12 > out
+grep -q ' autoscale to ' out
+grep '^customer-' out | sort | cmp expected -

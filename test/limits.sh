@@ -6,6 +6,14 @@ set -eu
 "$PROGRAM" run events -q --workers 1000 --resize 5=1000 --chaos 100000 --max-delay 1000 > out
 tail -n 1 out | grep -qx 'The published results are the same.'
 
+# The last arrival is at tick 10,000,000, and the undisturbed run ends 7 ticks later.
+printf 'web ada 7\napp bo 9\napp bo 20000008\napp bo 12\n' > slow
+"$PROGRAM" run slow -q --pace 2 --autoscale 1..1000 > out
+grep -qx 'undisturbed: 3 results counting 3 events (1 late), in 10,000,007 ticks' out
+
+"$PROGRAM" run events -q --pace 4000000000000000000 --autoscale 1000..1000 > out
+tail -n 1 out | grep -qx 'The published results are the same.'
+
 # Checks that an option's value is refused, with the option's range.
 refused() {
   code=0
