@@ -33,7 +33,8 @@ None.
   no two names are printed alike.
 - Sources are numbered from 0 in the order that they first appear, and workers from 0.
 - Ticks are the simulation's clock, and only `--pace` ties them to the events' times. In a tick a
-  source reads up to 8 events and a worker counts up to 4. A node that crashes is back after 10 ticks.
+  source reads up to 8 events and a worker counts up to 4. A node that crashes is back after 10
+  ticks.
 - Any node may crash, and it comes back with its disk. The network may lose, repeat and reorder
   packets, but never damages them.
 - A crash of any node but the publisher sends the whole pipeline back to the latest checkpoint, once
@@ -46,17 +47,17 @@ None.
 - At one tick, a resize by `--autoscale` comes first, then the resizes that were asked for, and then
   the crashes.
 - A crash is refused if the input has no such source, or if neither `--workers` nor any resize gives
-  the run that worker. The resizes that `--chaos` chooses count too, and so does `--autoscale`'s MAX.
-  A crash of a node that isn't running at that tick, or any disturbance after the run has ended, is
-  reported, even with `--quiet`, and doesn't change the exit code.
+  the run that worker. The resizes that `--chaos` chooses count too, and so does `--autoscale`'s
+  MAX. A crash of a node that isn't running at that tick, or any disturbance after the run has
+  ended, is reported, even with `--quiet`, and doesn't change the exit code.
 - `--chaos` spreads its disturbances over the length of the undisturbed run, and resizes to at most
   4 more workers than the run started with, and never to more than 1,000. It crashes only workers
   that there are at that tick, but may choose a node that's already down. It takes no account of
   `--autoscale`, so it may also choose a worker that autoscaling has dropped.
 - With `--pace N`, time T falls at tick (T − origin) / N, rounded down, where the origin is the
-  earliest of the sources' first times. An event arrives at the tick of the newest time in its source
-  up to and including it, in both runs and whatever has crashed. The end of an input needs no wait.
-- An input with an arrival after tick 10,000,000 is refused before either run.
+  earliest of the sources' first times. Events arrive at the same ticks in both runs, whatever has
+  crashed. The end of an input needs no wait. An input that arrives too late is refused before
+  either run.
 - The backlog is measured at a tick's end, and includes late events. A tick's cost is its workers
   after its resizes, crashed ones included. With nothing to measure, a figure is 0.
 - A result's wait is never below 0. A window that ends before the origin ends at a tick below 0, and
