@@ -1,7 +1,17 @@
 # Notes
 
 ## Open questions about the spec
-None.
+**Should a quiet source follow the clock while it's backed up, and has something left to read?** A
+source stops reading while 64 of its messages to a node aren't acknowledged, so it can be quiet
+though its events have arrived. The ticket for `--idle` has it follow the clock even then. That
+clashes with rules 1, 2 and 7 in two ways, and there the rules win:
+- It could make waiting events late, and which ones would depend on the network, the workers and the
+  crashes. So a source doesn't make a declaration that would turn away an event that's otherwise
+  accepted. It then leaves the clock alone until it has read all that has arrived.
+- Over a slow network its own declarations could keep it backed up for ever, so that it never read
+  again. So it makes at most 64 before it has read all that has arrived, or found its input's end.
+
+A backed-up source that's only waiting for its next event to arrive follows the clock like any other.
 
 ## Rules that must always hold
 1. Each window's count is published once.
@@ -16,8 +26,10 @@ None.
    number within them is taken.
 9. No run ever has more than 1,000 workers, whoever chose the resize.
 10. No event is read before it arrives.
-11. Neither `--pace` nor `--autoscale` changes the published results, or which events are late.
+11. None of `--pace`, `--autoscale` and `--idle` changes the published results, or which events are
+    late.
 12. Autoscaling resizes only on the tick after a checkpoint completes, and only to within its range.
+13. No source follows the clock before it has been without an event for `--idle`'s ticks.
 
 ## Other rules
 - Windows don't overlap, start at multiples of `--window`, and include their start but not their
@@ -68,5 +80,10 @@ None.
 - At each completion but the final one, the target is the greatest need of the last 300 ticks,
   brought within MIN..MAX. "Last" includes the present tick. If the target differs from the present
   workers, an ordinary resize follows at the next tick.
+- With `--idle TICKS`, a source is quiet once TICKS ticks have passed since it last read an event,
+  even a late one, or heard of the start or of a rewind. At each tick, after any reading and before
+  any markers, a quiet source declares what an event of the time origin + tick × pace would let it.
+  It counts no event, and tells the workers only when it has passed another window's end.
+- No source follows the clock beyond the last time, 4e18. Every event has arrived by then.
 - Arrivals and the choice of a target send no packets.
 - A run needn't be quick with hundreds of sources, or with hundreds of thousands of open windows.
