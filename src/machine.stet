@@ -135,8 +135,7 @@ fn read_events(
       and position.watermark >= told
     invariant has_no_new_cut(old mailbox.sent, mailbox.sent, workers)
 
-    // The next event has to arrive first, but the end of the input needs no wait.
-    if arrived <= position.offset < input.size { break }
+    if position.awaits_arrival(input, arrived) { break }
 
     if position.advance(input, windowing) is some(window) {
       mailbox.send(:worker(owner(window.customer, workers)), :event(window))

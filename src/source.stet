@@ -1,6 +1,6 @@
 // The rules of a source, which reads one input in order and says how far its time has come.
 import ./accepted { accepted_in, is_accepted }
-import ./windows { Event, Window, Windowing }
+import ./windows { Event, Time, Window, Windowing }
 
 // The watermark of a source that has read all of its input. It's past the end of every window.
 pub const end_of_time = Int.max_value()
@@ -75,10 +75,39 @@ pub fn Position.advance(edit self, input: [Event], windowing: Windowing) -> Wind
     return none
   }
 
-  // Only a window's end matters to a worker, so rounding down to one saves declarations.
-  passed = (event.time - windowing.lateness).floor_div(windowing.width) * windowing.width
-  @watermark = max(@watermark, passed)
+  @watermark = max(@watermark, watermark_at(event.time, windowing))
   window
+}
+
+// Only a window's end matters to a worker, so rounding down to one saves declarations.
+fn watermark_at(time: Time, windowing: Windowing) -> Int {
+  (time - windowing.lateness).floor_div(windowing.width) * windowing.width
+}
+
+// Whether its next event has yet to arrive. The end of the input needs no wait.
+pub fn Position.awaits_arrival(self, input: [Event], arrived: Size) -> Bool {
+  arrived <= @offset < input.size
+}
+
+// Declares what an event of the present time would allow. Returns false, and declares nothing, if
+// that would make an event late which has arrived and is waiting to be read.
+pub fn Position.follow_clock(
+  edit self,
+  present: Time,
+  input: [Event],
+  arrived: Size,
+  windowing: Windowing,
+) -> Bool {
+  passed = watermark_at(present, windowing)
+
+  // A copy looks through the waiting events, until they'd take it as far as the clock does.
+  var ahead = copy self
+  while ahead.watermark < passed and not ahead.awaits_arrival(input, arrived) {
+    if ahead.advance(input, windowing) is some(window) and window.end <= passed { return false }
+  }
+
+  @watermark = max(@watermark, passed)
+  true
 }
 
 // Once a source has declared that it's past a window, the rest of its input adds nothing to it.

@@ -1,5 +1,3 @@
-import ./windows { Time }
-
 const tens = Windowing { width: 10, lateness: 3 }
 
 fn events_at(times: [Time]) -> List<Event> { times.map(time => Event { customer: 0, time }) }
@@ -34,4 +32,29 @@ test "one event far in the future makes the rest late" {
 test "a source with no events finishes at once" {
   var position = Position {}
   expect position.advance([], tens) is none and position.is_finished()
+}
+
+test "following the clock declares what an event of that time would, and reads nothing" {
+  (present, watermark) = each((0, 10), (22, 10), (23, 20), (99, 90))
+  var position = Position { offset: 1, watermark: 10 }
+  expect position.follow_clock(present, events_at([13, 100]), 1, tens)
+  expect position == Position { offset: 1, watermark }
+}
+
+test "following the clock doesn't make a waiting event late, even one that's behind others" {
+  var position = Position {}
+  expect not position.follow_clock(13, events_at([11, 12, 9, 100]), 3, tens)
+  expect position == Position {}
+}
+
+test "waiting events of a later window, or that are late anyway, don't hold the clock back" {
+  input = events_at(each([21, 22, 20], [5, 5, 5], [23, 15, 15]))
+  var position = Position { watermark: 10 }
+  expect position.follow_clock(23, input, 3, tens)
+  expect position == Position { watermark: 20 }
+}
+
+test "a source that has finished stays past everything" {
+  var position = Position { watermark: end_of_time }
+  expect position.follow_clock(50, [], 0, tens) and position.is_finished()
 }
