@@ -6,7 +6,7 @@ pub type Tick = Size
 
 // A receiver with this many messages waiting holds back its acknowledgment, and a source with this
 // many unacknowledged stops reading. That's how a busy worker slows the sources down.
-const capacity = 64
+pub const capacity = 64
 
 // Consecutive messages of a link, whose messages are numbered from 0.
 pub data Batch<T> { first: Size, messages: List<T> }

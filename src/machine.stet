@@ -7,6 +7,7 @@ import ./link { Tick }
 import ./mailbox { Mailbox }
 import ./promises { Intake, Reading, is_part_between }
 import ./protocol { Message, Node, Packet, Payload }
+import ./quiet { Idling, Lull }
 import ./source { Position }
 import ./streams { Streams }
 import ./windows { Event, Tally, Window, Windowing, WorkerCount, mentions, owner, total }
@@ -16,14 +17,14 @@ import ./worker { Part, Worker, is_passed }
 const source_speed = 8
 const worker_speed = 4
 
-type Task = idle | reading(Position, workers: WorkerCount) | counting(Worker)
+type Task = idle | reading(Position, workers: WorkerCount, lull: Lull) | counting(Worker)
 
 pub type Machine { pub readonly mailbox: Mailbox, task: Task = :idle }
   // It does nothing in an epoch until it's started, and then does just as it was told.
   claim match (@mailbox.popped.of(:coordinator).first(), @task) {
     (none, :idle) => @mailbox.is_unused()
     (some(_), :idle) => @mailbox.has_crashed
-    (some(:start_reading(_, told)), :reading(_, workers)) => workers == told
+    (some(:start_reading(_, told)), :reading(_, workers, _)) => workers == told
     (some(:start_counting(_, _)), :counting(_)) => true
     else => false
   }
@@ -69,7 +70,14 @@ pub fn Machine.receive(edit self, sender: Node, payload: Payload) {
 
 // Does one tick's work. `input` is a source's events, which it can read again from any offset.
 // Only the first `arrived` of them are there to be read yet.
-pub fn Machine.work(edit self, now: Tick, input: [Event], arrived: Size, windowing: Windowing) {
+pub fn Machine.work(
+  edit self,
+  now: Tick,
+  input: [Event],
+  arrived: Size,
+  windowing: Windowing,
+  idling: Idling? = none,
+) {
   claim if (old self).is_true_to(input, windowing) { @is_true_to(input, windowing) }
   claim before Position.advance(position, given, _) {
     given == input and (position.offset < arrived or position.offset >= input.size)
@@ -78,7 +86,7 @@ pub fn Machine.work(edit self, now: Tick, input: [Event], arrived: Size, windowi
   if @task is :idle {
     @task = match @mailbox.pop(:coordinator) {
       none => :idle
-      some(:start_reading(position, workers)) => :reading(position, workers)
+      some(:start_reading(position, workers)) => :reading(position, workers, Lull(now))
       some(:start_counting(watermarks, open)) => :counting(Worker(watermarks, open))
       some(_) => panic("the coordinator opens each link with a start")
     }
@@ -90,9 +98,16 @@ pub fn Machine.work(edit self, now: Tick, input: [Event], arrived: Size, windowi
 
   match edit @task {
     :idle => {}
-    :reading(position, workers) => {
-      spec from = position
+    :reading(position, workers, lull) => {
+      from = copy position
       read_events(edit position, edit @mailbox, workers, input, arrived, windowing)
+      lull.note_reading(now, position.offset > from.offset, position.awaits_arrival(input, arrived))
+      if idling is some(given) {
+        told = position.watermark
+        lull.keep_up(edit position, now, given, input, arrived, windowing)
+        declare(edit @mailbox, workers, told, position.watermark)
+      }
+
       spec uncut = @mailbox.sent
       send_markers(position, edit @mailbox, workers)
       proof if Reading.told_in(started.mailbox.popped, input, windowing) is some(reading) {
@@ -142,13 +157,15 @@ fn read_events(
     }
   }
 
-  // This goes out before any marker does, so the workers save the watermark that the source saves.
-  if position.watermark > told {
-    broadcast(edit mailbox, workers, :watermark(position.watermark))
-  }
-
+  declare(edit mailbox, workers, told, position.watermark)
   prove if step.is_sound() { has_routed(old mailbox.sent, mailbox.sent, step, position) }
   if position.is_finished() { mailbox.send(:coordinator, :input_ended) }
+}
+
+// Tells the workers of a watermark, if it's beyond the one that they were told. This goes out
+// before any marker does, so the workers save the watermark that the source saves.
+fn declare(edit mailbox: Mailbox, workers: WorkerCount, told: Int, watermark: Int) {
+  if watermark > told { broadcast(edit mailbox, workers, :watermark(watermark)) }
 }
 
 // Cuts the stream at this position, if the coordinator has asked. A source that's backed up or

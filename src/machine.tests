@@ -1,7 +1,7 @@
 import ./link { Batch }
 import ./protocol { Epoch, Message }
 import ./source { end_of_time }
-import ./windows { Tally, Window }
+import ./windows { Tally, Time, Window }
 import ./worker { Part }
 
 const tens = Windowing { width: 10, lateness: 0 }
@@ -93,4 +93,93 @@ test "a source waits for an event to arrive, but not to send a marker or to find
 
   machine.work(2, input, 3, tens)
   expect sent_to(machine.flush(2, 1), :worker(0))[3..] == [:event(window), :watermark(end_of_time)]
+}
+
+fn events_at(times: [Time]) -> List<Event> { times.map(time => Event { customer: 0, time }) }
+
+fn started_source() -> Machine {
+  var machine = Machine(:source(0))
+  machine.hear(:coordinator, 1, [:start_reading(Position {}, 1)])
+  machine
+}
+
+// Does a tick's work at a pace of 1 from time 0, as a source that's quiet after 5 ticks. Returns
+// its watermark.
+fn Machine.idle_at(edit self, now: Time, input: [Event], arrived: Size) -> ignorable Int {
+  @work(now, input, arrived, tens, Idling { quiet_after: 5, present: now })
+  :reading(position, _, _) = @task else panic("it's a source")
+  position.watermark
+}
+
+test "a source is quiet from 5 ticks after it last read an event, even a late one" {
+  input = events_at([25, each(26, 3), 1000])
+  var machine = started_source()
+  machine.idle_at(25, input, 1)
+  expect machine.idle_at(26, input, 2) == 20
+  expect machine.idle_at(30, input, 2) == 20
+  expect machine.idle_at(31, input, 2) == 30
+}
+
+test "the count begins afresh at the start, and at a rewind" {
+  input = events_at([1000])
+  var machine = started_source()
+  expect [50, 54, 55].map(now => machine.idle_at(now, input, 0)) == [0, 0, 50]
+
+  machine.hear(:coordinator, 2, [:start_reading(Position {}, 1)])
+  expect [56, 60, 61].map(now => machine.idle_at(now, input, 0)) == [0, 0, 60]
+}
+
+test "a quiet source tells each worker of each window's end once, and before its marker" {
+  input = events_at([1000])
+  var machine = Machine(:source(0))
+  start: Message = :start_reading(Position {}, 2)
+  machine.hear(:coordinator, 1, [start])
+  for now in 0..20 { machine.idle_at(now, input, 0) }
+  machine.hear(:coordinator, 1, [start, :send_markers(1)])
+  machine.idle_at(20, input, 0)
+
+  packets = machine.flush(20, 5)
+  expect sent_to(packets, :worker(each(0, 1))) == [:watermark(10), :watermark(20), :marker(1)]
+  expect sent_to(packets, :coordinator) == [:source_saved(1, Position { watermark: 20 })]
+}
+
+test "a source that has crashed doesn't follow the clock" {
+  input = events_at([1000])
+  var machine = started_source()
+  machine.idle_at(0, input, 0)
+  machine.crash()
+  machine.work(50, input, 0, tens, Idling { quiet_after: 5, present: 50 })
+  expect sent_to(machine.flush(50, 5), :worker(0)) == []
+}
+
+// It has read the first 64 events of its input, and none has been acknowledged.
+fn backed_up_source(input: [Event]) -> Machine {
+  var machine = started_source()
+  for now in 0..8 { machine.idle_at(now, input, 64) }
+  machine
+}
+
+test "a backed-up source follows the clock for as long as it awaits an arrival" {
+  input = events_at(List.filled(64, 0) + [5000])
+  var machine = backed_up_source(input)
+  for now in 12..5000 { expect machine.idle_at(now, input, 64) == now - now % 10 }
+}
+
+test "a backed-up source stops short of a waiting event's window, until it has read it" {
+  input = events_at(List.filled(64, 0) + [15, 5000])
+  var machine = backed_up_source(input)
+  for now in 15..100 { expect machine.idle_at(now, input, 65) == 10 }
+
+  machine.receive(:worker(0), :messages_received(1, 65))
+  expect [100, 104, 105].map(now => machine.idle_at(now, input, 65)) == [10, 10, 100]
+  expect sent_to(machine.flush(105, 5), :worker(0))
+    == [:event(Window { end: 20, customer: 0 }), :watermark(100)]
+}
+
+test "a backed-up source that has yet to find its end makes only 64 declarations" {
+  input = events_at(List.filled(64, 0))
+  var machine = backed_up_source(input)
+  for now in 12..5000 {
+    expect machine.idle_at(now, input, 64) == min(now - now % 10, 640)
+  }
 }

@@ -1,0 +1,48 @@
+// When a source that has had no events for a while follows the clock instead.
+import ./link { Tick, capacity }
+import ./source { Position }
+import ./windows { Event, Time, Windowing }
+
+// The owner chose this limit.
+pub const max_idle_ticks = 10_000_000
+pub type IdleTicks = Int where 1 <= it <= max_idle_ticks
+
+// What a source is told at each tick, if it's to follow the clock when it's quiet.
+pub data Idling { quiet_after: IdleTicks, present: Time }
+
+// What a source keeps in memory about its time without events.
+pub type Lull {
+  pub readonly since: Tick,  // when it last read an event, or else was started
+  // How many more declarations it may make by the clock until it has read all that has arrived.
+  // They take room on its links, so with no end to them it could stay backed up for ever.
+  leeway: Size = capacity,
+}
+
+pub fn Lull.new(now: Tick) -> Lull { Lull { since: now } }
+
+// Call this at each tick, after any reading.
+pub fn Lull.note_reading(edit self, now: Tick, has_read: Bool, awaits_arrival: Bool) {
+  if has_read { @since = now }
+  if awaits_arrival { @leeway = capacity }
+}
+
+// If the source is quiet, moves its watermark up to the clock.
+pub fn Lull.keep_up(
+  edit self,
+  edit position: Position,
+  now: Tick,
+  idling: Idling,
+  input: [Event],
+  arrived: Size,
+  windowing: Windowing,
+) {
+  if now - @since < idling.quiet_after or @leeway == 0 { return }
+
+  declared = position.watermark
+  if not position.follow_clock(idling.present, input, arrived, windowing) {
+    // The clock only gets further ahead, so there's no use in looking again at each tick.
+    @leeway = 0
+  } else if position.watermark > declared {
+    @leeway -= 1
+  }
+}
