@@ -74,6 +74,12 @@ fn tick_of(time: Int, origin: Time, pace: Pace) -> Int {
 
 pub fn Arrivals.tick_of(self, time: Int) -> Int { tick_of(time, @origin, @pace) }
 
+// The time at which a tick begins. It's none once that's beyond the last time that an event can
+// have.
+pub fn Arrivals.time_at(self, now: Size) -> Time? {
+  Time.of(try (try now.checked_mul(@pace)).checked_add(@origin))
+}
+
 // How many of a source's events have arrived by this tick.
 pub fn Arrivals.count(self, source: Size, now: Int) -> Size {
   spec input = @inputs[source]

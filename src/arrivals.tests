@@ -21,6 +21,12 @@ test "the largest times and paces don't overflow" {
   expect arrivals_of([[0, max_time - 1, max_time]], max_time).ticks == [[0, 0, 1]]
 }
 
+test "the clock runs from the origin to the last time, and no further" {
+  expect arrivals_of([[70], [50]], 5).time_at(3) == 65
+  expect [1, 2, 3].map(now => arrivals_of([[0]], max_time).time_at(now)) == [max_time, none, none]
+  expect arrivals_of([[max_time]], max_time).time_at(2) is none
+}
+
 expect arrivals_of([], 1).last_tick() == 0 and arrivals_of([[], [9]], 1).ticks == [[], [0]]
 
 test "the counts are the model's" (seed: u32) {

@@ -8,6 +8,7 @@ import ./machine { Machine }
 import ./network { Faults, Network }
 import ./protocol { Node, Packet }
 import ./publisher { Publisher }
+import ./quiet { IdleTicks, Idling }
 import ./windows { Event, Positive, Windowing, WorkerCount }
 
 // How many ticks a node that crashes takes to come back.
@@ -18,7 +19,8 @@ pub data Job {
   windowing: Windowing,
   workers: WorkerCount,
   checkpoint_interval: Positive,
-  pace: Pace? = none,  // none if the sources read flat out
+  pace: Pace? = none,       // none if the sources read flat out
+  idle: IdleTicks? = none,  // how soon a source is quiet, and follows the pace's clock
 }
 
 pub fn Job.arrivals(self) -> Arrivals? { Arrivals(@inputs, try @pace) }
@@ -254,7 +256,8 @@ fn Cluster.run_source(edit self, index: Size) {
   }
 
   arrived = arrived_count(@job, @arrivals, index, @now)
-  @sources[index].work(@now, @job.inputs[index], arrived, @job.windowing)
+  idling = idling_at(@job, @arrivals, @now)
+  @sources[index].work(@now, @job.inputs[index], arrived, @job.windowing, idling)
   packets = @sources[index].flush(@now, @timeout)
   prove @mail().differs_only_at(:source(index), (old self).mail())
   proof delivery.work_keeps_order((old self).mail(), @mail())
@@ -269,6 +272,11 @@ fn arrived_count(job: Job, arrivals: Arrivals?, source: Size, now: Tick) -> Size
   claim job.has_arrived(job.inputs[source], result, now)
 
   arrivals?.count(source, now) else job.inputs[source].size
+}
+
+// None unless quiet sources are to follow the clock.
+fn idling_at(job: Job, arrivals: Arrivals?, now: Tick) -> Idling? {
+  Idling { quiet_after: try job.idle, present: try (try arrivals).time_at(now) }
 }
 
 fn Cluster.run_worker(edit self, index: Size) {

@@ -11,6 +11,7 @@ import ./input { Input, Problem }
 import ./link { Tick }
 import ./network { Delay, Faults, Percent, longest_delay }
 import ./protocol { Node }
+import ./quiet { IdleTicks, max_idle_ticks }
 import ./report
 import ./run { Disturbance }
 import ./windows { Positive, Time, Width, Windowing, WorkerCount, max_time, max_workers }
@@ -45,7 +46,11 @@ data RunOptions {
   pace: Pace?,
   // let the load choose the workers, which needs --pace (1 <= MIN <= MAX <= 1000)
   autoscale: WorkerRange?,
-} where autoscale is none or pace is not none, "--autoscale needs --pace"
+  // have a source follow the clock after this long without an event, which needs --pace
+  idle: IdleTicks?,
+}
+  where autoscale is none or pace is not none, "--autoscale needs --pace",
+    idle is none or pace is not none, "--idle needs --pace"
 
 Command is cli.Cli
 
@@ -57,6 +62,7 @@ RunOptions is cli.Cli {
   loss as "--loss PERCENT",
   repeats as "--repeats PERCENT",
   autoscale as "--autoscale MIN..MAX",
+  idle as "--idle TICKS",
   quiet as "-q --quiet"
 }
 
@@ -122,6 +128,7 @@ fn run_and_compare(input: Input, options: RunOptions) -> Bool {
     workers: options.workers,
     checkpoint_interval: options.checkpoint_every,
     pace: options.pace,
+    idle: options.idle,
   }
 
   faults = Faults { max_delay: options.max_delay, loss: options.loss, repeats: options.repeats }
@@ -199,6 +206,7 @@ fn with_range(error: cli.Error) -> cli.Error {
   (low, high) = match error.name.unquoted() {
     "--workers" | "--resize" => (1, max_workers)
     "--pace" => (1, max_time)
+    "--idle" => (1, max_idle_ticks)
     "--chaos" => (0, chaos.max_count)
     "--max-delay" => (1, longest_delay)
     else => return error
