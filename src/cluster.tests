@@ -1,5 +1,7 @@
 import random
-import ./model { all_counts, arrived_by, counts_up_to, in_order, random_faults, random_job }
+import ./model {
+  all_counts, arrived_by, counts_up_to, in_order, random_busy_job, random_faults, random_job,
+}
 import ./windows { Tally }
 
 // Runs to the end, calling `disturb` before each tick. It checks the whole pipeline against the
@@ -75,6 +77,12 @@ test "crashes and resizes at random, even several at once, change nothing" (seed
 test "a pace changes nothing, and no checkpoint has an event that hadn't arrived" (seed: u32) {
   var rng = random.new(seed)
   job = Job { ..random_job(edit rng), pace: rng.between(1, 6) }
+  disturb_at_random(job, edit rng, seed)
+}
+
+test "following the clock changes nothing, though sources are backed up and rewound" (seed: u32) {
+  var rng = random.new(seed)
+  job = Job { ..random_busy_job(edit rng), idle: rng.between(1, 8) }
   disturb_at_random(job, edit rng, seed)
 }
 

@@ -1,4 +1,6 @@
+import random
 import ./link { Batch }
+import ./model { arrived_by, origin, random_busy_job }
 import ./protocol { Epoch, Message }
 import ./source { end_of_time }
 import ./windows { Tally, Time, Window }
@@ -181,5 +183,34 @@ test "a backed-up source that has yet to find its end makes only 64 declarations
   var machine = backed_up_source(input)
   for now in 12..5000 {
     expect machine.idle_at(now, input, 64) == min(now - now % 10, 640)
+  }
+}
+
+test "a source that keeps up declares just what its events and the clock allow" (seed: u32) {
+  var rng = random.new(seed)
+  job = random_busy_job(edit rng)
+  (input, pace, quiet_after) = (job.inputs[0], rng.between(1, 9), rng.between(1, 30))
+  Windowing { width, lateness } = job.windowing
+  var machine = started_source(), offset = 0, last_read_at = 0, newest = 0, told = 0, sent = 0
+  for now in 0..10_000 {
+    present = origin(job.inputs) + now * pace
+    arrived = arrived_by(job.inputs, pace, now)[0]
+    next = min(offset + 8, arrived)
+    if next == input.size { break }
+
+    for event in input[offset..next] { newest = max(newest, event.time) }
+    if next > offset { last_read_at = now }
+    if now >= last_read_at + quiet_after { newest = max(newest, present) }
+    offset = next
+
+    machine.work(now, input, arrived, job.windowing, Idling { quiet_after, present })
+    messages = sent_to(machine.flush(now, 1), :worker(0))
+    passed = max(newest - lateness, 0) / width * width
+    expected: List<Message> = if passed > told { [:watermark(passed)] } else { [] }
+    expect messages.filter(message => message is not :event(_)) == expected
+    told = passed
+
+    sent += messages.size
+    if not messages.is_empty() { machine.receive(:worker(0), :messages_received(1, sent)) }
   }
 }

@@ -188,7 +188,8 @@ fn model_account(
 
 test "under chaos, the figures, the autoscaling and the results are the model's" (seed: u32) {
   var rng = random.new(seed)
-  job = random_busy_job(edit rng)
+  var job = random_busy_job(edit rng)
+  if rng.below(2) == 0 { job.idle = rng.between(1, 40) }
   faults = random_faults(edit rng)
   fewest = rng.between(1, 3)
   range: WorkerRange? = if rng.below(4) == 0 {
@@ -204,7 +205,7 @@ test "under chaos, the figures, the autoscaling and the results are the model's"
   rough = disturbed(job, chosen, faults, seed, range)
   expect account_of(rough) == model_account(job, chosen, faults, seed, range)
   expect in_order(rough.published) == all_counts(job)
-  expect rough.late == undisturbed(Job { ..job, pace: none }).late
+  expect rough.late == undisturbed(Job { ..job, pace: none, idle: none }).late
 }
 
 test "autoscaling comes before the disturbances of its tick" {
@@ -222,4 +223,45 @@ test "a pace at which everything arrives at once changes nothing but the figures
   paced = disturbed(Job { ..busy_job(), pace: max_time }, [], faults, 1)
   flat_out = disturbed(busy_job(), [], faults, 1)
   expect Outcome { ..paced, timeline: flat_out.timeline, figures: none } == flat_out
+}
+
+// One source and one worker, at a pace of 1. The source is quiet at each tick that it doesn't read.
+fn idle_job(times: [Time], windowing: Windowing) -> Job {
+  inputs = [times.map(time => Event { customer: 0, time })]
+  Job { inputs, windowing, workers: 1, checkpoint_interval: 20, pace: 1, idle: 1 }
+}
+
+test "a burst that takes longer than its window to read loses nothing to the clock" {
+  job = idle_job(List.filled(1000, 0) + [900], Windowing { width: 10, lateness: 0 })
+  outcome = disturbed(job, [], Faults { max_delay: each(1, 30) }, 1)
+  expect outcome.published.map(tally => tally.count) == [1000, 1] and outcome.late == 0
+}
+
+test "a source's own declarations don't keep it from reading on over a slow network" {
+  // It passes a window's end at every tick, and no waiting event would ever be late.
+  origin = 2_000_000_000_000
+  var times: List<Time> = List.filled(each(1, 64), origin)
+  if each(false, true) { times.push(origin + 2000) }
+  job = Job { ..idle_job(times, Windowing { width: 1, lateness: origin / 2 }), workers: 8 }
+  var cluster = Cluster(job, Faults { max_delay: 300 }, 1)
+  while not cluster.is_done() {
+    expect cluster.now < 10_000
+    _ = cluster.tick()
+  }
+
+  expect in_order(cluster.publisher.published) == all_counts(job)
+}
+
+test "a source can be quiet when the clock has passed the last time" {
+  job = idle_job([0] + List.filled(1000, max_time), Windowing { width: 10, lateness: 0 })
+  outcome = undisturbed(Job { ..job, pace: each(max_time / 3, max_time) })
+  expect outcome.published.map(tally => tally.count) == [1, 1000]
+}
+
+test "if no source is ever quiet, --idle changes nothing" (seed: u32) {
+  var rng = random.new(seed)
+  job = random_busy_job(edit rng)
+  faults = random_faults(edit rng)
+  plain = disturbed(job, [], faults, seed)
+  expect disturbed(Job { ..job, idle: plain.ticks }, [], faults, seed) == plain
 }
