@@ -77,6 +77,9 @@ pub fn Arrivals.tick_of(self, time: Int) -> Int { tick_of(time, @origin, @pace) 
 // The time at which a tick begins. It's none once that's beyond the last time that an event can
 // have.
 pub fn Arrivals.time_at(self, now: Size) -> Time? {
+  spec time = @origin + now * @pace
+  claim if result is some(present) { present == time } else { time > max_time }
+
   Time.of(try (try now.checked_mul(@pace)).checked_add(@origin))
 }
 

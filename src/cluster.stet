@@ -9,6 +9,7 @@ import ./network { Faults, Network }
 import ./protocol { Node, Packet }
 import ./publisher { Publisher }
 import ./quiet { IdleTicks, Idling }
+import ./source { is_before_arrival }
 import ./windows { Event, Positive, Windowing, WorkerCount }
 
 // How many ticks a node that crashes takes to come back.
@@ -33,6 +34,18 @@ spec fn Job.has_arrived(self, input: [Event], count: Size, now: Tick) -> Bool {
 
   pace = @pace else return true
   count <= input.size and have_arrived(input[..count], origin_of(@inputs), pace, now)
+}
+
+// Whether a source that's told this at a tick is told the job's own idle ticks, and that tick's
+// time.
+spec fn Job.allows(self, idling: Idling?, now: Tick) -> Bool {
+  opaque
+
+  claim if idling is none { result }
+
+  given = idling else return true
+  pace = @pace else return false
+  @idle == given.quiet_after and given.present == origin_of(@inputs) + now * pace
 }
 
 spec fn Job.is_timed_by(self, arrivals: Arrivals?) -> Bool {
@@ -163,8 +176,13 @@ pub fn Cluster.resize(edit self, workers: WorkerCount) {
 // Returns what the coordinator achieved, if anything.
 pub fn Cluster.tick(edit self) -> Progress? {
   // No event is read before it arrives, since a machine reads no more than it's told have arrived.
-  claim before Machine.work(_, _, input, arrived, _) {
+  claim before Machine.work(_, _, input, arrived, _, _) {
     (old @job).has_arrived(input, arrived, old @now)
+  }
+
+  // A source counts its lull in the cluster's ticks, and follows the job's clock.
+  claim before Machine.work(_, now, _, _, _, idling) {
+    now == old @now and (old @job).allows(idling, now)
   }
 
   for packet in @network.arrivals(@now) {
@@ -251,8 +269,12 @@ fn Cluster.flush_coordinator(edit self) {
 }
 
 fn Cluster.run_source(edit self, index: Size) {
-  claim before Machine.work(_, _, input, count, _) {
+  claim before Machine.work(_, _, input, count, _, _) {
     (old @job).has_arrived(input, count, old @now)
+  }
+
+  claim before Machine.work(_, now, _, _, _, given) {
+    now == old @now and (old @job).allows(given, now)
   }
 
   arrived = arrived_count(@job, @arrivals, index, @now)
@@ -270,17 +292,27 @@ fn arrived_count(job: Job, arrivals: Arrivals?, source: Size, now: Tick) -> Size
   require source < job.inputs.size
   proved require job.is_timed_by(arrivals)
   claim job.has_arrived(job.inputs[source], result, now)
+  claim every idling: Idling {
+    if job.allows(idling, now) {
+      is_before_arrival(idling.present, job.inputs[source], result)
+    }
+  }
 
   arrivals?.count(source, now) else job.inputs[source].size
 }
 
 // None unless quiet sources are to follow the clock.
 fn idling_at(job: Job, arrivals: Arrivals?, now: Tick) -> Idling? {
+  proved require job.is_timed_by(arrivals)
+  claim job.allows(result, now)
+
   Idling { quiet_after: try job.idle, present: try (try arrivals).time_at(now) }
 }
 
 fn Cluster.run_worker(edit self, index: Size) {
-  claim before Machine.work(_, _, _, arrived, _) { arrived == 0 }
+  claim before Machine.work(_, now, _, arrived, _, idling) {
+    now == old @now and arrived == 0 and idling is none
+  }
 
   @workers[index].work(@now, [], 0, @job.windowing)
   packets = @workers[index].flush(@now, @timeout)

@@ -8,7 +8,7 @@ import ./mailbox { Mailbox }
 import ./promises { Intake, Reading, is_part_between }
 import ./protocol { Message, Node, Packet, Payload }
 import ./quiet { Idling, Lull }
-import ./source { Position }
+import ./source { Position, is_before_arrival }
 import ./streams { Streams }
 import ./windows { Event, Tally, Window, Windowing, WorkerCount, mentions, owner, total }
 import ./worker { Part, Worker, is_passed }
@@ -36,6 +36,7 @@ pub type Machine { pub readonly mailbox: Mailbox, task: Task = :idle }
   claim if @task is :counting(worker) { is_counting(worker, @mailbox) }
 
   claim every pub method except [receive] { @mailbox.follows(old @mailbox) }
+  claim every pub method except [work] { @task is :idle or identical(@task, old @task) }
 
   // A source keeps its promise, as long as it's always given the same input.
   claim every pub method except [work] {
@@ -78,9 +79,35 @@ pub fn Machine.work(
   windowing: Windowing,
   idling: Idling? = none,
 ) {
+  proved require if idling is some(given) { is_before_arrival(given.present, input, arrived) }
   claim if (old self).is_true_to(input, windowing) { @is_true_to(input, windowing) }
   claim before Position.advance(position, given, _) {
     given == input and (position.offset < arrived or position.offset >= input.size)
+  }
+
+  // A source's lull begins when it's started, and again each time that it reads an event.
+  claim if @task is :reading(position, _, lull) {
+    lull.since == match old @task {
+      :reading(was, _, earlier) if was.offset == position.offset => earlier.since
+      else => now
+    }
+  }
+
+  // It follows the clock only once that lull is long enough, and so not in a tick when it reads.
+  claim before Position.follow_clock(position, present, _, _, _) {
+    old @task is :reading(was, _, lull)
+      and position.offset == was.offset
+      and idling is some(given)
+      and now >= lull.since + given.quiet_after
+      and present == given.present
+  }
+
+  // Until then, nothing but an event or the end of its input moves its watermark.
+  claim if old @task is :reading(was, _, _) and @task is :reading(position, _, lull) {
+    position == was
+      or position.offset > was.offset
+      or (position.is_finished() and was.offset >= input.size)
+      or (idling is some(given) and now >= lull.since + given.quiet_after)
   }
 
   if @task is :idle {
@@ -102,6 +129,7 @@ pub fn Machine.work(
       from = copy position
       read_events(edit position, edit @mailbox, workers, input, arrived, windowing)
       lull.note_reading(now, position.offset > from.offset, position.awaits_arrival(input, arrived))
+      spec (reached, routed) = (position, @mailbox.sent)
       if idling is some(given) {
         told = position.watermark
         lull.keep_up(edit position, now, given, input, arrived, windowing)
@@ -111,7 +139,9 @@ pub fn Machine.work(
       spec uncut = @mailbox.sent
       send_markers(position, edit @mailbox, workers)
       proof if Reading.told_in(started.mailbox.popped, input, windowing) is some(reading) {
-        source_keeps_promise(reading, started.mailbox.sent, uncut, @mailbox.sent, from, position)
+        source_keeps_promise(reading, started.mailbox.sent, routed, routed, from, reached)
+        declaring_is_a_step(Reading { ..reading, start: reached }, routed, uncut, position)
+        source_keeps_promise(reading, routed, uncut, @mailbox.sent, reached, position)
       }
     }
     :counting(worker) => count_events(edit worker, edit @mailbox, now)
@@ -141,6 +171,11 @@ fn read_events(
   claim has_no_new_cut(old mailbox.sent, mailbox.sent, workers)
   claim mailbox.follows(old mailbox) and identical(mailbox.popped, old mailbox.popped)
 
+  // Its position moves only by an event, or at the end of the input.
+  claim position == old position
+    or position.offset > old position.offset
+    or (position.is_finished() and position.offset == old position.offset >= input.size)
+
   if position.is_finished() or mailbox.is_backed_up() { return }
 
   told = position.watermark
@@ -165,6 +200,9 @@ fn read_events(
 // Tells the workers of a watermark, if it's beyond the one that they were told. This goes out
 // before any marker does, so the workers save the watermark that the source saves.
 fn declare(edit mailbox: Mailbox, workers: WorkerCount, told: Int, watermark: Int) {
+  claim has_told(old mailbox.sent, mailbox.sent, workers, told, watermark)
+  claim mailbox.follows(old mailbox) and identical(mailbox.popped, old mailbox.popped)
+
   if watermark > told { broadcast(edit mailbox, workers, :watermark(watermark)) }
 }
 

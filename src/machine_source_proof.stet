@@ -50,6 +50,15 @@ spec fn has_broadcast(earlier: Streams, sent: Streams, workers: Int, message: Me
   }
 }
 
+// Whether `sent` adds a watermark for each worker if it has moved, and otherwise nothing.
+spec fn has_told(earlier: Streams, sent: Streams, workers: Int, from: Int, to: Int) -> Bool {
+  if to > from {
+    has_broadcast(earlier, sent, workers, :watermark(to))
+  } else {
+    identical(sent, earlier)
+  }
+}
+
 spec fn has_no_new_cut(earlier: Streams, sent: Streams, workers: WorkerCount) -> Bool {
   earlier.is_prefix_of(sent)
     and saved_positions(sent.of(:coordinator)) == saved_positions(earlier.of(:coordinator))
@@ -93,6 +102,15 @@ proof fn new_cut_is_right(reading: Reading, earlier: Streams, sent: Streams, pos
   claim reading.is_kept_by(sent), has_sent_up_to(reading, sent, position)
 
   prove has_sent_up_to(reading, sent, position)
+}
+
+// To follow the clock is like reading on, past no events.
+proof fn declaring_is_a_step(step: Reading, earlier: Streams, sent: Streams, to: Position) {
+  require to.offset == step.start.offset, to.watermark >= step.start.watermark
+  require if step.is_sound() { to.fits(step.input, step.windowing) }
+  require has_told(earlier, sent, step.workers, step.start.watermark, to.watermark)
+  claim if step.is_sound() { has_routed(earlier, sent, step, to) }
+  claim has_declared(earlier, sent, step, to.watermark), has_no_new_cut(earlier, sent, step.workers)
 }
 
 // In a tick, a source reads on from one position to another, and then may cut its streams.

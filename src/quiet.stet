@@ -1,6 +1,6 @@
 // When a source that has had no events for a while follows the clock instead.
 import ./link { Tick, capacity }
-import ./source { Position }
+import ./source { Position, is_before_arrival }
 import ./windows { Event, Time, Windowing }
 
 // The owner chose this limit.
@@ -22,6 +22,8 @@ pub fn Lull.new(now: Tick) -> Lull { Lull { since: now } }
 
 // Call this at each tick, after any reading.
 pub fn Lull.note_reading(edit self, now: Tick, has_read: Bool, awaits_arrival: Bool) {
+  claim @since == if has_read { now } else { old @since }
+
   if has_read { @since = now }
   if awaits_arrival { @leeway = capacity }
 }
@@ -36,6 +38,15 @@ pub fn Lull.keep_up(
   arrived: Size,
   windowing: Windowing,
 ) {
+  proved require is_before_arrival(idling.present, input, arrived)
+  claim @since == old @since
+  claim if now < @since + idling.quiet_after { position == old position }
+  claim position.offset == old position.offset and position.late == old position.late
+  claim old position.watermark
+    <= position.watermark
+    <= max(old position.watermark, idling.present - windowing.lateness)
+  claim if (old position).fits(input, windowing) { position.fits(input, windowing) }
+
   if now - @since < idling.quiet_after or @leeway == 0 { return }
 
   declared = position.watermark

@@ -124,9 +124,9 @@ pub proof fn disturbances_change_nothing(
   }
 }
 
-// A pace changes nothing in the results either.
+// A pace changes nothing in the results either, whether or not quiet sources follow its clock.
 pub proof fn pace_changes_nothing(job: Job, tally: Tally) {
-  spec flat_out = Job { ..job, pace: none }
+  spec flat_out = Job { ..job, pace: none, idle: none }
   claim if undisturbed(flat_out) returns expected and undisturbed(job) returns actual {
     actual.published.count_of(tally) == expected.published.count_of(tally)
   }

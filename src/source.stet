@@ -19,9 +19,26 @@ pub spec fn Position.fits(self, input: [Event], windowing: Windowing) -> Bool {
   opaque
   if @watermark == end_of_time { return @offset == input.size }
 
-  @offset <= input.size and every event: Event {
-    (windowing.window_of(event).end > @watermark) == is_accepted(event, input[..@offset], windowing)
+  @offset <= input.size
+    and spares(@watermark, input, @offset, input.size, windowing)
+    and every event: Event {
+      windowing.window_of(event).end <= @watermark
+        or is_accepted(event, input[..@offset], windowing)
+    }
+}
+
+// Whether a watermark turns away none of the accepted events between two offsets.
+spec fn spares(watermark: Int, input: [Event], from: Int, to: Int, windowing: Windowing) -> Bool {
+  every index in max(from, 0)..min(to, input.size) {
+    if is_accepted(input[index], input[..index], windowing) {
+      windowing.window_of(input[index]).end > watermark
+    }
   }
+}
+
+// Whether the events after the first `arrived` are all still to come at this time.
+pub spec fn is_before_arrival(present: Time, input: [Event], arrived: Size) -> Bool {
+  arrived >= input.size or any event in input[..arrived + 1] { event.time > present }
 }
 
 // How many of the events before this position are accepted into a window.
@@ -81,6 +98,12 @@ pub fn Position.advance(edit self, input: [Event], windowing: Windowing) -> Wind
 
 // Only a window's end matters to a worker, so rounding down to one saves declarations.
 fn watermark_at(time: Time, windowing: Windowing) -> Int {
+  claim result <= time - windowing.lateness < result + windowing.width
+  claim every event: Event {
+    end = windowing.window_of(event).end
+    (end <= result) == (end <= time - windowing.lateness)
+  }
+
   (time - windowing.lateness).floor_div(windowing.width) * windowing.width
 }
 
@@ -98,11 +121,31 @@ pub fn Position.follow_clock(
   arrived: Size,
   windowing: Windowing,
 ) -> Bool {
+  proved require is_before_arrival(present, input, arrived)
+
+  // It reads nothing, and declares no more than an event of that time would allow.
+  claim @offset == old @offset and @late == old @late
+  claim old @watermark <= @watermark <= max(old @watermark, present - windowing.lateness)
+  claim if result {
+    @watermark + windowing.width > present - windowing.lateness
+  } else {
+    @watermark == old @watermark
+  }
+
+  // It makes no event late, and only one that has arrived can hold it back.
+  claim if (old self).fits(input, windowing) { @fits(input, windowing) }
+  claim if (old self).awaits_arrival(input, arrived) { result }
+
   passed = watermark_at(present, windowing)
 
   // A copy looks through the waiting events, until they'd take it as far as the clock does.
   var ahead = copy self
   while ahead.watermark < passed and not ahead.awaits_arrival(input, arrived) {
+    invariant if @awaits_arrival(input, arrived) { ahead == self }
+    invariant if @fits(input, windowing) {
+      ahead.fits(input, windowing) and spares(passed, input, @offset, ahead.offset, windowing)
+    }
+
     if ahead.advance(input, windowing) is some(window) and window.end <= passed { return false }
   }
 
