@@ -34,6 +34,7 @@ proof fn passed_count_is_true(job: Job, positions: [Position], window: Window) {
     prove every source, input in job.inputs {
       accepted_before(job, positions, source, window) == accepted_in(input, job.windowing, window)
     } by {
+      // This is why it's safe to close a window, whether an event or the clock moved the watermark.
       passed_is_final(positions[source], input, job.windowing, window)
     }
   }

@@ -139,8 +139,8 @@ pub fn Machine.work(
       spec uncut = @mailbox.sent
       send_markers(position, edit @mailbox, workers)
       proof if Reading.told_in(started.mailbox.popped, input, windowing) is some(reading) {
+        // To follow the clock is like reading on a second time, past no events.
         source_keeps_promise(reading, started.mailbox.sent, routed, routed, from, reached)
-        declaring_is_a_step(Reading { ..reading, start: reached }, routed, uncut, position)
         source_keeps_promise(reading, routed, uncut, @mailbox.sent, reached, position)
       }
     }

@@ -104,15 +104,6 @@ proof fn new_cut_is_right(reading: Reading, earlier: Streams, sent: Streams, pos
   prove has_sent_up_to(reading, sent, position)
 }
 
-// To follow the clock is like reading on, past no events.
-proof fn declaring_is_a_step(step: Reading, earlier: Streams, sent: Streams, to: Position) {
-  require to.offset == step.start.offset, to.watermark >= step.start.watermark
-  require if step.is_sound() { to.fits(step.input, step.windowing) }
-  require has_told(earlier, sent, step.workers, step.start.watermark, to.watermark)
-  claim if step.is_sound() { has_routed(earlier, sent, step, to) }
-  claim has_declared(earlier, sent, step, to.watermark), has_no_new_cut(earlier, sent, step.workers)
-}
-
 // In a tick, a source reads on from one position to another, and then may cut its streams.
 proof fn source_keeps_promise(
   reading: Reading,

@@ -162,8 +162,6 @@ proof fn part_is_right(
     next.has_passed(window) == is_passed(window, earlier.watermarks)
   }
 
-  prove every window: Window { holds_passed_as_closed(earlier, window) }
-
   prove every window: Window {
     if next.up_to(parts.size).has_passed(window) { next.has_passed(window) }
   } by {
