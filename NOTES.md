@@ -80,10 +80,9 @@ A backed-up source that's only waiting for its next event to arrive follows the 
 - At each completion but the final one, the target is the greatest need of the last 300 ticks,
   brought within MIN..MAX. "Last" includes the present tick. If the target differs from the present
   workers, an ordinary resize follows at the next tick.
-- With `--idle TICKS`, a source is quiet once TICKS ticks have passed since it last read an event,
-  even a late one, or heard of the start or of a rewind. At each tick, after any reading and before
-  any markers, a quiet source declares what an event of the time origin + tick × pace would let it.
-  It counts no event, and tells the workers only when it has passed another window's end.
+- Even a late event ends a source's quiet. A quiet source declares after the tick's reading and
+  before its markers, by the time origin + tick × pace, and tells the workers only when it has passed
+  another window's end.
 - No source follows the clock beyond the last time, 4e18. Every event has arrived by then.
 - Arrivals and the choice of a target send no packets.
 - A run needn't be quick with hundreds of sources, or with hundreds of thousands of open windows.

@@ -65,6 +65,7 @@ chooses keep to the limit on workers too.
 | `--pace` | 1 | 4e18 |
 | `--autoscale`'s MIN | 1 | MAX |
 | `--autoscale`'s MAX | MIN | 1,000 |
+| `--idle` | 1 | 10,000,000 |
 
 A million events from a few sources take about a second. These make a run much slower, or larger:
 - **Many open windows.** Each checkpoint copies them all, so if hundreds of thousands stay open, as
@@ -128,7 +129,32 @@ More workers don't always help:
   which counts 4 in a tick, and a source reads 8. Autoscaling still sees the backlog, and pays for
   workers that can't reduce it.
 - **A quiet source holds back results.** A window closes only when every source is past its end, and
-  a source gets past it only by reading a later event or the end of its input.
+  a source gets past it only by reading a later event or the end of its input, unless you add
+  `--idle`, as below.
+
+## Quiet sources
+`--idle TICKS` needs `--pace`, and applies to both runs. A source is *quiet* once TICKS ticks have
+passed since it last read an event, or heard of the start or of a rewind. It then follows the clock:
+at each tick it declares what an event of the present time would let it, so `--lateness` still
+applies. Results come sooner, but they're the same results, and the same events are late.
+
+This till isn't used before 8:00, so without `--idle` the night's results wait up to 28,757 ticks:
+
+    awk 'BEGIN { for (t = 0; t < 36000; t += 5) { print "web", "customer-" (t % 7), t
+      if (t >= 28800) print "till", "customer-" (t % 7), t } }' > tmp/night
+    tmp/restream run tmp/night -q --pace 1 --autoscale 1..8 --idle 30
+
+    undisturbed: 4,200 results counting 8,640 events (0 late), in 36,002 ticks
+    disturbed:   4,200 results counting 8,640 events (0 late), in 36,009 ticks
+    network:     35,754 packets sent, 0 lost, 0 repeated
+    cost:        36,322 worker-ticks (72,004 undisturbed)
+    backlog:     at most 17 events (10 undisturbed)
+    wait:        at most 68 ticks (35 undisturbed)
+    The published results are the same.
+
+A source also stops reading when busy workers or a slow network back it up. It doesn't then follow
+the clock past an event that's waiting to be counted, so an overload still shows in the wait. Nor
+does it make more than 64 such declarations before it has caught up. NOTES.md says why.
 
 ## How it works
 
@@ -136,7 +162,7 @@ More workers don't always help:
 
 - A **source** (src/source.stet) sends each event to the worker that owns its customer. It sends
   all workers a *watermark*, which declares that it's past a time, and a *marker* when the
-  coordinator asks for a checkpoint.
+  coordinator asks for a checkpoint. src/quiet.stet decides when it follows the clock.
 - A **worker** (src/worker.stet) closes a window when every source's watermark has reached its end.
   After a source's marker it takes nothing more from that source until all the markers have come.
   Then it hands over its open and newly closed windows, as its part of the checkpoint.
@@ -151,11 +177,11 @@ simulated network, and their disks are just the fields that a crash leaves alone
 
 ## What's proved
 **The whole pipeline.** These are proved of the code that runs, for any events, any number of
-sources, 1 to 1,000 workers, any pace, any crashes, resizes and autoscaling, and any loss, repeating
-or reordering of packets.
+sources, 1 to 1,000 workers, any pace and `--idle`, any crashes, resizes and autoscaling, and any
+loss, repeating or reordering of packets.
 - A run that ends has published one result for each window that has accepted events, and no others.
   Its count has each of those events once. So it has the same results as an undisturbed run, with
-  or without a pace.
+  or without a pace or `--idle`.
 - At every tick before that, no window has been published twice or with a wrong count, and nothing
   that was published has been taken back.
 - A result is published only after a complete checkpoint has released it, in which every source had
@@ -164,6 +190,9 @@ or reordering of packets.
   open or released.
 - There are never more than 1,000 workers.
 - No event is read before it arrives.
+- No source follows the clock before `--idle`'s ticks have passed since it last read an event or was
+  started, or at all without `--idle`. It then declares no more than an event of that tick's time
+  would let it.
 - A resize that isn't among that tick's disturbances comes only on the tick after a checkpoint
   completes, and only to within `--autoscale`'s range.
 
@@ -221,8 +250,10 @@ result. No test has made a run fail one.
 - That the customers are spread over all the workers.
 - Reading the input, and passing the options and the disturbances on to the run.
 - That a number outside its limits is refused, before the input is read, and the rest are taken.
-- That an input is refused if its last arrival is too late, and `--autoscale` without `--pace`.
+- That an input is refused if its last arrival is too late, and `--autoscale` or `--idle` without
+  `--pace`.
 - That a source reads an event as soon as it may, and that autoscaling resizes when it should.
+- That a quiet source follows the clock as soon as it may, and holds off only as described above.
 - The cost, the backlog and the wait.
 - The report: its words, the count of late events, and the timeline's numbers. Of those, only the
   checkpoint and the offsets in a recovery's entry are proved, and not that the entry is shown.
@@ -231,5 +262,6 @@ result. No test has made a run fail one.
 The tests also compare the pipeline with a plain model at every checkpoint. They crash each node,
 and resize, at every tick of a small job, counting the recoveries, and run random jobs with random
 faults. Paced runs under chaos are compared with a plain model of the figures and of autoscaling.
-test/large.sh checks a million events against awk, test/limits.sh runs at the limits, and
-test/busy_hours.sh runs the example above.
+A quiet source's declarations have a plain model too. test/large.sh checks a million events against
+awk, test/limits.sh runs at the limits, and test/busy_hours.sh and test/quiet_night.sh run the
+examples above.

@@ -20,3 +20,7 @@ grep '^customer-' out | sort | cmp expected -
 "$PROGRAM" run events --results --workers 4 --chaos 200 --loss 10 --pace 5 --autoscale 1..12 > out
 grep -q ' autoscale to ' out
 grep '^customer-' out | sort | cmp expected -
+
+# And again, with sources that are quiet whenever the workers hold them up.
+"$PROGRAM" run events -q --results --workers 4 --chaos 200 --loss 10 --pace 5 --idle 1 > out
+grep '^customer-' out | sort | cmp expected -

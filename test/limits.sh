@@ -11,6 +11,10 @@ printf 'web ada 7\napp bo 9\napp bo 20000008\napp bo 12\n' > slow
 "$PROGRAM" run slow -q --pace 2 --autoscale 1..1000 > out
 grep -qx 'undisturbed: 3 results counting 3 events (1 late), in 10,000,007 ticks' out
 
+# No source is without an event for that long, so the run ends at the same tick.
+"$PROGRAM" run slow -q --pace 2 --idle 10000000 > out
+grep -qx 'undisturbed: 3 results counting 3 events (1 late), in 10,000,007 ticks' out
+
 "$PROGRAM" run events -q --pace 4000000000000000000 --autoscale 1000..1000 > out
 tail -n 1 out | grep -qx 'The published results are the same.'
 
@@ -28,3 +32,4 @@ refused --resize 5=1000000 '1 to 1000'
 refused --resize 5=4294967295 '1 to 1000'
 refused --chaos 444444444 '0 to 100000'
 refused --max-delay 4294967295 '1 to 1000'
+refused --idle 10000001 '1 to 10000000'
