@@ -190,11 +190,11 @@ loss, repeating or reordering of packets.
   open or released.
 - There are never more than 1,000 workers.
 - No event is read before it arrives.
-- No source follows the clock before `--idle`'s ticks have passed since it last read an event or was
-  started, or at all without `--idle`. It then declares no more than an event of that tick's time
-  would let it.
-- A resize that isn't among that tick's disturbances comes only on the tick after a checkpoint
-  completes, and only to within `--autoscale`'s range.
+- A source follows the clock only with `--idle TICKS`, and only once TICKS ticks have passed since
+  it last read an event, or heard of the start or of a rewind.
+- A source that follows the clock declares no more than an event of the present time would let it.
+- Apart from the resizes of `--resize` and `--chaos`, a run is resized only on the tick after a
+  checkpoint completes, and only to within `--autoscale`'s range.
 
 "Accepted" is defined from the input alone, in src/accepted.stet, and the results are held to it by
 `is_exactly_once` in src/exactly_once.stet. "Arrives" is defined by `have_arrived` and
@@ -210,22 +210,23 @@ loss, repeating or reordering of packets.
 - The coordinator puts each report in its own node's place. It recovers only from its latest
   checkpoint, and replaces that only with one that has a part for every worker and a position for
   every source.
-- Recovery sends a source nothing but its saved position. It deals each open window's whole count
-  to the one worker that owns its customer.
+- Recovery starts each source from its saved position. It deals each open window's whole count to
+  the one worker that owns its customer.
 - Only a resize changes the coordinator's number of workers, so a crash doesn't undo one.
 - In the current epoch a node reads only what its peers sent it, in order and at most once, and it
   ignores the messages of earlier epochs.
-- A link keeps the messages that haven't arrived, if each end is handed just what the other sent.
-  That the nodes pass on their acknowledgments faithfully is only tested.
+- A sender keeps each message until it has arrived, as long as the acknowledgments that it gets are
+  true. That the nodes pass those on unchanged is only tested.
 - A source or a worker that crashes, or that a resize drops, loses its task and its links. A
   coordinator that crashes loses its links and its unfinished checkpoint.
 
 **The autoscaler.** Its target is the greatest of the needs that it holds from the last 300 ticks,
 brought within its range. Working out the needs, and that it's given and keeps each, is only tested.
 
-**The verdict.** It compares the undisturbed run's results with those of the run that follows it,
-and finds every result that the two didn't publish equally often. `run` exits with 0 only if it
-found none, and with 1 if it found some and could print them.
+**The verdict.** It compares the two runs, and finds every result that they didn't publish equally
+often. `run` exits with 0 only if it found none, and with 1 if it found some and could print them.
+That the second run really has the crashes and resizes that you asked for, each at its tick, is only
+tested.
 
 **Where the proofs stop.** They don't say that a run ends, or that it never panics. They begin with
 the events as they've been parsed, and end with the list of results before it's printed. They take
@@ -248,15 +249,14 @@ result. No test has made a run fail one.
 ## What's only tested
 - That every run ends, without a panic, and that a crash leads to a recovery when it should.
 - That the customers are spread over all the workers.
-- Reading the input, and passing the options and the disturbances on to the run.
+- Reading the input, and passing the options on to the run.
 - That a number outside its limits is refused, before the input is read, and the rest are taken.
 - That an input is refused if its last arrival is too late, and `--autoscale` or `--idle` without
   `--pace`.
 - That a source reads an event as soon as it may, and that autoscaling resizes when it should.
 - That a quiet source follows the clock as soon as it may, and holds off only as described above.
 - The cost, the backlog and the wait.
-- The report: its words, the count of late events, and the timeline's numbers. Of those, only the
-  checkpoint and the offsets in a recovery's entry are proved, and not that the entry is shown.
+- The report: its words, the count of late events, and the timeline.
 - That the network is as faulty as was asked, what `--chaos` chooses, and how long things take.
 
 The tests also compare the pipeline with a plain model at every checkpoint. They crash each node,
