@@ -909,3 +909,48 @@ test "the help gives the limits of --idle" with scenarios {
     expect help.contains("--idle TICKS") and help.contains("needs --pace (1 to 10000000)")
   })
 }
+
+test "the byte order marks of joined files make no event and no source" with scenarios {
+  with_tool(() => {
+    first = "\u{feff}# batch 1\nweb ada 5\nweb ada 100\n"
+    input = "{first}\u{feff}# batch 2\n\u{feff}\u{feff}web ada 6\nweb bo 170\n"
+    stdout = """
+      source-0 reads web
+      tick 0  start from the beginning, with 2 workers
+      tick 2  checkpoint 1 begins
+      tick 5  checkpoint 1 completes: 0 windows open, 3 closed
+      tick 6  3 results published
+
+      ada 0..60 1
+      ada 60..120 1
+      bo 120..180 1
+
+      undisturbed: 3 results counting 3 events (1 late), in 8 ticks
+      disturbed:   3 results counting 3 events (1 late), in 8 ticks
+      network:     26 packets sent, 0 lost, 0 repeated
+      The published results are the same.
+
+      """
+    expect run_command("run --max-delay 1 --results", input: input)
+      == CommandResult { exit_code: 0, stdout }
+  })
+}
+
+test "the second of two joined files doesn't hold back a paced run's results" with scenarios {
+  with_tool(() => {
+    lines = List.filled_by(30, index => "web ada {20 * index}\n")
+    input = "\u{feff}{lines[..15].join("")}\u{feff}{lines[15..].join("")}"
+    stdout = """
+      undisturbed: 10 results counting 30 events (0 late), in 587 ticks
+      disturbed:   10 results counting 30 events (0 late), in 587 ticks
+      network:     416 packets sent, 0 lost, 0 repeated
+      cost:        1,174 worker-ticks (1,174 undisturbed)
+      backlog:     at most 2 events (2 undisturbed)
+      wait:        at most 43 ticks (43 undisturbed)
+      The published results are the same.
+
+      """
+    expect run_command("run --pace 1 --max-delay 1 -q", input: input)
+      == CommandResult { exit_code: 0, stdout }
+  })
+}
