@@ -30,6 +30,7 @@ A backed-up source that's only waiting for its next event to arrive follows the 
     late.
 12. Autoscaling resizes only on the tick after a checkpoint completes, and only to within its range.
 13. No source follows the clock before it has been without an event for `--idle`'s ticks.
+14. Byte order marks at the very start of a line, however many, change nothing that's printed.
 
 ## Other rules
 - Windows don't overlap, start at multiples of `--window`, and include their start but not their

@@ -20,7 +20,8 @@ pub fn Input.source_names(self) -> List<Text> { @sources.keys() }
 
 pub fn Input.customer_names(self) -> List<Text> { @customers.keys() }
 
-pub fn Input.add_line(edit self, line: [u8]) {
+pub fn Input.add_line(edit self, raw_line: [u8]) {
+  line = without_byte_order_marks(raw_line)
   if line.trim_start().starts_with("#") { return }
 
   text = line.utf8() else fail Problem.not_utf8
@@ -33,6 +34,13 @@ pub fn Input.add_line(edit self, line: [u8]) {
   source = number_of(edit @sources, source_name)
   if source == @events.size { @events.push([]) }
   @events[source].push(Event { customer: number_of(edit @customers, customer_name), time })
+}
+
+// A file may begin with a mark, so any line of files that were joined may, and with several.
+fn without_byte_order_marks(line: [u8]) -> [u8] {
+  var rest = line
+  while rest.strip_prefix("\u{feff}") is some(after) { rest = after }
+  rest
 }
 
 fn number_of(edit numbers: Map<Text, Size>, name: Str) -> Size {
