@@ -954,3 +954,33 @@ test "the second of two joined files doesn't hold back a paced run's results" wi
       == CommandResult { exit_code: 0, stdout }
   })
 }
+
+test "names that differ by an invisible character are printed differently" with scenarios {
+  with_tool(() => {
+    input = "web ada 5\nweb ada\u{200b} 6\nweb \u{feff}ada 7\nweb a\u{ad}da 8\n"
+      + "web\u{2060} ada\\u\{200b} 9\nweb café 9\n"
+    stdout = """
+      source-0 reads web
+      source-1 reads web\\u\{2060}
+      tick 0  start from the beginning, with 2 workers
+      tick 2  checkpoint 1 begins
+      tick 5  checkpoint 1 completes: 0 windows open, 6 closed
+      tick 6  6 results published
+
+      ada 0..60 1
+      ada\\u\{200b} 0..60 1
+      \\u\{feff}ada 0..60 1
+      a\\u\{ad}da 0..60 1
+      ada\\u\{5c}u\{200b} 0..60 1
+      café 0..60 1
+
+      undisturbed: 6 results counting 6 events (0 late), in 8 ticks
+      disturbed:   6 results counting 6 events (0 late), in 8 ticks
+      network:     42 packets sent, 0 lost, 0 repeated
+      The published results are the same.
+
+      """
+    expect run_command("run --max-delay 1 --results", input: input)
+      == CommandResult { exit_code: 0, stdout }
+  })
+}
