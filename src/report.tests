@@ -83,3 +83,32 @@ test "a paced run's figures follow the network's, the disturbed run's first" {
 
 expect describe(:checkpoint_completed(2, 1, 0, 1204))
   == "checkpoint 2 completes: 1 window open, 0 closed, backlog 1,204"
+
+// What a reader sees of a text.
+fn as_seen(text: Str) -> Text {
+  var seen: Text = text
+  for invisible in ["\u{ad}", "\u{200b}", "\u{200e}", "\u{200f}", "\u{2060}", "\u{feff}"] {
+    seen = seen.replace(invisible, "")
+  }
+
+  seen
+}
+
+test "wherever a name is printed, no invisible character lets it pass for another" {
+  pieces = ["", "a", "\u{ad}", "\u{200b}", "\u{200e}", "\u{2060}", "\u{feff}", `\`, `u{`, "ad}"]
+  names = Set.of(pieces.flat_map(start => pieces.flat_map(middle => {
+    pieces.map(end => "{start}{middle}{end}")
+  })))
+
+  differences = Map.of_pairs([(first, 1)])
+  for shown in [
+    names.map(name => listing_for(name)),
+    names.map(name => timeline(outcome, [name])),
+    names.map(name => verdict(differences, Legend { customers: [name], width: 60 })),
+  ] {
+    expect Set.of(shown.map(text => as_seen(text))).size == names.size
+  }
+}
+
+// Scripts and emoji need their joiners and accents, so those are printed as they are.
+expect listing_for("cafe\u{301}\u{200c}\u{200d}") == "cafe\u{301}\u{200c}\u{200d} 0..60 3\n"
