@@ -42,8 +42,8 @@ A backed-up source that's only waiting for its next event to arrive follows the 
 - Times are whole numbers from 0 to 4e18. `--checkpoint-every`, and `generate`'s sources and
   customers, fit in 32 bits. Beyond those and README.md's limits, only memory limits a run.
 - Blank lines, and lines that start with `#`, are skipped. Any other bad line stops the command.
-- A control character or a direction mark in a name is printed as an escape, such as `\u{1b}`, and
-  no two names are printed alike.
+- A control character, a direction mark, U+00AD, U+200B, U+2060 or U+FEFF in a name is printed as an
+  escape, such as `\u{200b}`. So is a name's own backslash, where it would seem to begin one.
 - Sources are numbered from 0 in the order that they first appear, and workers from 0.
 - Ticks are the simulation's clock, and only `--pace` ties them to the events' times. In a tick a
   source reads up to 8 events and a worker counts up to 4. A node that crashes is back after 10

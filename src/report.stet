@@ -11,12 +11,15 @@ fn Legend.describe(self, tally: Tally) -> Text {
   "{name} {tally.window.end - @width}..{tally.window.end} {tally.count}"
 }
 
+// The soft hyphen, the zero-width space, the word joiner and the byte order mark.
+fn is_invisible(char: Char) -> Bool { char is '\u{ad}' | '\u{200b}' | '\u{2060}' | '\u{feff}' }
+
 // A name mustn't control the terminal, or pass for another name. So if it has what looks like an
 // escape, that backslash is escaped too.
 fn escaped(name: Str) -> Text {
   var text = ""
   for char in name.replace(`\u{`, `\u{5c}u{`).chars {
-    if char.is_unsafe_to_print() {
+    if char.is_unsafe_to_print() or is_invisible(char) {
       text.add("\\u\{{Int(char).hex(1)}}")
     } else {
       text.push_char(char)
