@@ -984,3 +984,91 @@ test "names that differ by an invisible character are printed differently" with 
       == CommandResult { exit_code: 0, stdout }
   })
 }
+
+// The till has nothing between time 0 and the end, while the web has an event every 30.
+fn unused_till(end: Size) -> Text {
+  web = List.filled_by(end / 30 + 1, index => "web ada {30 * index}\n").join("")
+  "till bo 0\n{web}till bo {end}\n"
+}
+
+test "resizes that come more often than --idle don't keep a source from being quiet"
+    with scenarios {
+  with_tool(() => {
+    resizes = List.filled_by(7, index => "--resize {80 * (index + 1)}={3 - index % 2}").join(" ")
+    options = "--pace 1 --max-delay 1 -q --idle 100 {resizes}"
+    stdout = """
+      undisturbed: 13 results counting 23 events (0 late), in 607 ticks
+      disturbed:   13 results counting 23 events (0 late), in 607 ticks
+      network:     769 packets sent, 0 lost, 0 repeated
+      cost:        1,501 worker-ticks (1,214 undisturbed)
+      backlog:     at most 2 events (2 undisturbed)
+      wait:        at most 65 ticks (56 undisturbed)
+      The published results are the same.
+
+      """
+    expect run_command("run {options}", input: unused_till(600))
+      == CommandResult { exit_code: 0, stdout }
+  })
+}
+
+test "other nodes' crashes don't put off a source's being quiet" with scenarios {
+  with_tool(() => {
+    crashes = "--crash 60=worker-1 --crash 150=coordinator"
+    options = "--pace 1 --max-delay 1 --checkpoint-every 40 --idle 100 {crashes}"
+    stdout = """
+      source-0 reads till
+      source-1 reads web
+      tick   0  start from the beginning, with 2 workers
+      tick  40  checkpoint 1 begins
+      tick  43  checkpoint 1 completes: 2 windows open, 0 closed, backlog 0
+      tick  60  ! crash of worker-1
+      tick  71  back to checkpoint 1: inputs rewind to [1, 2], windows are dealt [1, 1]
+      tick 111  checkpoint 2 begins
+      tick 114  checkpoint 2 completes: 1 window open, 2 closed, backlog 0
+      tick 115  2 results published
+      tick 150  ! crash of coordinator
+      tick 160  back to checkpoint 2: inputs rewind to [1, 4], windows are dealt [0, 1]
+      tick 200  checkpoint 3 begins
+      tick 203  checkpoint 3 completes: 2 windows open, 1 closed, backlog 0
+      tick 204  1 result published
+      tick 243  checkpoint 4 begins
+      tick 246  checkpoint 4 completes: 2 windows open, 1 closed, backlog 0
+      tick 247  1 result published
+      tick 286  checkpoint 5 begins
+      tick 289  checkpoint 5 completes: 1 window open, 1 closed, backlog 0
+      tick 290  1 result published
+      tick 301  checkpoint 6 begins
+      tick 304  checkpoint 6 completes: 0 windows open, 3 closed, backlog 0
+      tick 305  3 results published
+
+      undisturbed: 8 results counting 13 events (0 late), in 308 ticks
+      disturbed:   8 results counting 13 events (0 late), in 307 ticks
+      network:     227 packets sent, 0 lost, 0 repeated
+      cost:        614 worker-ticks (616 undisturbed)
+      backlog:     at most 3 events (3 undisturbed)
+      wait:        at most 84 ticks (70 undisturbed)
+      The published results are the same.
+
+      """
+    expect run_command("run {options}", input: unused_till(300))
+      == CommandResult { exit_code: 0, stdout }
+  })
+}
+
+test "a source's own crash begins its count afresh" with scenarios {
+  with_tool(() => {
+    options = "--pace 1 --max-delay 1 -q --checkpoint-every 40 --idle 100 --crash 60=source-0"
+    stdout = """
+      undisturbed: 8 results counting 13 events (0 late), in 308 ticks
+      disturbed:   8 results counting 13 events (0 late), in 307 ticks
+      network:     221 packets sent, 0 lost, 0 repeated
+      cost:        614 worker-ticks (616 undisturbed)
+      backlog:     at most 3 events (3 undisturbed)
+      wait:        at most 141 ticks (70 undisturbed)
+      The published results are the same.
+
+      """
+    expect run_command("run {options}", input: unused_till(300))
+      == CommandResult { exit_code: 0, stdout }
+  })
+}
