@@ -38,6 +38,9 @@ pub type Machine { pub readonly mailbox: Mailbox, task: Task = :idle }
   claim every pub method except [receive] { @mailbox.follows(old @mailbox) }
   claim every pub method except [work] { @task is :idle or identical(@task, old @task) }
 
+  // No packet puts off a source's becoming quiet, not even the news of a rewind.
+  claim every pub method except [work, crash] { @lull_start() == (old self).lull_start() }
+
   // A source keeps its promise, as long as it's always given the same input.
   claim every pub method except [work] {
     every input: List<Event> {
@@ -48,6 +51,11 @@ pub type Machine { pub readonly mailbox: Mailbox, task: Task = :idle }
   }
 
 pub fn Machine.new(node: Node) -> Machine { Machine { mailbox: Mailbox(node) } }
+
+// The tick that a source counts its lull from.
+spec fn Machine.lull_start(self) -> Tick? {
+  if @task is :reading(_, _, lull) { lull.since } else { none }
+}
 
 // It has no task, and its mailbox has no links.
 pub spec fn Machine.has_lost_memory(self) -> Bool { @task is :idle and @mailbox.has_crashed }

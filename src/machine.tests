@@ -105,12 +105,16 @@ fn started_source() -> Machine {
   machine
 }
 
+fn Machine.position(self) -> Position {
+  :reading(position, _, _) = @task else panic("it's a source")
+  position
+}
+
 // Does a tick's work at a pace of 1 from time 0, as a source that's quiet after 5 ticks. Returns
 // its watermark.
 fn Machine.idle_at(edit self, now: Time, input: [Event], arrived: Size) -> ignorable Int {
   @work(now, input, arrived, tens, Idling { quiet_after: 5, present: now })
-  :reading(position, _, _) = @task else panic("it's a source")
-  position.watermark
+  @position().watermark
 }
 
 test "a source is quiet from 5 ticks after it last read an event, even a late one" {
@@ -212,5 +216,53 @@ test "a source that keeps up declares just what its events and the clock allow" 
 
     sent += messages.size
     if not messages.is_empty() { machine.receive(:worker(0), :messages_received(1, sent)) }
+  }
+}
+
+test "however a source is rewound, only its own reading or crash puts off its being quiet" (
+  seed: u32,
+) {
+  var rng = random.new(seed)
+  job = random_busy_job(edit rng)
+  (input, pace, quiet_after) = (job.inputs[0], rng.between(1, 9), rng.between(1, 60))
+  Windowing { width, lateness } = job.windowing
+  one_in = rng.between(2, 60)
+  var machine = Machine(:source(0)), epoch = 0, sent = 0, saved = Position {}
+  var offset = 0, watermark = 0, counted_from: Int? = none, down_until = 0
+  for now in 0..2000 {
+    // For the ticks before it hears of a rewind, a source that has crashed does nothing.
+    if now < down_until { continue }
+
+    if now == down_until or rng.below(one_in) == 0 {
+      epoch += 1
+      machine.hear(:coordinator, epoch, [:start_reading(saved, 1)])
+      (offset, watermark, sent) = (saved.offset, saved.watermark, 0)
+      if counted_from is none { counted_from = now }
+    }
+
+    present = origin(job.inputs) + now * pace
+    arrived = arrived_by(job.inputs, pace, now)[0]
+    next = min(offset + 8, arrived)
+    if next == input.size { break }
+
+    var newest = input[offset..next].map(event => Int(event.time)).max() else 0
+    if next > offset { counted_from = now }
+    if counted_from is some(start) and now >= start + quiet_after { newest = present }
+    offset = next
+    watermark = max(watermark, max(newest - lateness, 0) / width * width)
+
+    machine.work(now, input, arrived, job.windowing, Idling { quiet_after, present })
+    position = machine.position()
+    expect position.offset == offset and position.watermark == watermark
+
+    messages = sent_to(machine.flush(now, 1), :worker(0))
+    sent += messages.size
+    if not messages.is_empty() { machine.receive(:worker(0), :messages_received(epoch, sent)) }
+
+    if rng.below(10) == 0 { saved = position }
+    if rng.below(10 * one_in) == 0 {
+      machine.crash()
+      (counted_from, down_until) = (none, now + rng.between(1, 20))
+    }
   }
 }
