@@ -29,7 +29,8 @@ A backed-up source that's only waiting for its next event to arrive follows the 
 11. None of `--pace`, `--autoscale` and `--idle` changes the published results, or which events are
     late.
 12. Autoscaling resizes only on the tick after a checkpoint completes, and only to within its range.
-13. No source follows the clock before it has been without an event for `--idle`'s ticks.
+13. No source follows the clock before it has been without an event for `--idle`'s ticks, and only
+    its own reading or crash puts off its becoming quiet.
 14. Byte order marks at the very start of a line, however many, change nothing that's printed.
 
 ## Other rules
@@ -81,9 +82,8 @@ A backed-up source that's only waiting for its next event to arrive follows the 
 - At each completion but the final one, the target is the greatest need of the last 300 ticks,
   brought within MIN..MAX. "Last" includes the present tick. If the target differs from the present
   workers, an ordinary resize follows at the next tick.
-- Even a late event ends a source's quiet. A quiet source declares after the tick's reading and
-  before its markers, by the time origin + tick × pace, and tells the workers only when it has passed
-  another window's end.
+- A quiet source declares after the tick's reading and before its markers, by the time origin +
+  tick × pace, and tells the workers only when it has passed another window's end.
 - No source follows the clock beyond the last time, 4e18. Every event has arrived by then.
 - Arrivals and the choice of a target send no packets.
 - A run needn't be quick with hundreds of sources, or with hundreds of thousands of open windows.

@@ -134,9 +134,14 @@ More workers don't always help:
 
 ## Quiet sources
 `--idle TICKS` needs `--pace`, and applies to both runs. A source is *quiet* once TICKS ticks have
-passed since it last read an event, or heard of the start or of a rewind. It then follows the clock:
-at each tick it declares what an event of the present time would let it, so `--lateness` still
-applies. Results come sooner, but they're the same results, and the same events are late.
+passed since its count began. It then follows the clock: at each tick it declares what an event of
+the present time would let it, so `--lateness` still applies. Results come sooner, but they're the
+same results, and the same events are late. The count begins only:
+- when the source first hears of a start or a rewind, in the run or after its own crash;
+- when it reads an event, even a late one, or one that it's reading again.
+
+So it goes on through resizes and other nodes' crashes, and a source can be quiet on the tick that
+it hears of a rewind.
 
 This till isn't used before 8:00, so without `--idle` the night's results wait up to 28,757 ticks:
 
@@ -191,7 +196,8 @@ loss, repeating or reordering of packets.
 - There are never more than 1,000 workers.
 - No event is read before it arrives.
 - A source follows the clock only with `--idle TICKS`, and only once TICKS ticks have passed since
-  it last read an event, or heard of the start or of a rewind.
+  its count began. Nothing begins that count but reading an event, or the first start or rewind that
+  the source hears of in the run or after its own crash.
 - A source that follows the clock declares no more than an event of the present time would let it.
 - Apart from the resizes of `--resize` and `--chaos`, a run is resized only on the tick after a
   checkpoint completes, and only to within `--autoscale`'s range.

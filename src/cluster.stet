@@ -148,6 +148,11 @@ pub fn Cluster.crash(edit self, node: Node) {
     :worker(index) => @workers[index].has_lost_memory()
   }
 
+  // Only its own crash takes a source's memory, and so its lull.
+  claim every index, source in @sources {
+    node == :source(index) or identical(source, (old @sources)[index])
+  }
+
   @back_at[node] = @now + downtime
   match node {
     :coordinator => @coordinator.crash()
@@ -164,6 +169,7 @@ pub fn Cluster.crash(edit self, node: Node) {
 pub fn Cluster.resize(edit self, workers: WorkerCount) {
   claim @coordinator.workers == workers and @coordinator.attempt is none
   claim every index in workers..old @coordinator.workers { @workers[index].has_lost_memory() }
+  claim identical(@sources, old @sources)
 
   // A worker that's switched off keeps its disk. If it came back blank, it could take the middle
   // of an old epoch's stream for the start of a new one.
@@ -184,6 +190,8 @@ pub fn Cluster.tick(edit self) -> Progress? {
   claim before Machine.work(_, now, _, _, _, idling) {
     now == old @now and (old @job).allows(idling, now)
   }
+
+  claim Machine.crash never called
 
   for packet in @network.arrivals(@now) {
     if @is_running(packet.receiver) { @deliver(packet) }

@@ -17,14 +17,18 @@ import ./worker { Part, Worker, is_passed }
 const source_speed = 8
 const worker_speed = 4
 
-type Task = idle | reading(Position, workers: WorkerCount, lull: Lull) | counting(Worker)
+type Task = idle | reading(Position, workers: WorkerCount) | counting(Worker)
 
-pub type Machine { pub readonly mailbox: Mailbox, task: Task = :idle }
+pub type Machine {
+  pub readonly mailbox: Mailbox,
+  task: Task = :idle,
+  lull: Lull? = none,  // a source's, once it's started. Unlike the task, it outlasts a rewind
+}
   // It does nothing in an epoch until it's started, and then does just as it was told.
   claim match (@mailbox.popped.of(:coordinator).first(), @task) {
     (none, :idle) => @mailbox.is_unused()
     (some(_), :idle) => @mailbox.has_crashed
-    (some(:start_reading(_, told)), :reading(_, workers, _)) => workers == told
+    (some(:start_reading(_, told)), :reading(_, workers)) => workers == told
     (some(:start_counting(_, _)), :counting(_)) => true
     else => false
   }
@@ -39,7 +43,7 @@ pub type Machine { pub readonly mailbox: Mailbox, task: Task = :idle }
   claim every pub method except [work] { @task is :idle or identical(@task, old @task) }
 
   // No packet puts off a source's becoming quiet, not even the news of a rewind.
-  claim every pub method except [work, crash] { @lull_start() == (old self).lull_start() }
+  claim every pub method except [work, crash] { @lull == old @lull }
 
   // A source keeps its promise, as long as it's always given the same input.
   claim every pub method except [work] {
@@ -52,19 +56,25 @@ pub type Machine { pub readonly mailbox: Mailbox, task: Task = :idle }
 
 pub fn Machine.new(node: Node) -> Machine { Machine { mailbox: Mailbox(node) } }
 
-// The tick that a source counts its lull from.
-spec fn Machine.lull_start(self) -> Tick? {
-  if @task is :reading(_, _, lull) { lull.since } else { none }
+// Where a source will read on from: its position, or the one that it has just been sent back to.
+spec fn Machine.next_position(self) -> Position? {
+  match (@task, @mailbox.arrived.of(:coordinator).first()) {
+    (:reading(position, _), _) | (:idle, some(:start_reading(position, _))) => position
+    else => none
+  }
 }
 
-// It has no task, and its mailbox has no links.
-pub spec fn Machine.has_lost_memory(self) -> Bool { @task is :idle and @mailbox.has_crashed }
+// It has no task and no lull, and its mailbox has no links.
+pub spec fn Machine.has_lost_memory(self) -> Bool {
+  @task is :idle and @lull is none and @mailbox.has_crashed
+}
 
 pub fn Machine.crash(edit self) {
   claim @has_lost_memory()
 
   @mailbox.crash()
   @task = :idle
+  @lull = none
 }
 
 pub fn Machine.receive(edit self, sender: Node, payload: Payload) {
@@ -93,35 +103,41 @@ pub fn Machine.work(
     given == input and (position.offset < arrived or position.offset >= input.size)
   }
 
-  // A source's lull begins when it's started, and again each time that it reads an event.
-  claim if @task is :reading(position, _, lull) {
-    lull.since == match old @task {
-      :reading(was, _, earlier) if was.offset == position.offset => earlier.since
-      else => now
-    }
+  // A source's lull begins when it's started without one, and again each time that it reads an
+  // event. Nothing else moves it.
+  claim if @task is :reading(position, _) {
+    (old self).next_position() is some(was)
+      and @lull?.since
+        == if position.offset == was.offset { (old @lull)?.since else now } else { now }
+  } else {
+    @lull == old @lull
   }
 
   // It follows the clock only once that lull is long enough, and so not in a tick when it reads.
   claim before Position.follow_clock(position, present, _, _, _) {
-    old @task is :reading(was, _, lull)
-      and position.offset == was.offset
+    (old self).next_position()?.offset == position.offset
+      and old @lull is some(lull)
       and idling is some(given)
       and now >= lull.since + given.quiet_after
       and present == given.present
   }
 
   // Until then, nothing but an event or the end of its input moves its watermark.
-  claim if old @task is :reading(was, _, _) and @task is :reading(position, _, lull) {
+  claim if (old self).next_position() is some(was) and @task is :reading(position, _) {
     position == was
       or position.offset > was.offset
       or (position.is_finished() and was.offset >= input.size)
-      or (idling is some(given) and now >= lull.since + given.quiet_after)
+      or (idling is some(given) and @lull is some(lull) and now >= lull.since + given.quiet_after)
   }
 
   if @task is :idle {
     @task = match @mailbox.pop(:coordinator) {
       none => :idle
-      some(:start_reading(position, workers)) => :reading(position, workers, Lull(now))
+      some(:start_reading(position, workers)) => {
+        // Its links are new, so it has all its leeway again, but a rewind doesn't end its lull.
+        @lull = Lull(@lull?.since else now)
+        :reading(position, workers)
+      }
       some(:start_counting(watermarks, open)) => :counting(Worker(watermarks, open))
       some(_) => panic("the coordinator opens each link with a start")
     }
@@ -133,7 +149,8 @@ pub fn Machine.work(
 
   match edit @task {
     :idle => {}
-    :reading(position, workers, lull) => {
+    :reading(position, workers) => {
+      edit lull = @lull else panic("a source that's started has a lull")
       from = copy position
       read_events(edit position, edit @mailbox, workers, input, arrived, windowing)
       lull.note_reading(now, position.offset > from.offset, position.awaits_arrival(input, arrived))

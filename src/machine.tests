@@ -106,7 +106,7 @@ fn started_source() -> Machine {
 }
 
 fn Machine.position(self) -> Position {
-  :reading(position, _, _) = @task else panic("it's a source")
+  :reading(position, _) = @task else panic("it's a source")
   position
 }
 
@@ -126,13 +126,17 @@ test "a source is quiet from 5 ticks after it last read an event, even a late on
   expect machine.idle_at(31, input, 2) == 30
 }
 
-test "the count begins afresh at the start, and at a rewind" {
+test "the count begins at the start, and at a rewind only if the source has crashed" {
   input = events_at([1000])
   var machine = started_source()
   expect [50, 54, 55].map(now => machine.idle_at(now, input, 0)) == [0, 0, 50]
 
   machine.hear(:coordinator, 2, [:start_reading(Position {}, 1)])
-  expect [56, 60, 61].map(now => machine.idle_at(now, input, 0)) == [0, 0, 60]
+  expect [56, 60].map(now => machine.idle_at(now, input, 0)) == [50, 60]
+
+  machine.crash()
+  machine.hear(:coordinator, 3, [:start_reading(Position {}, 1)])
+  expect [76, 80, 81].map(now => machine.idle_at(now, input, 0)) == [0, 0, 80]
 }
 
 test "a quiet source tells each worker of each window's end once, and before its marker" {
@@ -188,6 +192,16 @@ test "a backed-up source that has yet to find its end makes only 64 declarations
   for now in 12..5000 {
     expect machine.idle_at(now, input, 64) == min(now - now % 10, 640)
   }
+}
+
+test "a rewind gives a backed-up source its 64 declarations again" {
+  input = events_at(List.filled(64, 0))
+  var machine = backed_up_source(input)
+  for now in 12..1000 { machine.idle_at(now, input, 64) }
+
+  machine.hear(:coordinator, 2, [:start_reading(Position {}, 1)])
+  for now in 1000..1012 { expect machine.idle_at(now, input, 64) == 0 }
+  expect machine.idle_at(1012, input, 64) == 1010
 }
 
 test "a source that keeps up declares just what its events and the clock allow" (seed: u32) {

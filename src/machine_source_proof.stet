@@ -6,7 +6,7 @@ pub spec fn Machine.is_true_to(self, input: [Event], windowing: Windowing) -> Bo
   if not reading.is_sound() { return true }
 
   reading.is_kept_by(@mailbox.sent)
-    and if @task is :reading(position, _, _) { has_sent_up_to(reading, @mailbox.sent, position) }
+    and if @task is :reading(position, _) { has_sent_up_to(reading, @mailbox.sent, position) }
 }
 
 // Whether every worker has been sent just what it's owed at this position.

@@ -837,7 +837,7 @@ test "a source follows the clock before its first event, and with autoscaling" w
   })
 }
 
-test "after a rewind, a source waits to be quiet again" with scenarios {
+test "after its own crash, a source waits to be quiet again" with scenarios {
   with_tool(() => {
     options = "--pace 1 --max-delay 1 --checkpoint-every 50 --results --idle 30 --crash 115=source-0 --resize 200=3"
     input = quiet_till()

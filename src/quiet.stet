@@ -12,13 +12,13 @@ pub data Idling { quiet_after: IdleTicks, present: Time }
 
 // What a source keeps in memory about its time without events.
 pub type Lull {
-  pub readonly since: Tick,  // when it last read an event, or else was started
+  pub readonly since: Tick,  // when it last read an event, or else was first started
   // How many more declarations it may make by the clock until it has read all that has arrived.
   // They take room on its links, so with no end to them it could stay backed up for ever.
   leeway: Size = capacity,
 }
 
-pub fn Lull.new(now: Tick) -> Lull { Lull { since: now } }
+pub fn Lull.new(since: Tick) -> Lull { Lull { since } }
 
 // Call this at each tick, after any reading.
 pub fn Lull.note_reading(edit self, now: Tick, has_read: Bool, awaits_arrival: Bool) {
