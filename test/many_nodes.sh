@@ -13,3 +13,26 @@ quarter 50 > many
 baseline few --pace 1 --checkpoint-every 3600
 keeps_up many --pace 1 --checkpoint-every 3600
 grep -qx 'network:     1,186,074 packets sent, 0 lost, 0 repeated' out
+
+# Whatever a node is waiting for, ten million ticks of that cost no more with 1,000 nodes than with 2.
+# Each source has an event at time 0, and the last few have another at the end.
+sparse() {
+  awk -v all="$1" -v last="$2" 'BEGIN { for (i = 0; i < all; i++) print "s" i, "c" i, 0
+    for (i = all - last; i < all; i++) print "s" i, "c" i, 10000000 }'
+}
+
+sparse 2 2 > few
+sparse 1000 1000 > waiting
+sparse 1000 1 > finished
+long='--pace 1 --window 1000000 --checkpoint-every 1000000'
+baseline few $long
+keeps_up waiting $long
+keeps_up finished $long
+keeps_up waiting $long --idle 30
+keeps_up waiting $long --idle 10000000
+keeps_up waiting $long --autoscale 1..8
+keeps_up few $long --workers 1000
+keeps_up few $long --resize 5=1000 --resize 50=1
+
+# Here they wait for lost packets, and for the other sources' markers.
+keeps_up waiting $long --idle 30 --max-delay 1000 --loss 50 --crash 5000=source-7
