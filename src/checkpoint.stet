@@ -11,7 +11,9 @@ pub type Checkpoint {
   pub readonly positions: List<Position>,  // one for each source
   pub readonly open: List<Tally>,
   pub readonly closed: List<Tally>,  // the results that this checkpoint releases
+  is_last: Bool,                     // kept, since a run asks at every tick
 }
+  claim @is_last == @positions.all(position => position.is_finished())
 
 // The state before anything has been read.
 pub fn Checkpoint.initial(sources: Size) -> Checkpoint {
@@ -24,10 +26,13 @@ pub fn Checkpoint.initial(sources: Size) -> Checkpoint {
     positions: List.filled(sources, Position {}),
     open: [],
     closed: [],
+    is_last: sources == 0,
   }
 }
 
-pub fn Checkpoint.is_final(self) -> Bool { @positions.all(position => position.is_finished()) }
+pub fn Checkpoint.is_final(self) -> Bool { @is_last }
+
+pub fn Checkpoint.events_covered(self) -> Size { @positions.sum(position => position.offset) }
 
 // Returns each worker's share of the open windows.
 pub fn Checkpoint.deal(self, workers: WorkerCount) -> List<List<Tally>> {
@@ -74,10 +79,12 @@ pub fn Draft.complete(self) -> Checkpoint? {
 
   if @positions.any(slot => slot is none) or @parts.any(slot => slot is none) { return none }
 
+  positions = @positions.map(slot => slot else panic("every source has reported"))
   Checkpoint {
     number: @number,
     parts: @parts.size,
-    positions: @positions.map(slot => slot else panic("every source has reported")),
+    is_last: positions.all(position => position.is_finished()),
+    positions,
     open: @parts.flat_map(slot => (slot else panic("every worker has reported")).open),
     closed: @parts.flat_map(slot => (slot else panic("every worker has reported")).closed),
   }

@@ -3,7 +3,7 @@ import ./autoscale { Autoscaler, WorkerRange }
 import ./cluster { Cluster, Job }
 import ./coordinator { Coordinator, Progress }
 import ./exactly_once { is_exactly_once, right_results_agree }
-import ./figures { Figures }
+import ./figures { Figures, Meter }
 import ./link { Tick }
 import ./network { Faults, Traffic }
 import ./protocol { Node }
@@ -60,7 +60,7 @@ pub fn disturbed(
 
   var cluster = Cluster(job, faults, seed), timeline = List<(Tick, Happening)>()
   var upcoming = Deque.of(disturbances.sorted_by(disturbance => disturbance.at))
-  var measured = Figures {}, scaler = range.map(limits => Autoscaler(limits, job.workers))
+  var meter = Meter(), scaler = range.map(limits => Autoscaler(limits, job.workers))
   while not cluster.is_done() {
     invariant scaler?.range == range
     invariant every waiting in upcoming.items() { disturbances.has(waiting) }
@@ -78,7 +78,7 @@ pub fn disturbed(
     published_before = cluster.publisher.published.size
     progress = cluster.tick()
     results = cluster.publisher.published[published_before..]
-    backlog = measure(edit measured, cluster, results, now)
+    backlog = measure(edit meter, cluster, progress, results, now)
     if not results.is_empty() { timeline.push((now, :published(results.size))) }
     if progress is some(made) {
       timeline.push((now, describe(made, cluster.coordinator, backlog)))
@@ -100,7 +100,7 @@ pub fn disturbed(
     traffic: cluster.network.traffic,
     timeline,
     unreached: upcoming.into_list(),
-    figures: if job.pace is none { none } else { measured },
+    figures: if job.pace is none { none } else { meter.figures },
   }
 }
 
@@ -146,13 +146,22 @@ fn apply(edit cluster: Cluster, action: Action) -> Happening {
   :disturbed(action)
 }
 
-// Adds the tick that has just ended, and returns its backlog. Does nothing if the job has no pace.
-fn measure(edit measured: Figures, cluster: Cluster, results: [Tally], now: Tick) -> Size? {
+// Adds the tick that has just ended, and returns the backlog if a checkpoint completed in it. Does
+// nothing if the job has no pace.
+fn measure(
+  edit meter: Meter,
+  cluster: Cluster,
+  progress: Progress?,
+  results: [Tally],
+  now: Tick,
+) -> Size? {
   arrivals = try cluster.arrivals
-  backlog = figures.backlog(arrivals, cluster.coordinator.latest, now)
-  measured.add_tick(cluster.coordinator.workers, backlog)
-  measured.add_results(results, arrivals, now)
-  backlog
+  meter.add_tick(cluster.coordinator.workers)
+  meter.add_results(results, arrivals, now)
+  if progress != :checkpoint_completed { return none }
+
+  meter.add_checkpoint(cluster.coordinator.latest, arrivals, now)
+  figures.backlog(arrivals, cluster.coordinator.latest, now)
 }
 
 // Returns the number of workers to resize to, if any, after a checkpoint has completed.
