@@ -1,4 +1,5 @@
 // When each event arrives, in a run that replays its input at a pace.
+import ./link { no_tick }
 import ./windows { Event, Time, max_time }
 
 // How many units of the events' time pass in a tick.
@@ -83,6 +84,9 @@ pub fn Arrivals.time_at(self, now: Size) -> Time? {
   Time.of(try (try now.checked_mul(@pace)).checked_add(@origin))
 }
 
+// The first tick that begins at this time or later.
+pub fn Arrivals.first_tick_from(self, time: Int) -> Int { @tick_of(time - 1) + 1 }
+
 // How many of a source's events have arrived by this tick.
 pub fn Arrivals.count(self, source: Size, now: Int) -> Size {
   spec input = @inputs[source]
@@ -90,6 +94,11 @@ pub fn Arrivals.count(self, source: Size, now: Int) -> Size {
   claim result == input.size or not have_arrived(input[..result + 1], @origin, @pace, now)
 
   @ticks[source].partition_point(tick => tick <= now)
+}
+
+// When a source's next event arrives, after its first `count`.
+pub fn Arrivals.next_tick(self, source: Size, count: Size) -> Int {
+  @ticks[source].get(count) else no_tick
 }
 
 // How many events have arrived by this tick, from all the sources.

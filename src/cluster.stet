@@ -1,4 +1,5 @@
 // The simulation: all the nodes and the network between them, moved on one tick at a time.
+import ./agenda { Agenda }
 import ./arrivals { Arrivals, Pace, have_arrived, origin_of }
 import ./coordinator { Coordinator, Progress }
 import ./delivery { Mail, is_true_of_results }
@@ -65,6 +66,7 @@ pub type Cluster {
   sources: List<Machine>,
   workers: List<Machine>,            // including those that a resize has switched off
   back_at: Map<Node, Tick> = Map(),  // for each node that has crashed
+  agenda: Agenda,
 }
   // At every tick, no window has been published twice, early or with a wrong count.
   claim is_safe_so_far(@job, @publisher.published, @coordinator.latest.positions)
@@ -121,6 +123,7 @@ pub fn Cluster.new(job: Job, faults: Faults, seed: Int) -> Cluster {
     coordinator,
     sources: List.filled_by(job.inputs.size, index => Machine(:source(index))),
     workers: List.filled_by(job.workers, index => Machine(:worker(index))),
+    agenda: Agenda(job.inputs.size, job.workers),
   }
 }
 
@@ -154,6 +157,7 @@ pub fn Cluster.crash(edit self, node: Node) {
   }
 
   @back_at[node] = @now + downtime
+  @agenda.set(node, @now + downtime)
   match node {
     :coordinator => @coordinator.crash()
     :publisher => {}  // It has nothing in memory.
@@ -176,6 +180,7 @@ pub fn Cluster.resize(edit self, workers: WorkerCount) {
   for index in workers..@coordinator.workers { @workers[index].crash() }
   for index in @workers.size..workers { @workers.push(Machine(:worker(index))) }
   @coordinator.resize(workers)
+  @agenda = Agenda(@sources.size, workers)
   proof delivery.work_keeps_order((old self).mail(), @mail())
 }
 
@@ -194,21 +199,31 @@ pub fn Cluster.tick(edit self) -> Progress? {
   claim Machine.crash never called
 
   for packet in @network.arrivals(@now) {
-    if @is_running(packet.receiver) { @deliver(packet) }
+    if @is_running(packet.receiver) {
+      @deliver(packet)
+      @agenda.set(packet.receiver, @now)
+    }
   }
 
-  progress = if @is_running(:coordinator) { @run_coordinator() } else { none }
-  for index in 0..@sources.size {
-    if @is_running(:source(index)) { @run_source(index) }
-  }
+  var progress: Progress? = none
+  if @agenda.is_anything_due(@now) {
+    if @has_turn(:coordinator) { progress = @run_coordinator() }
+    for index in 0..@sources.size {
+      if @has_turn(:source(index)) { @run_source(index) }
+    }
 
-  for index in 0..@workers.size {
-    if @is_running(:worker(index)) { @run_worker(index) }
+    for index in 0..@coordinator.workers {
+      if @has_turn(:worker(index)) { @run_worker(index) }
+    }
+
+    @agenda.look_ahead()
   }
 
   @now += 1
   progress
 }
+
+fn Cluster.has_turn(self, node: Node) -> Bool { @agenda.is_due(node, @now) and @is_running(node) }
 
 fn Cluster.deliver(edit self, packet: Packet) {
   proved require @network.history.has(packet)
@@ -242,6 +257,7 @@ fn Cluster.publish(edit self, packet: Packet) {
 fn Cluster.run_coordinator(edit self) -> Progress? {
   progress = @coordinate()
   @flush_coordinator()
+  @agenda.set(:coordinator, @coordinator.due_at(@now, @timeout))
   progress
 }
 
@@ -293,6 +309,18 @@ fn Cluster.run_source(edit self, index: Size) {
   proof delivery.work_keeps_order((old self).mail(), @mail())
   proof delivery.knows_its_name(@mail(), :source(index))
   @post(packets)
+  @agenda.set(:source(index), @source_due_at(index, arrived, idling))
+}
+
+// After its turn, when a source next has something to do, unless a packet comes.
+fn Cluster.source_due_at(self, index: Size, arrived: Size, idling: Idling?) -> Int {
+  source = @sources[index]
+  input = @job.inputs[index]
+  due_at = source.due_at(@now, @timeout, input, arrived)
+  arrivals = @arrivals else return due_at
+  soonest = min(due_at, arrivals.next_tick(index, arrived))
+  given = idling else return soonest
+  min(soonest, source.clock_due_at(input, arrived, given.quiet_after, arrivals, @job.windowing))
 }
 
 // How many of a source's events are there to be read. Without a pace, they all are.
@@ -328,6 +356,7 @@ fn Cluster.run_worker(edit self, index: Size) {
   proof delivery.work_keeps_order((old self).mail(), @mail())
   proof delivery.knows_its_name(@mail(), :worker(index))
   @post(packets)
+  @agenda.set(:worker(index), @workers[index].due_at(@now, @timeout, [], 0))
 }
 
 fn Cluster.post(edit self, take packets: List<Packet>) {

@@ -54,18 +54,20 @@ test "a pipeline publishes the model's counts over a faulty network" (seed: u32)
   cluster.finish_checked((edit _) => {})
 }
 
+fn Cluster.disturb_sometimes(edit self, edit rng: random.Rng, one_in: Int) {
+  while @now < 500 and rng.below(one_in) == 0 {
+    if rng.below(3) == 0 {
+      @resize(rng.between(1, 6))
+    } else if rng.choice(@running_nodes()) is some(node) {
+      @crash(node)
+    }
+  }
+}
+
 fn disturb_at_random(job: Job, edit rng: random.Rng, seed: Int) {
   one_in = rng.between(2, 80)
   var cluster = Cluster(job, random_faults(edit rng), seed)
-  cluster.finish_checked((edit running) => {
-    while running.now < 500 and rng.below(one_in) == 0 {
-      if rng.below(3) == 0 {
-        running.resize(rng.between(1, 6))
-      } else if rng.choice(running.running_nodes()) is some(node) {
-        running.crash(node)
-      }
-    }
-  })
+  cluster.finish_checked((edit running) => running.disturb_sometimes(edit rng, one_in))
 }
 
 test "crashes and resizes at random, even several at once, change nothing" (seed: u32) {
@@ -84,6 +86,51 @@ test "following the clock changes nothing, though sources are backed up and rewo
   var rng = random.new(seed)
   job = Job { ..random_busy_job(edit rng), idle: rng.between(1, 8) }
   disturb_at_random(job, edit rng, seed)
+}
+
+fn Cluster.next_packets(self) -> List<Packet> {
+  var network = copy @network
+  network.arrivals(@now)
+}
+
+// Runs a job twice side by side, once with a turn for every node at every tick. Both have to carry
+// the same packets at the same ticks.
+fn expect_no_turn_is_missed(job: Job, faults: Faults, seed: Int, one_in: Int) {
+  var cluster = Cluster(job, faults, seed), plain = Cluster(job, faults, seed)
+  var rng = random.new(seed), same_rng = random.new(seed)
+  while not plain.is_done() {
+    cluster.disturb_sometimes(edit rng, one_in)
+    plain.disturb_sometimes(edit same_rng, one_in)
+    plain.agenda = Agenda(plain.sources.size, plain.workers.size)
+    expect cluster.tick() == plain.tick() and cluster.network.traffic == plain.network.traffic
+    expect cluster.next_packets() == plain.next_packets()
+  }
+
+  expect cluster.is_done()
+}
+
+test "passing over the nodes that aren't due changes nothing" (seed: u32) {
+  var rng = random.new(seed)
+  var job = random_busy_job(edit rng)
+  match rng.below(4) {
+    0 => job.pace = none
+    1 => {}
+    else => job.idle = rng.between(1, 40)
+  }
+
+  expect_no_turn_is_missed(job, random_faults(edit rng), seed, rng.between(2, 300))
+}
+
+test "nor does it when a slow network backs up sources that follow the clock" (seed: u32) {
+  var rng = random.new(seed)
+  inputs = List.filled_by(2, _ => {
+    times = List.filled_by(rng.below(4), _ => rng.below(900)).sorted()
+    times.flat_map(time => List.filled(rng.between(1, 80), Event { customer: 0, time }))
+  })
+
+  windowing = Windowing { width: rng.between(1, 4), lateness: rng.below(300) }
+  job = Job { ..small_job(), inputs, windowing, pace: rng.between(1, 3), idle: rng.between(1, 9) }
+  expect_no_turn_is_missed(job, Faults { max_delay: rng.between(30, 150) }, seed, 500)
 }
 
 // Two sources and two workers, with several checkpoints and a few late events.

@@ -157,9 +157,7 @@ pub fn Coordinator.work(edit self, now: Tick) -> Progress? {
     return :checkpoint_completed
   }
 
-  // Once the inputs have ended, the last results needn't wait for the interval.
-  is_due = now >= attempt.checkpoint_at or attempt.unfinished_sources == 0
-  if @latest.is_final() or not is_due { return none }
+  if @latest.is_final() or now < attempt.next_checkpoint_at() { return none }
 
   number = @latest.number + 1
   attempt.draft = Draft(number, sources, @workers)
@@ -182,6 +180,20 @@ pub fn Coordinator.flush(edit self, now: Tick, timeout: Tick) -> List<Packet> {
   }
 
   packets
+}
+
+// After this tick's work and flush, when it next has something to do, unless a packet comes.
+pub fn Coordinator.due_at(self, now: Tick, timeout: Tick) -> Int {
+  attempt = @attempt else return now + 1
+  resend_at = min(@mailbox.due_at(now, timeout), @results.due_at())
+  if attempt.draft is not none or @latest.is_final() { return resend_at }
+
+  min(resend_at, attempt.next_checkpoint_at())
+}
+
+// Once the inputs have ended, the last results needn't wait for the interval.
+fn Attempt.next_checkpoint_at(self) -> Tick {
+  if @unfinished_sources == 0 { 0 } else { @checkpoint_at }
 }
 
 // Begins a new epoch, in which the inputs and the windows both go back to the checkpoint.

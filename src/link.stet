@@ -4,6 +4,9 @@ part link_proof
 
 pub type Tick = Size
 
+// When something is due that no passing of time will bring about.
+pub const no_tick = Int.max_value()
+
 // A receiver with this many messages waiting holds back its acknowledgment, and a source with this
 // many unacknowledged stops reading. That's how a busy worker slows the sources down.
 pub const capacity = 64
@@ -41,6 +44,11 @@ pub fn Outbox.next_batch<T: Copy>(edit self, now: Tick, timeout: Tick) -> Batch<
 
   @resend_at = now + timeout
   Batch { first: @acknowledged, messages: @pending }
+}
+
+// The tick from which `next_batch` has something to send.
+pub fn Outbox.due_at(self) -> Int {
+  if @pending.is_empty() { no_tick } else { @resend_at }
 }
 
 // Forgets the first `received` messages of the link, which the other end has.

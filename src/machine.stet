@@ -2,12 +2,13 @@
 // nothing through a crash but its mailbox's epoch.
 part machine_source_proof, machine_worker_proof
 
+import ./arrivals { Arrivals }
 import ./cuts { cut, cut_stays, declared, events, markers, saved_parts, saved_positions }
-import ./link { Tick }
+import ./link { Tick, no_tick }
 import ./mailbox { Mailbox }
 import ./promises { Intake, Reading, is_part_between }
 import ./protocol { Message, Node, Packet, Payload }
-import ./quiet { Idling, Lull }
+import ./quiet { IdleTicks, Idling, Lull }
 import ./source { Position, is_before_arrival }
 import ./streams { Streams }
 import ./windows { Event, Tally, Window, Windowing, WorkerCount, mentions, owner, total }
@@ -179,6 +180,36 @@ pub fn Machine.flush(edit self, now: Tick, timeout: Tick) -> List<Packet> {
   @mailbox.flush(now, timeout)
 }
 
+// After this tick's work and flush, when it next has something to do. It may have sooner if a
+// packet comes, an event arrives or the clock moves on.
+pub fn Machine.due_at(self, now: Tick, timeout: Tick, input: [Event], arrived: Size) -> Int {
+  has_work = match @task {
+    :idle => false
+    :reading(position, _) => can_read(position, @mailbox, input, arrived)
+    :counting(worker) =>
+      @mailbox.has_mail(sender => sender is :source(index) and worker.is_listening(index))
+  }
+
+  if has_work { now + 1 } else { @mailbox.due_at(now, timeout) }
+}
+
+// When the clock next gives something to do to a source that may follow it.
+pub fn Machine.clock_due_at(
+  self,
+  input: [Event],
+  arrived: Size,
+  quiet_after: IdleTicks,
+  arrivals: Arrivals,
+  windowing: Windowing,
+) -> Int {
+  (:reading(position, _), some(lull)) = (@task, @lull) else return no_tick
+  lull.due_at(position, position.awaits_arrival(input, arrived), quiet_after, arrivals, windowing)
+}
+
+fn can_read(position: Position, mailbox: Mailbox, input: [Event], arrived: Size) -> Bool {
+  not (position.is_finished() or position.awaits_arrival(input, arrived) or mailbox.is_backed_up())
+}
+
 fn read_events(
   edit position: Position,
   edit mailbox: Mailbox,
@@ -201,7 +232,7 @@ fn read_events(
     or position.offset > old position.offset
     or (position.is_finished() and position.offset == old position.offset >= input.size)
 
-  if position.is_finished() or mailbox.is_backed_up() { return }
+  if not can_read(position, mailbox, input, arrived) { return }
 
   told = position.watermark
   for _ in 0..source_speed {

@@ -1,5 +1,5 @@
 // A node's links to the others, which last for one epoch.
-import ./link { Batch, Inbox, Outbox, Tick }
+import ./link { Batch, Inbox, Outbox, Tick, no_tick }
 import ./protocol { Epoch, Message, Node, Packet, Payload }
 import ./streams { Streams }
 
@@ -161,6 +161,11 @@ pub fn Mailbox.pop(edit self, sender: Node) -> Message? {
 
 pub fn Mailbox.is_backed_up(self) -> Bool { @links.any((_, link) => link.outbox.is_full()) }
 
+// Whether a message is waiting from any of these senders.
+pub fn Mailbox.has_mail(self, is_wanted: fn(Node) -> Bool) -> Bool {
+  @links.any((sender, link) => not link.inbox.waiting.is_empty() and is_wanted(sender))
+}
+
 // Whether this node could have sent the packet: any messages in it are ones that it sent that peer.
 pub spec fn Mailbox.accounts_for(self, packet: Packet) -> Bool {
   packet.sender == @node and match packet.payload {
@@ -192,4 +197,13 @@ pub fn Mailbox.flush(edit self, now: Tick, timeout: Tick) -> List<Packet> {
   }
 
   packets
+}
+
+// After this tick's flush, when the next has a packet, unless a message is sent, received or read.
+pub fn Mailbox.due_at(self, now: Tick, timeout: Tick) -> Int {
+  if @has_crashed { return (now + 1).round_up(timeout) }
+
+  var earliest = no_tick
+  for _, link in @links { earliest = min(earliest, link.outbox.due_at()) }
+  earliest
 }

@@ -1,5 +1,6 @@
 // When a source that has had no events for a while follows the clock instead.
-import ./link { Tick, capacity }
+import ./arrivals { Arrivals }
+import ./link { Tick, capacity, no_tick }
 import ./source { Position, is_before_arrival }
 import ./windows { Event, Time, Windowing }
 
@@ -56,4 +57,19 @@ pub fn Lull.keep_up(
   } else if position.watermark > declared {
     @leeway -= 1
   }
+}
+
+// When `note_reading` or `keep_up` next has something to do, unless the source reads before that.
+pub fn Lull.due_at(
+  self,
+  position: Position,
+  awaits_arrival: Bool,
+  quiet_after: IdleTicks,
+  arrivals: Arrivals,
+  windowing: Windowing,
+) -> Int {
+  if awaits_arrival and @leeway < capacity { return 0 }
+  if @leeway == 0 or position.is_finished() { return no_tick }
+
+  max(@since + quiet_after, arrivals.first_tick_from(position.next_declaration(windowing)))
 }

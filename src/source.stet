@@ -112,6 +112,11 @@ pub fn Position.awaits_arrival(self, input: [Event], arrived: Size) -> Bool {
   arrived <= @offset < input.size
 }
 
+// The earliest time that would let a source which hasn't finished declare any more.
+pub fn Position.next_declaration(self, windowing: Windowing) -> Int {
+  @watermark + windowing.lateness + windowing.width
+}
+
 // Declares what an event of the present time would allow. Returns false, and declares nothing, if
 // that would make an event late which has arrived and is waiting to be read.
 pub fn Position.follow_clock(
