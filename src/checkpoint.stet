@@ -1,4 +1,5 @@
 // Checkpoints: how one is put together, and how its open windows are dealt out again.
+import ./snapshot { Snapshot }
 import ./source { Position }
 import ./windows { Tally, Window, WorkerCount, owner, total }
 import ./worker { Part }
@@ -9,9 +10,9 @@ pub type Checkpoint {
   pub readonly number: Size,
   pub readonly parts: Size,                // how many workers saved it
   pub readonly positions: List<Position>,  // one for each source
-  pub readonly open: List<Tally>,
-  pub readonly closed: List<Tally>,  // the results that this checkpoint releases
-  is_last: Bool,                     // kept, since a run asks at every tick
+  pub readonly open: List<Snapshot>,       // one for each of those workers
+  pub readonly closed: List<Tally>,        // the results that this checkpoint releases
+  is_last: Bool,                           // kept, since a run asks at every tick
 }
   claim @is_last == @positions.all(position => position.is_finished())
 
@@ -34,6 +35,13 @@ pub fn Checkpoint.is_final(self) -> Bool { @is_last }
 
 pub fn Checkpoint.events_covered(self) -> Size { @positions.sum(position => position.offset) }
 
+// How many of a window's events it has saved as open.
+pub spec fn Checkpoint.open_count(self, window: Window) -> Int {
+  @open.sum(snapshot => snapshot.count(window))
+}
+
+pub fn Checkpoint.open_windows(self) -> Size { @open.sum(snapshot => snapshot.size) }
+
 // Returns each worker's share of the open windows.
 pub fn Checkpoint.deal(self, workers: WorkerCount) -> List<List<Tally>> {
   claim result.size == workers
@@ -42,12 +50,15 @@ pub fn Checkpoint.deal(self, workers: WorkerCount) -> List<List<Tally>> {
   claim every index, share in result {
     every window: Window {
       total(share, window)
-        == if index == owner(window.customer, workers) { total(@open, window) } else { 0 }
+        == if index == owner(window.customer, workers) { @open_count(window) } else { 0 }
     }
   }
 
   var shares = List.filled(workers, List<Tally>())
-  for tally in @open { shares[owner(tally.window.customer, workers)].push(tally) }
+  for snapshot in @open {
+    for tally in snapshot.tallies() { shares[owner(tally.window.customer, workers)].push(tally) }
+  }
+
   shares
 }
 
@@ -73,7 +84,7 @@ pub fn Draft.complete(self) -> Checkpoint? {
     checkpoint.number == @number
       and checkpoint.parts == @parts.size
       and checkpoint.positions.map(position => some(position)) == @positions
-      and checkpoint.open == @parts.flat_map(slot => slot?.open else [])
+      and checkpoint.open.map(snapshot => some(snapshot)) == @parts.map(slot => slot?.open)
       and checkpoint.closed == @parts.flat_map(slot => slot?.closed else [])
   }
 
@@ -85,7 +96,7 @@ pub fn Draft.complete(self) -> Checkpoint? {
     parts: @parts.size,
     is_last: positions.all(position => position.is_finished()),
     positions,
-    open: @parts.flat_map(slot => (slot else panic("every worker has reported")).open),
+    open: @parts.map(slot => (slot else panic("every worker has reported")).open),
     closed: @parts.flat_map(slot => (slot else panic("every worker has reported")).closed),
   }
 }

@@ -1,3 +1,5 @@
+import ./model { snapshot_of }
+
 fn tally_of(customer: Size) -> Tally { Tally { window: Window { end: 10, customer }, count: 3 } }
 
 // Two sources and two workers, with customers 0 to 3 between them.
@@ -5,7 +7,8 @@ fn full_draft() -> Draft {
   var draft = Draft(1, 2, 2)
   for index in 0..2 {
     draft.positions[index] = Position { offset: 6 }
-    draft.parts[index] = Part { open: [tally_of(index), tally_of(index + 2)], closed: [] }
+    open = snapshot_of([tally_of(index), tally_of(index + 2)])
+    draft.parts[index] = Part { open, closed: [] }
   }
 
   draft

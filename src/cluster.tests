@@ -19,7 +19,9 @@ fn Cluster.finish_checked(edit self, disturb: fn(edit Cluster)) -> ignorable Int
 
       // Each accepted event before the markers is in one window, which is either open or released.
       offsets = latest.positions.map(position => position.offset)
-      expect in_order(released + latest.open) == counts_up_to(@job, offsets)
+      open = latest.open.flat_map(snapshot => snapshot.tallies())
+      expect in_order(released + open) == counts_up_to(@job, offsets)
+      expect latest.open_windows() == open.size
 
       // The sources saved their positions at least a tick before this one.
       if @job.pace is some(pace) {

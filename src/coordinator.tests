@@ -1,4 +1,5 @@
 import ./link { Batch }
+import ./model { snapshot_of }
 import ./protocol { Epoch, Message }
 import ./source { Position }
 import ./windows { Window }
@@ -25,18 +26,19 @@ fn waiting_for_one_worker() -> Coordinator {
   expect coordinator.work(9) is none
   expect coordinator.work(10) == :checkpoint_begun
   coordinator.hear(:source(0), 1, :source_saved(1, position))
-  coordinator.hear(:worker(0), 1, :worker_saved(1, Part { open: [open], closed: [closed] }))
+  part = Part { open: snapshot_of([open]), closed: [closed] }
+  coordinator.hear(:worker(0), 1, :worker_saved(1, part))
   expect coordinator.work(11) is none
   coordinator
 }
 
-const empty_part: Message = :worker_saved(1, Part { open: [], closed: [] })
+fn empty_part() -> Message { :worker_saved(1, Part { open: snapshot_of([]), closed: [] }) }
 
 test "results stay hidden until the last worker has saved" {
   var coordinator = waiting_for_one_worker()
   expect coordinator.results.pending == []
 
-  coordinator.hear(:worker(1), 1, empty_part)
+  coordinator.hear(:worker(1), 1, empty_part())
   expect coordinator.work(12) == :checkpoint_completed
   expect coordinator.results.pending == [closed]
 }
@@ -53,14 +55,14 @@ test "recovery passes over a checkpoint that one worker didn't complete" {
   expect coordinator.sent_to(:source(0)) == [:start_reading(Position {}, coordinator.workers)]
 
   // The missing part turns up after all.
-  coordinator.hear(:worker(1), 1, empty_part)
+  coordinator.hear(:worker(1), 1, empty_part())
   expect coordinator.work(13) is none
   expect coordinator.latest.number == 0 and coordinator.results.pending == []
 }
 
 test "a resize moves an open window to its new owner" {
   var coordinator = waiting_for_one_worker()
-  coordinator.hear(:worker(1), 1, empty_part)
+  coordinator.hear(:worker(1), 1, empty_part())
   expect coordinator.work(12) == :checkpoint_completed
   coordinator.resize(3)
   expect coordinator.work(13) == :started

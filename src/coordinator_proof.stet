@@ -35,7 +35,7 @@ spec fn has_started_workers(
 pub spec fn is_share(open: [Tally], worker: Int, base: Checkpoint, workers: WorkerCount) -> Bool {
   every window: Window {
     total(open, window)
-      == if worker == owner(window.customer, workers) { total(base.open, window) } else { 0 }
+      == if worker == owner(window.customer, workers) { base.open_count(window) } else { 0 }
   }
 }
 
@@ -62,7 +62,7 @@ pub spec fn Coordinator.has_completed_after(self, previous: Checkpoint) -> Bool 
   @attempt is not none
     and are_reported(previous.positions, @base, @mailbox.popped, n - 1)
     and (every slot in parts { slot is not none })
-    and @latest.open == parts.flat_map(slot => slot?.open else [])
+    and @latest.open.map(snapshot => some(snapshot)) == parts.map(slot => slot?.open)
     and @latest.closed == parts.flat_map(slot => slot?.closed else [])
 }
 

@@ -48,7 +48,7 @@ pub spec fn is_right(job: Job, checkpoint: Checkpoint) -> Bool {
   opaque
   positions = checkpoint.positions
   fit(job, positions) and every window: Window {
-    total(checkpoint.open, window)
+    checkpoint.open_count(window)
       == if have_passed(positions, window) { 0 } else { count_before(job, positions, window) }
   }
 }

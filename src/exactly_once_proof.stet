@@ -19,7 +19,7 @@ spec fn Completion.has_right_tallies_of(self, window: Window) -> Bool {
   is_closed = have_passed(latest.positions, window)
   count = count_before(@job, latest.positions, window)
   (is_closed or not was_closed)
-    and total(latest.open, window) == (if is_closed { 0 } else { count })
+    and latest.open_count(window) == (if is_closed { 0 } else { count })
     and total(latest.closed, window) == (if is_closed and not was_closed { count } else { 0 })
     and mentions(latest.closed, window) <= 1
 }
@@ -228,14 +228,14 @@ proof fn streams_add_up(
 spec fn Completion.is_right_part(self, worker: Int, slot: Part?, window: Window) -> Bool {
   part = slot else return false
   if worker != owner(window.customer, @coordinator.workers) {
-    return total(part.open, window) == 0 and total(part.closed, window) == 0
+    return part.open.count(window) == 0 and total(part.closed, window) == 0
   }
 
   was_closed = have_passed(@previous.positions, window)
   is_closed = have_passed(@coordinator.latest.positions, window)
   count = count_before(@job, @coordinator.latest.positions, window)
   (is_closed or not was_closed)
-    and total(part.open, window) == (if is_closed { 0 } else { count })
+    and part.open.count(window) == (if is_closed { 0 } else { count })
     and total(part.closed, window) == (if is_closed and not was_closed { count } else { 0 })
     and mentions(part.closed, window) <= 1
 }
@@ -294,7 +294,6 @@ proof fn window_is_right(completion: Completion, window: Window) {
   }
 
   only = owner(window.customer, completion.coordinator.workers)
-  only_one_counts(parts, slot => slot?.open else [], only, window)
   only_one_counts(parts, slot => slot?.closed else [], only, window)
 }
 

@@ -1,6 +1,6 @@
 import random
 import ./link { Batch }
-import ./model { arrived_by, origin, random_busy_job }
+import ./model { arrived_by, origin, random_busy_job, snapshot_of }
 import ./protocol { Epoch, Message }
 import ./source { end_of_time }
 import ./windows { Tally, Time, Window }
@@ -54,7 +54,7 @@ test "an event behind a marker is left out of that checkpoint" {
 
   machine.hear(:source(1), 1, [:event(window), :marker(1)])
   machine.work(1, [], 0, tens)
-  part = Part { open: [Tally { window, count: 2 }], closed: [] }
+  part = Part { open: snapshot_of([Tally { window, count: 2 }]), closed: [] }
   expect sent_to(machine.flush(1, 5), :coordinator) == [:worker_saved(1, part)]
 }
 
@@ -67,7 +67,7 @@ test "a new epoch's events wait for its saved windows" {
   machine.hear(:coordinator, 2, [:start_counting([0], [Tally { window, count: 5 }])])
   machine.work(2, [], 0, tens)
 
-  part = Part { open: [Tally { window, count: 6 }], closed: [] }
+  part = Part { open: snapshot_of([Tally { window, count: 6 }]), closed: [] }
   expect sent_to(machine.flush(2, 5), :coordinator) == [:worker_saved(1, part)]
 }
 

@@ -132,7 +132,7 @@ spec fn has_saved(earlier: Worker, source: Int, part: Part, worker: Worker) -> B
     and not worker.marked.has(true)
     and part.closed == earlier.closed
     and every window: Window {
-      total(part.open, window) + total(part.closed, window) == earlier.held(window)
+      part.open.count(window) + total(part.closed, window) == earlier.held(window)
     }
 }
 

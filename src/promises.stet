@@ -84,7 +84,7 @@ pub spec fn is_part_between(part: Part, previous: Intake, now: Intake) -> Bool {
   every window: Window {
     count = if previous.has_passed(window) { 0 } else { now.count(window) }
     total(part.closed, window) == (if now.has_passed(window) { count } else { 0 })
-      and total(part.open, window) == (if now.has_passed(window) { 0 } else { count })
+      and part.open.count(window) == (if now.has_passed(window) { 0 } else { count })
       and mentions(part.closed, window) <= 1
       and if previous.has_passed(window) { now.has_passed(window) }
   }

@@ -195,6 +195,6 @@ fn describe(progress: Progress, coordinator: Coordinator, backlog: Size?) -> Hap
     )
     :checkpoint_begun => :checkpoint_begun(latest.number + 1)
     :checkpoint_completed =>
-      :checkpoint_completed(latest.number, latest.open.size, latest.closed.size, backlog)
+      :checkpoint_completed(latest.number, latest.open_windows(), latest.closed.size, backlog)
   }
 }

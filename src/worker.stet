@@ -1,15 +1,17 @@
 // The rules of a worker, which counts its customers' events and closes their windows.
 import sorted { SortedMap }
+import ./snapshot { Journal, Snapshot }
 import ./windows { Tally, Window, total }
 
 // A worker's part of a checkpoint: its unfinished windows, and those closed since the last one.
-pub data Part { open: List<Tally>, closed: List<Tally> }
+pub data Part { open: Snapshot, closed: List<Tally> }
 
 pub type Worker {
   pub readonly watermarks: List<Int>,  // the latest declaration of each source
   pub readonly marked: List<Bool>,  // whether each source's marker for the next checkpoint has come
   pub readonly open: SortedMap<Window, Int>,
   pub readonly closed: List<Tally>,  // hidden here until the next checkpoint
+  journal: Journal? = none,  // none if the next checkpoint has to list the open windows afresh
 }
   claim @open.is_valid() and @marked.size == @watermarks.size
 
@@ -20,14 +22,24 @@ pub type Worker {
   claim every entry in @open.entries() { not is_passed(entry.key, @watermarks) }
   claim every window: Window { @closed.count(tally => tally.window == window) <= 1 }
 
+  // Its journal is up to date for every window that's open, or may yet be.
+  claim if @journal is some(journal) {
+    every window: Window {
+      is_passed(window, @watermarks) or journal.count(window) == open_count(@open, window)
+    }
+  }
+
+spec fn open_count(open: SortedMap<Window, Int>, window: Window) -> Int {
+  open.entries().sum(entry => if entry.key == window { entry.value } else { 0 })
+}
+
 pub spec fn is_passed(window: Window, watermarks: [Int]) -> Bool {
   every watermark in watermarks { window.end <= watermark }
 }
 
 // How many of a window's events the worker has counted and not handed over.
 pub spec fn Worker.held(self, window: Window) -> Int {
-  @open.entries().sum(entry => if entry.key == window { entry.value } else { 0 })
-    + total(@closed, window)
+  open_count(@open, window) + total(@closed, window)
 }
 
 pub fn Worker.new(take watermarks: List<Int>, open: [Tally]) -> Worker {
@@ -58,6 +70,7 @@ pub fn Worker.count(edit self, source: Size, window: Window) {
   claim @closed == old @closed and @watermarks == old @watermarks and @marked == old @marked
 
   @open.get_or_insert(window, 0) += 1
+  if @journal is some(journal) { @journal = journal.with_event(window) }
 }
 
 // Notes that a source is past this time, and closes the windows that all sources are now past.
@@ -104,7 +117,7 @@ pub fn Worker.mark(edit self, source: Size) -> Part? {
   // The part holds each event that was counted, once.
   claim if result is some(part) {
     every window: Window {
-      total(part.open, window) + total(part.closed, window) == (old self).held(window)
+      part.open.count(window) + total(part.closed, window) == (old self).held(window)
     }
   }
 
@@ -112,6 +125,14 @@ pub fn Worker.mark(edit self, source: Size) -> Part? {
   if @marked.has(false) { return none }
 
   @marked = List.filled(@marked.size, false)
-  open = @open.iter().map((window, count) => Tally { window, count })
+  journal = if @journal is some(kept) and not kept.is_stale(@open.size) {
+    kept
+  } else {
+    Journal(@open.iter().map((window, count) => Tally { window, count }))
+  }
+
+  @journal = journal
+  slowest = @watermarks.min() else panic("there's a source")
+  open = Snapshot { journal, closed_until: slowest, size: @open.size }
   Part { open, closed: replace(edit @closed, []) }
 }

@@ -1,0 +1,81 @@
+// How a worker saves its open windows without copying them all for each checkpoint. Its checkpoints
+// share one list of them, and a record of the events that it has counted since.
+import ./windows { Tally, Window, total }
+
+type Entries = listed(List<Tally>) | counted(Window, earlier: Frozen<Entries>)
+
+spec fn count_in(entries: Entries, window: Window) -> Int {
+  match entries {
+    :listed(tallies) => total(tallies, window)
+    :counted(other, earlier) =>
+      count_in(earlier.value, window) + (if other == window { 1 } else { 0 })
+  }
+}
+
+// A list is made afresh once it has had an event for each 16 of its windows. So making lists costs
+// each event about 16 copies at most, and recovery has few events to add to one.
+const windows_per_event = 16
+
+// The counts of a worker's windows, including any that have closed since they were listed.
+pub type Journal {
+  entries: Frozen<Entries>,
+  listed: Size,  // how many windows were listed
+  room: Size,    // for how many more events
+}
+
+pub spec fn Journal.count(self, window: Window) -> Int { count_in(@entries.value, window) }
+
+pub fn Journal.new(take open: List<Tally>) -> Journal {
+  claim every window: Window { result.count(window) == total(old open, window) }
+
+  listed = open.size
+  Journal { entries: Frozen.of(Entries.listed(open)), listed, room: listed / windows_per_event }
+}
+
+// Returns none if the journal is full.
+pub fn Journal.with_event(self, window: Window) -> Journal? {
+  claim if result is some(longer) {
+    every other: Window {
+      longer.count(other) == @count(other) + (if other == window { 1 } else { 0 })
+    }
+  }
+
+  room = try Size.of(@room - 1)
+  Journal { entries: Frozen.of(Entries.counted(window, @entries)), listed: @listed, room }
+}
+
+// Whether so few windows are still open that it mostly holds closed ones.
+pub fn Journal.is_stale(self, open: Size) -> Bool { open < @listed / 2 }
+
+// A worker's open windows at one checkpoint.
+pub data Snapshot {
+  journal: Journal,
+  closed_until: Int,  // the journal's windows that end at or before this aren't open
+  size: Size,         // how many are
+}
+
+pub spec fn Snapshot.count(self, window: Window) -> Int {
+  if window.end <= @closed_until { 0 } else { @journal.count(window) }
+}
+
+// Returns one tally for each open window.
+pub fn Snapshot.tallies(self) -> List<Tally> {
+  claim every window: Window { total(result, window) == @count(window) }
+
+  var events = Map<Window, Int>(), entries = @journal.entries
+  while entries.value is :counted(window, earlier) {
+    events.increment(window)
+    entries = earlier
+  }
+
+  :listed(listed) = entries.value else panic("a journal begins with a list")
+  var tallies = List<Tally>()
+  for tally in listed {
+    count = tally.count + (events.swap_remove(tally.window) else 0)
+    tallies.push(Tally { ..tally, count })
+  }
+
+  for window, count in events { tallies.push(Tally { window, count }) }
+  tallies.retain(tally => tally.window.end > @closed_until)
+  tallies
+}
