@@ -29,9 +29,7 @@ pub fn all_counts(job: Job) -> List<Tally> {
 pub fn in_order(tallies: [Tally]) -> List<Tally> { tallies.sorted_by(tally => tally.window) }
 
 // What a worker saves of these open windows, before any source has declared anything.
-pub fn snapshot_of(open: [Tally]) -> Snapshot {
-  Snapshot { journal: Journal(copy open), closed_until: 0, size: open.size }
-}
+pub fn snapshot_of(open: [Tally]) -> Snapshot { Journal(copy open).snapshot(0, open.size) }
 
 // The earliest of the sources' first times.
 pub fn origin(inputs: [List<Event>]) -> Int {

@@ -47,32 +47,41 @@ pub fn Journal.with_event(self, window: Window) -> Journal? {
 // Whether so few windows are still open that it mostly holds closed ones.
 pub fn Journal.is_stale(self, open: Size) -> Bool { open < @listed / 2 }
 
-// A worker's open windows at one checkpoint.
-pub data Snapshot {
-  journal: Journal,
-  closed_until: Int,  // the journal's windows that end at or before this aren't open
-  size: Size,         // how many are
+// A worker's open windows at one checkpoint. Keep it small, since its size is part of every
+// message's.
+pub type Snapshot {
+  entries: Frozen<Entries>,
+  closed_until: Int,        // the windows that end at or before this aren't open
+  pub readonly size: Size,  // how many are
 }
 
 pub spec fn Snapshot.count(self, window: Window) -> Int {
-  if window.end <= @closed_until { 0 } else { @journal.count(window) }
+  if window.end <= @closed_until { 0 } else { count_in(@entries.value, window) }
+}
+
+pub fn Journal.snapshot(self, closed_until: Int, size: Size) -> Snapshot {
+  claim every window: Window {
+    result.count(window) == if window.end <= closed_until { 0 } else { @count(window) }
+  }
+
+  Snapshot { entries: @entries, closed_until, size }
 }
 
 // Returns one tally for each open window.
 pub fn Snapshot.tallies(self) -> List<Tally> {
   claim every window: Window { total(result, window) == @count(window) }
 
-  var events = Map<Window, Int>(), entries = @journal.entries
+  var events = Map<Window, Int>(), entries = @entries
   while entries.value is :counted(window, earlier) {
     events.increment(window)
     entries = earlier
   }
 
   :listed(listed) = entries.value else panic("a journal begins with a list")
-  var tallies = List<Tally>()
-  for tally in listed {
-    count = tally.count + (events.swap_remove(tally.window) else 0)
-    tallies.push(Tally { ..tally, count })
+  var tallies = copy listed
+  for edit tally in tallies {
+    if events.is_empty() { break }
+    tally.count += events.swap_remove(tally.window) else 0
   }
 
   for window, count in events { tallies.push(Tally { window, count }) }

@@ -133,6 +133,6 @@ pub fn Worker.mark(edit self, source: Size) -> Part? {
 
   @journal = journal
   slowest = @watermarks.min() else panic("there's a source")
-  open = Snapshot { journal, closed_until: slowest, size: @open.size }
+  open = journal.snapshot(slowest, @open.size)
   Part { open, closed: replace(edit @closed, []) }
 }
