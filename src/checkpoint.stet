@@ -55,11 +55,30 @@ pub fn Checkpoint.deal(self, workers: WorkerCount) -> List<List<Tally>> {
   }
 
   var shares = List.filled(workers, List<Tally>())
-  for snapshot in @open {
-    for tally in snapshot.tallies() { shares[owner(tally.window.customer, workers)].push(tally) }
+  for done, snapshot in @open {
+    invariant shares.size == workers and every index, share in shares {
+      every window: Window {
+        dealt = @open[..done].sum(earlier => earlier.count(window))
+        total(share, window) == if index == owner(window.customer, workers) { dealt } else { 0 }
+      }
+    }
+
+    deal_out(snapshot.tallies(), edit shares, workers)
   }
 
   shares
+}
+
+fn deal_out(tallies: [Tally], edit shares: List<List<Tally>>, workers: WorkerCount) {
+  require shares.size == workers
+  claim shares.size == workers and every index, share in shares {
+    every window: Window {
+      total(share, window) - total((old shares)[index], window)
+        == if index == owner(window.customer, workers) { total(tallies, window) } else { 0 }
+    }
+  }
+
+  for tally in tallies { shares[owner(tally.window.customer, workers)].push(tally) }
 }
 
 // A checkpoint whose parts are still coming in. It has a place for each source and each worker.

@@ -73,18 +73,46 @@ pub fn Snapshot.tallies(self) -> List<Tally> {
 
   var events = Map<Window, Int>(), entries = @entries
   while entries.value is :counted(window, earlier) {
-    events.increment(window)
+    invariant every other: Window {
+      count_in(entries.value, other) + (events.get(other) else 0) == count_in(@entries.value, other)
+    }
+
+    events.get_or_insert(window, 0) += 1
     entries = earlier
   }
 
   :listed(listed) = entries.value else panic("a journal begins with a list")
-  var tallies = copy listed
-  for edit tally in tallies {
-    if events.is_empty() { break }
-    tally.count += events.swap_remove(tally.window) else 0
+  var tallies = with_events(listed, events)
+  tallies.retain(tally => tally.window.end > @closed_until)
+  tallies
+}
+
+// Adds each window's events to its tally, or else gives it one.
+fn with_events(listed: [Tally], take events: Map<Window, Int>) -> List<Tally> {
+  claim every window: Window {
+    total(result, window) == total(listed, window) + ((old events).get(window) else 0)
   }
 
-  for window, count in events { tallies.push(Tally { window, count }) }
-  tallies.retain(tally => tally.window.end > @closed_until)
+  var tallies = copy listed
+  for index in 0..tallies.size {
+    invariant every window: Window {
+      total(tallies, window) + (events.get(window) else 0)
+        == total(listed, window) + ((old events).get(window) else 0)
+    }
+
+    if events.is_empty() { break }
+    tallies[index].count += events.swap_remove(tallies[index].window) else 0
+  }
+
+  spec merged = tallies
+  for window, count in events {
+    invariant every other: Window {
+      total(tallies, other)
+        == total(merged, other) + (if _rest.has(other) { 0 } else { events.get(other) else 0 })
+    }
+
+    tallies.push(Tally { window, count })
+  }
+
   tallies
 }
