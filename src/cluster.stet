@@ -181,6 +181,8 @@ pub fn Cluster.resize(edit self, workers: WorkerCount) {
   for index in @workers.size..workers { @workers.push(Machine(:worker(index))) }
   @coordinator.resize(workers)
   @agenda = Agenda(@sources.size, workers)
+
+  // To the other nodes, a resize is only some workers that have crashed and some that are new.
   proof delivery.work_keeps_order((old self).mail(), @mail())
 }
 

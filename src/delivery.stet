@@ -122,10 +122,6 @@ pub proof fn receipt_keeps_order(earlier: Mail, mail: Mail, packet: Packet) {
   claim mail.is_in_order()
 
   prove earlier.is_genuine(packet) and earlier.is_in_order_at(packet.receiver)
-  prove mail.coordinator.epoch == earlier.coordinator.epoch by {
-    prove packet.receiver == :coordinator
-      or identical(mail.mailbox(:coordinator), earlier.mailbox(:coordinator))
-  }
 
   packets_stay_genuine(earlier, mail)
   prove mail.is_in_order_at(packet.receiver)

@@ -126,7 +126,6 @@ pub proof fn next_checkpoint_is_right(completion: Completion, released: [Tally])
         == if have_passed(latest.positions, window) { true_count(job, window) } else { 0 }
   } by {
     passed_count_is_true(job, latest.positions, window)
-    mentions_have_counts(released, window)
   }
 }
 

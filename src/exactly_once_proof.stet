@@ -86,7 +86,6 @@ proof fn positions_fit(completion: Completion) {
   require completion.is_sound()
   claim fit(completion.job, completion.coordinator.latest.positions)
 
-  prove fit(completion.job, completion.coordinator.base.positions)
   prove every source in 0..completion.job.inputs.size {
     completion.coordinator.latest.positions[source].fits(
       completion.job.inputs[source],
@@ -94,6 +93,8 @@ proof fn positions_fit(completion: Completion) {
     )
   } by {
     source_kept_promise(completion, source)
+
+    // Any worker's stream shows that a saved position fits the input, and there's always a first.
     stream = completion.mail.wire(:source(source), :worker(0))
     prove markers(stream) >= completion.n()
     stream_is_right(

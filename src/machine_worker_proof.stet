@@ -40,9 +40,7 @@ proof fn worker_starts(worker: Worker, mailbox: Mailbox) {
 
   if Intake.told_in(mailbox.popped) is some(intake) {
     prove intake.up_to(0) == intake
-    prove every window: Window { holds_passed_as_closed(worker, window) } by {
-      passed_are_closed(worker, window)
-    }
+    prove every window: Window { holds_passed_as_closed(worker, window) }
 
     prove has_taken_in(worker, intake, 0)
   }
@@ -51,10 +49,6 @@ proof fn worker_starts(worker: Worker, mailbox: Mailbox) {
 spec fn holds_passed_as_closed(worker: Worker, window: Window) -> Bool {
   total(worker.closed, window)
     == if is_passed(window, worker.watermarks) { worker.held(window) } else { 0 }
-}
-
-proof fn passed_are_closed(worker: Worker, window: Window) {
-  claim holds_passed_as_closed(worker, window)
 }
 
 spec fn with_message(intake: Intake, source: Int, message: Message) -> Intake {
