@@ -55,7 +55,11 @@ pub type Machine {
     }
   }
 
-pub fn Machine.new(node: Node) -> Machine { Machine { mailbox: Mailbox(node) } }
+pub fn Machine.new(node: Node) -> Machine {
+  claim result.lull is none
+
+  Machine { mailbox: Mailbox(node) }
+}
 
 // Where a source will read on from: its position, or the one that it has just been sent back to.
 spec fn Machine.next_position(self) -> Position? {
