@@ -1,17 +1,7 @@
 # Notes
 
 ## Open questions about the spec
-**Should a quiet source follow the clock while it's backed up, and has something left to read?** A
-source stops reading while 64 of its messages to a node aren't acknowledged, so it can be quiet
-though its events have arrived. The ticket for `--idle` has it follow the clock even then. That
-clashes with rules 1, 2 and 7 in two ways, and there the rules win:
-- It could make waiting events late, and which ones would depend on the network, the workers and the
-  crashes. So a source doesn't make a declaration that would turn away an event that's otherwise
-  accepted. It then leaves the clock alone until it has read all that has arrived.
-- Over a slow network its own declarations could keep it backed up for ever, so that it never read
-  again. So it makes at most 64 before it has read all that has arrived, or found its input's end.
-
-A backed-up source that's only waiting for its next event to arrive follows the clock like any other.
+None.
 
 ## Rules that must always hold
 1. Each window's count is published once.
@@ -37,14 +27,13 @@ A backed-up source that's only waiting for its next event to arrive follows the 
 - Windows don't overlap, start at multiples of `--window`, and include their start but not their
   end. A customer's window with no accepted events publishes nothing.
 - An event is late if its source has already read a time that's at least `--lateness` past the end
-  of the event's window. So one event far in the future makes that source's ordinary events late.
-  Every other event is accepted, whatever the other sources have declared.
+  of the event's window. Every other event is accepted, whatever the other sources have declared.
 - The end of an input declares that it's past every window.
 - Times are whole numbers from 0 to 4e18. `--checkpoint-every`, and `generate`'s sources and
   customers, fit in 32 bits. Beyond those and README.md's limits, only memory limits a run.
-- Blank lines, and lines that start with `#`, are skipped. Any other bad line stops the command.
-- A control character, a direction mark, U+00AD, U+200B, U+2060 or U+FEFF in a name is printed as an
-  escape, such as `\u{200b}`. So is a name's own backslash, where it would seem to begin one.
+- Blank lines are skipped, like comments. Any other bad line stops the command.
+- A byte order mark that isn't at the very start of a line is ordinary text.
+- A backslash in a name is printed as an escape too, where it would seem to begin one.
 - Sources are numbered from 0 in the order that they first appear, and workers from 0.
 - Ticks are the simulation's clock, and only `--pace` ties them to the events' times. In a tick a
   source reads up to 8 events and a worker counts up to 4. A node that crashes is back after 10
@@ -84,6 +73,17 @@ A backed-up source that's only waiting for its next event to arrive follows the 
   workers, an ordinary resize follows at the next tick.
 - A quiet source declares after the tick's reading and before its markers, by the time origin +
   tick × pace, and tells the workers only when it has passed another window's end.
+- A source stops reading while 64 of its messages to a node aren't acknowledged, so it can be quiet
+  though its events have arrived. If it's only waiting for its next event to arrive, it follows the
+  clock like any other. Otherwise two limits apply, until it has read all that has arrived, has
+  found its input's end or is rewound:
+  - It makes no declaration that would turn away an event that's otherwise accepted, and then leaves
+    the clock alone. Which events were late would otherwise depend on the network and the crashes.
+  - It makes at most 64 declarations by the clock. Over a slow network they could otherwise keep it
+    backed up for ever, so that it never read again.
 - No source follows the clock beyond the last time, 4e18. Every event has arrived by then.
 - Arrivals and the choice of a target send no packets.
-- A run needn't be quick with hundreds of sources, or with hundreds of thousands of open windows.
+- Neither waiting nodes nor open windows may make a long run slow. A run needn't be quick in the
+  cases that README.md lists: many sources or workers with frequent checkpoints, many workers even
+  without a pace, hundreds of sources, many recoveries of many open windows, heavy loss, and
+  `--idle` with tiny windows over a bad network.

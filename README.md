@@ -51,6 +51,8 @@ Your own events go in a file or on standard input, as lines of `SOURCE CUSTOMER 
 `--chaos N` adds N crashes and resizes at random, and `run --help` lists the other options. The
 same `--seed` gives the same run. `run` exits with 0 if the results are the same, 1 if they differ,
 2 for wrong input or a wrong option, 3 if its output was lost, and 102 if it's refused memory.
+A crash that never happened, because its node wasn't running or the run had ended, is reported but
+doesn't change the exit code.
 
 These limits allow both ends, and `run --help` gives the other options' ranges. A number outside
 them is a wrong option, which is refused before any input is read. The resizes that `--chaos`
@@ -67,16 +69,42 @@ chooses keep to the limit on workers too.
 | `--autoscale`'s MAX | MIN | 1,000 |
 | `--idle` | 1 | 10,000,000 |
 
-A million events from a few sources take about a second. These make a run much slower, or larger:
-- **Many open windows.** Each checkpoint copies them all, so if hundreds of thousands stay open, as
-  when one source's times run far ahead of another's, raise `--checkpoint-every`.
-- **Many sources.** Every tick visits each of them, so the time grows with the events times the
-  sources. 300,000 events from 300 sources take about 10 seconds.
-- **Slow or lost packets.** Every tick is simulated, even an idle one, and a lost packet waits a
-  round trip to be sent again. So heavy loss and long delays multiply each other's cost. On 2,000
-  events, `--loss 99` or `--max-delay 1000` takes under a second, but together about a minute.
-- **A slow pace.** Idle ticks visit every node too. Ten million ticks take about 10 seconds and
-  160 MB with a few workers, while 1,000 workers take that long for each 100,000 ticks.
+## Input and names
+- A line that starts with `#`, after any blanks, is a comment. So no source's name can start with
+  it.
+- Byte order marks at the very start of any line are dropped, so files that begin with one can be
+  joined.
+- A line ends at LF or CR LF. A lone CR doesn't end one, and a last line needs no line end, so a
+  file that was cut short can pass for whole.
+- One time far in the future makes its source's next events late. The only sign is the count of late
+  events.
+- Names are compared byte for byte. Control characters, direction marks, U+00AD, U+200B, U+2060 and
+  U+FEFF are printed as escapes, as in `ada\u{200b}`. Other names that differ can still look alike,
+  such as the two Unicode forms of `café`.
+
+## What's slow
+A million events from a few sources take about a second, even with a million windows open. Ten
+million ticks with a few sources and workers take about 4 seconds and 150 MB. A node that's only
+waiting takes next to no time, so most slow runs are those that send many packets: roughly a second
+for each 2 million that are reported. These make a run much slower, or larger:
+- **Many sources or workers in a long run.** At each checkpoint, every source sends every worker a
+  marker, even if nothing has happened. A quarter's 7.8 million ticks with 50 sources take about 50
+  seconds, and 1 with `--checkpoint-every 3600`. With 1,000 workers, each 100,000 ticks take about 4
+  seconds.
+- **Many workers, even without a pace.** A source tells every worker of each window's end that it
+  passes. A million events, with a new window at every other one, take about a minute with 1,000
+  workers. With `--idle`, quiet sources tell of each window's end too.
+- **Hundreds of sources.** Sources that the workers hold up send their messages again and again, so
+  300,000 events from 300 sources take about 10 seconds. Also, a worker or the coordinator looks at
+  all its links whenever it has something to do, so that quarter with 1,000 sources takes 7 seconds
+  however few its checkpoints.
+- **Many recoveries with many open windows.** Each crash or resize deals them all out again. With up
+  to a million open, `--chaos 200` takes about 15 seconds.
+- **Lost packets.** Each is sent again until it arrives, with all the messages that have queued
+  behind it. On 2,000 events, `--loss 99 --max-delay 1000` takes about 2 seconds.
+- **`--idle` with tiny windows over a bad network.** A quiet source's declarations then queue up,
+  and are all sent again each time. Ten million ticks with `--window 1 --max-delay 1000 --loss 90`
+  take a second, but a minute with `--idle 1`. With `--loss 95` that's over 3 minutes, and 500 MB.
 
 ## Busy hours
 Sources normally read flat out. With `--pace N`, N units of the events' time pass in each tick,
@@ -170,15 +198,17 @@ does it make more than 64 such declarations before it has caught up. NOTES.md sa
   coordinator asks for a checkpoint. src/quiet.stet decides when it follows the clock.
 - A **worker** (src/worker.stet) closes a window when every source's watermark has reached its end.
   After a source's marker it takes nothing more from that source until all the markers have come.
-  Then it hands over its open and newly closed windows, as its part of the checkpoint.
+  Then it hands over its open and newly closed windows, as its part of the checkpoint. Its
+  checkpoints share the open windows (src/snapshot.stet), so that they needn't all be copied.
 - The **coordinator** (src/coordinator.stet) completes the checkpoint when it has every worker's
   part and every source's position, and only then releases the closed windows. After a crash or a
   resize it begins a new *epoch* from the latest checkpoint, and older messages are ignored.
 - The **publisher** (src/publisher.stet) publishes the released results, and skips repeats.
 
 The nodes share nothing but packets (src/protocol.stet). src/cluster.stet runs them over the
-simulated network, and their disks are just the fields that a crash leaves alone. Arrivals
-(src/arrivals.stet) and autoscaling (src/autoscale.stet) are outside the nodes, and send no packets.
+simulated network, and their disks are just the fields that a crash leaves alone. A tick runs only
+the nodes that are due (src/agenda.stet). Arrivals (src/arrivals.stet) and autoscaling
+(src/autoscale.stet) are outside the nodes, and send no packets.
 
 ## What's proved
 **The whole pipeline.** These are proved of the code that runs, for any events, any number of
@@ -254,20 +284,22 @@ result. No test has made a run fail one.
 
 ## What's only tested
 - That every run ends, without a panic, and that a crash leads to a recovery when it should.
+- That passing over the nodes that aren't due changes no tick or packet.
 - That the customers are spread over all the workers.
-- Reading the input, and passing the options on to the run.
+- Reading the input, with its byte order marks, and passing the options on to the run.
 - That a number outside its limits is refused, before the input is read, and the rest are taken.
 - That an input is refused if its last arrival is too late, and `--autoscale` or `--idle` without
   `--pace`.
 - That a source reads an event as soon as it may, and that autoscaling resizes when it should.
 - That a quiet source follows the clock as soon as it may, and holds off only as described above.
 - The cost, the backlog and the wait.
-- The report: its words, the count of late events, and the timeline.
+- The report: its words and escapes, the count of late events, and the timeline.
 - That the network is as faulty as was asked, what `--chaos` chooses, and how long things take.
 
 The tests also compare the pipeline with a plain model at every checkpoint. They crash each node,
 and resize, at every tick of a small job, counting the recoveries, and run random jobs with random
 faults. Paced runs under chaos are compared with a plain model of the figures and of autoscaling.
-A quiet source's declarations have a plain model too. test/large.sh checks a million events against
+A quiet source's declarations have a plain model too, with rewinds and crashes. Random jobs also run
+beside a cluster that runs every node at every tick. test/large.sh checks a million events against
 awk, test/limits.sh runs at the limits, and test/busy_hours.sh and test/quiet_night.sh run the
-examples above.
+examples above. test/many_nodes.sh and test/many_windows.sh time long runs against smaller ones.

@@ -1072,3 +1072,12 @@ test "a source's own crash begins its count afresh" with scenarios {
       == CommandResult { exit_code: 0, stdout }
   })
 }
+
+test "a lone CR doesn't end a line, and a last line needs no line end" with scenarios {
+  with_tool(() => {
+    expect run_command("run", input: "a b 5\ra b 6\r")
+      == refusal("line 1: expected SOURCE CUSTOMER TIME")
+    output = run_command("run -q --results", input: "# c\ra b 5\r\na c 6\r\na d 7").stdout
+    expect output.lines()[..3] == ["c 0..60 1", "d 0..60 1", ""]
+  })
+}

@@ -10,7 +10,7 @@ pub type Width = Int where 1 <= it <= max_time
 // A number of ticks or things. It has 32 bits, so that adding one to the clock can't overflow.
 pub type Positive = Int where 1 <= it <= 0xffff_ffff
 
-// Each worker takes memory, and time at every tick. The owner chose this limit.
+// Each worker takes memory, and packets at every checkpoint. The owner chose this limit.
 pub const max_workers = 1000
 pub type WorkerCount = Int where 1 <= it <= max_workers
 

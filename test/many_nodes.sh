@@ -14,7 +14,7 @@ baseline few --pace 1 --checkpoint-every 3600
 keeps_up many --pace 1 --checkpoint-every 3600
 grep -qx 'network:     1,186,074 packets sent, 0 lost, 0 repeated' out
 
-# Whatever a node is waiting for, ten million ticks of that cost no more with 1,000 nodes than with 2.
+# Whatever a node is waiting for, ten million ticks cost no more with 1,000 nodes than with 2.
 # Each source has an event at time 0, and the last few have another at the end.
 sparse() {
   awk -v all="$1" -v last="$2" 'BEGIN { for (i = 0; i < all; i++) print "s" i, "c" i, 0
