@@ -178,11 +178,11 @@ This till isn't used before 8:00, so without `--idle` the night's results wait u
     tmp/restream run tmp/night -q --pace 1 --autoscale 1..8 --idle 30
 
     undisturbed: 4,200 results counting 8,640 events (0 late), in 36,002 ticks
-    disturbed:   4,200 results counting 8,640 events (0 late), in 36,009 ticks
-    network:     35,754 packets sent, 0 lost, 0 repeated
-    cost:        36,322 worker-ticks (72,004 undisturbed)
+    disturbed:   4,200 results counting 8,640 events (0 late), in 36,008 ticks
+    network:     35,696 packets sent, 0 lost, 0 repeated
+    cost:        36,321 worker-ticks (72,004 undisturbed)
     backlog:     at most 17 events (10 undisturbed)
-    wait:        at most 68 ticks (35 undisturbed)
+    wait:        at most 53 ticks (35 undisturbed)
     The published results are the same.
 
 A source also stops reading when busy workers or a slow network back it up. It doesn't then follow
