@@ -14,6 +14,18 @@ baseline few --pace 1 --checkpoint-every 3600
 keeps_up many --pace 1 --checkpoint-every 3600
 grep -qx 'network:     1,186,074 packets sent, 0 lost, 0 repeated' out
 
+awk 'BEGIN { for (i = 0; i < 100; i++) print "till-" (i % 50), "ada", i < 50 ? 0 : 3000000 }' > apart
+keeps_up apart --pace 1 --max-delay 1 --checkpoint-every 100000
+diff - out <<END
+undisturbed: 2 results counting 100 events (0 late), in 3,000,017 ticks
+disturbed:   2 results counting 100 events (0 late), in 3,000,017 ticks
+network:     12,626 packets sent, 0 lost, 0 repeated
+cost:        6,000,034 worker-ticks (6,000,034 undisturbed)
+backlog:     at most 50 events (50 undisturbed)
+wait:        at most 2,999,955 ticks (2,999,955 undisturbed)
+The published results are the same.
+END
+
 # Whatever a node is waiting for, ten million ticks cost no more with 1,000 nodes than with 2.
 # Each source has an event at time 0, and the last few have another at the end.
 sparse() {
