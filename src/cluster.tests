@@ -123,7 +123,7 @@ test "passing over the nodes that aren't due changes nothing" (seed: u32) {
   expect_no_turn_is_missed(job, random_faults(edit rng), seed, rng.between(2, 300))
 }
 
-test "nor does it when a slow network backs up sources that follow the clock" (seed: u32) {
+test "passing over nodes changes nothing when a slow network backs up quiet sources" (seed: u32) {
   var rng = random.new(seed)
   inputs = List.filled_by(2, _ => {
     times = List.filled_by(rng.below(4), _ => rng.below(900)).sorted()

@@ -3,6 +3,8 @@ import random
 import server/scenarios { CommandResult, run_command, start_command }
 import ./windows { Event }
 
+with scenarios
+
 // The last line is late, since web had already passed 60 by more than the lateness.
 const events = "web ada 5\napp ada 59\nweb bo 65\nweb ada 58\napp bo 61\nweb ada 70\nweb bo 3\n"
 
@@ -10,11 +12,19 @@ fn with_tool(scene: fn()) {
   scenarios.run(main, autostart: false, files: [("events", events)], scene)
 }
 
+// What `run` prints with these options, which it has to take without a complaint.
+fn report_of(options: Str, input: Str) -> Text {
+  var result = CommandResult {}
+  with_tool(() => { result = run_command("run {options}", input: input) })
+  expect result.exit_code == 0 and result.stderr == ""
+  result.stdout
+}
+
 fn refusal(message: Str) -> CommandResult {
   CommandResult { exit_code: 2, stderr: "restream: {message}\n" }
 }
 
-test "a disturbed run publishes each window's count" with scenarios {
+test "a disturbed run publishes each window's count" {
   with_tool(() => {
     result = run_command("run events -q --results --crash 4=worker-1 --resize 20=3 --loss 20")
     lines = result.stdout.lines()
@@ -25,27 +35,27 @@ test "a disturbed run publishes each window's count" with scenarios {
   })
 }
 
-test "the window and the lateness can be chosen" with scenarios {
+test "the window and the lateness can be chosen" {
   with_tool(() => {
     result = run_command("run -q --results --window 10 --lateness 100", input: "s a 50\ns a 3\n")
     expect result.stdout.lines()[..2] == ["a 0..10 1", "a 50..60 1"]
   })
 }
 
-test "the timeline shows a crash and its recovery" with scenarios {
+test "the timeline shows a crash and its recovery" {
   with_tool(() => {
     output = run_command("run events --crash 2=coordinator").stdout
     expect output.contains("tick  2  ! crash of coordinator\ntick 12  start from the beginning")
   })
 }
 
-test "the longest pause between checkpoints doesn't hold up the end" with scenarios {
+test "the longest pause between checkpoints doesn't hold up the end" {
   with_tool(() => {
     expect run_command("run events --checkpoint-every 4294967295 --resize 1=3").exit_code == 0
   })
 }
 
-test "generated events can be run, and depend on the seed" with scenarios {
+test "generated events can be run, and depend on the seed" {
   with_tool(() => {
     made = run_command("generate --events 300 --sources 2").stdout
     expect made.lines().size == 300
@@ -54,21 +64,21 @@ test "generated events can be run, and depend on the seed" with scenarios {
   })
 }
 
-test "chaos shows in the timeline" with scenarios {
+test "chaos shows in the timeline" {
   with_tool(() => {
     result = run_command("run events --chaos 4")
     expect result.exit_code == 0 and result.stdout.count("  ! ") == 4
   })
 }
 
-test "an empty input has no results" with scenarios {
+test "an empty input has no results" {
   with_tool(() => {
     result = run_command("run --results --chaos 3", input: "")
     expect result.exit_code == 0 and result.stdout.starts_with("undisturbed: 0 results")
   })
 }
 
-test "wrong input and wrong options exit with 2" with scenarios {
+test "wrong input and wrong options exit with 2" {
   with_tool(() => {
     expect run_command("run missing") == refusal("\"missing\": no such file or folder")
     expect run_command("run", input: "web ada 1\nweb ada\n")
@@ -86,7 +96,7 @@ test "wrong input and wrong options exit with 2" with scenarios {
   })
 }
 
-test "lost output exits with 3" with scenarios {
+test "lost output exits with 3" {
   with_tool(() => {
     process = start_command("run events")
     process.close_output()
@@ -104,7 +114,7 @@ fn traffic_with(options: Str) -> (Int, Int, Int) {
   (numbers[0], numbers[1], numbers[2])
 }
 
-test "--loss loses that share of the packets, and --repeats repeats it" with scenarios {
+test "--loss loses that share of the packets, and --repeats repeats it" {
   with_tool(() => {
     (sent, lost, repeated) = traffic_with("--loss 30")
     expect 25 <= lost * 100 / sent < 35 and repeated == 0
@@ -114,7 +124,7 @@ test "--loss loses that share of the packets, and --repeats repeats it" with sce
   })
 }
 
-test "--resize deals the open windows to the new number of workers" with scenarios {
+test "--resize deals the open windows to the new number of workers" {
   with_tool(() => {
     output = run_command("run --workers 3 --resize 100=4", input: many_events()).stdout
     expect output.contains("start from the beginning, with 3 workers\n")
@@ -125,7 +135,7 @@ test "--resize deals the open windows to the new number of workers" with scenari
   })
 }
 
-test "every option reaches the run that's reported" with scenarios {
+test "every option reaches the run that's reported" {
   with_tool(() => {
     made = many_events()
     var input = Input()
@@ -149,7 +159,7 @@ test "every option reaches the run that's reported" with scenarios {
   })
 }
 
-test "a crash that couldn't happen is reported without the timeline too" with scenarios {
+test "a crash that couldn't happen is reported without the timeline too" {
   with_tool(() => {
     result = run_command("run events -q --crash 1=worker-2 --resize 5=3")
     expect result.exit_code == 0
@@ -158,8 +168,7 @@ test "a crash that couldn't happen is reported without the timeline too" with sc
   })
 }
 
-test "each disturbance either happens, or is reported even with --quiet" (seed: u32)
-    with scenarios {
+test "each disturbance either happens, or is reported even with --quiet" (seed: u32) {
   with_tool(() => {
     var rng = random.new(seed)
     var options = "--workers 3", ticks = List<Int>()
@@ -183,7 +192,7 @@ test "each disturbance either happens, or is reported even with --quiet" (seed: 
   })
 }
 
-test "chaos crashes one of the workers that --resize has left" with scenarios {
+test "chaos crashes one of the workers that --resize has left" {
   with_tool(() => {
     output = run_command("run --workers 8 --resize 0=1 --chaos 4 --seed 2", input: many_events())
     expect output.stdout.contains("tick  13  ! crash of worker-0\n")
@@ -210,7 +219,7 @@ fn crashed_workers(timeline: Str) -> List<(Size, Int)> {
   crashed
 }
 
-test "chaos chooses only among the workers of the moment" (seed: u32) with scenarios {
+test "chaos chooses only among the workers of the moment" (seed: u32) {
   with_tool(() => {
     var rng = random.new(seed)
     var options = "--resize 0={rng.between(1, 9)} --workers {rng.between(1, 9)}"
@@ -221,7 +230,7 @@ test "chaos chooses only among the workers of the moment" (seed: u32) with scena
   })
 }
 
-test "chaos may crash any worker that --resize has added" with scenarios {
+test "chaos may crash any worker that --resize has added" {
   with_tool(() => {
     var crashed = Set<Size>()
     for seed in 0..60 {
@@ -233,7 +242,7 @@ test "chaos may crash any worker that --resize has added" with scenarios {
   })
 }
 
-test "a worker that chaos adds can be crashed" with scenarios {
+test "a worker that chaos adds can be crashed" {
   with_tool(() => {
     result = run_command("run --chaos 5 --seed 10 --crash 150=worker-3", input: many_events())
     expect result.exit_code == 0
@@ -255,7 +264,7 @@ fn most_workers(output: Str) -> Int {
   most
 }
 
-test "--crash takes just the workers that the run is given" (seed: u32) with scenarios {
+test "--crash takes just the workers that the run is given" (seed: u32) {
   with_tool(() => {
     var rng = random.new(seed)
     workers = rng.between(1, 4)
@@ -273,7 +282,7 @@ fn wrong_option(message: Str) -> CommandResult { refusal("{message} (see --help)
 
 const four_events = "web ada 5\napp ada 59\nweb bo 75\nweb bo 3\n"
 
-test "a number just above its limit is refused" with scenarios {
+test "a number just above its limit is refused" {
   (options, message) = each(
     ("--workers 1001", "--workers must be 1 to 1000"),
     ("--resize 2=3 --resize 900000=1001", "--resize must be 1 to 1000"),
@@ -288,39 +297,32 @@ test "a number just above its limit is refused" with scenarios {
   )
 }
 
-test "every option can be at its limit" with scenarios {
-  with_tool(() => {
-    options = "--workers 1000 --resize 5=1000 --chaos 100000 --max-delay 1000"
-    stdout = """
-      undisturbed: 0 results counting 0 events (0 late), in 0 ticks
-      disturbed:   0 results counting 0 events (0 late), in 0 ticks
-      network:     0 packets sent, 0 lost, 0 repeated
-      the run ended before the resize to 1,000 workers at tick 5
-      The published results are the same.
+test "every option can be at its limit" {
+  options = "--workers 1000 --resize 5=1000 --chaos 100000 --max-delay 1000"
+  expect report_of("-q {options}", "") == """
+    undisturbed: 0 results counting 0 events (0 late), in 0 ticks
+    disturbed:   0 results counting 0 events (0 late), in 0 ticks
+    network:     0 packets sent, 0 lost, 0 repeated
+    the run ended before the resize to 1,000 workers at tick 5
+    The published results are the same.
 
-      """
-    expect run_command("run -q {options}", input: "") == CommandResult { exit_code: 0, stdout }
-  })
+    """
 }
 
-test "a run can have 1,000 workers" with scenarios {
-  with_tool(() => {
-    stdout = """
-      ada 0..60 2
-      bo 60..120 1
+test "a run can have 1,000 workers" {
+  expect report_of("-q --results --workers 1000", four_events) == """
+    ada 0..60 2
+    bo 60..120 1
 
-      undisturbed: 2 results counting 3 events (1 late), in 8 ticks
-      disturbed:   2 results counting 3 events (1 late), in 18 ticks
-      network:     12,018 packets sent, 0 lost, 0 repeated
-      The published results are the same.
+    undisturbed: 2 results counting 3 events (1 late), in 8 ticks
+    disturbed:   2 results counting 3 events (1 late), in 18 ticks
+    network:     12,018 packets sent, 0 lost, 0 repeated
+    The published results are the same.
 
-      """
-    expect run_command("run -q --results --workers 1000", input: four_events)
-      == CommandResult { exit_code: 0, stdout }
-  })
+    """
 }
 
-test "chaos doesn't resize past 1,000 workers" with scenarios {
+test "chaos doesn't resize past 1,000 workers" {
   with_tool(() => {
     result = run_command("run --workers 1000 --chaos 10000", input: many_events())
     expect result.exit_code == 0 and most_workers(result.stdout.replace(",", "")) == 1000
@@ -342,7 +344,7 @@ fn Limit.refusal(self) -> CommandResult {
 test "a number is taken if it's within its limits, and else refused before the input is read" (
   limit: Limit,
   drawn: Int,
-) with scenarios {
+) {
   (low, high) = (limit.low, limit.high)
   with_tool(() => {
     for number in [drawn, drawn.floor_mod(2 * high), low - 1, low, high, high + 1] {
@@ -356,7 +358,7 @@ test "a number is taken if it's within its limits, and else refused before the i
   })
 }
 
-test "the help gives each limit" with scenarios {
+test "the help gives each limit" {
   limit = each(Limit.all)
   with_tool(() => {
     lines = run_command("run --help").stdout.lines().map(line => "{line.trim()}")
@@ -366,15 +368,14 @@ test "the help gives each limit" with scenarios {
   })
 }
 
-test "a number too long for 64 bits is told its option's range too" with scenarios {
+test "a number too long for 64 bits is told its option's range too" {
   with_tool(() => {
     expect run_command("run events --workers 99999999999999999999")
       == wrong_option("--workers must be 1 to 1000")
   })
 }
 
-test "a refusal gives the range, however many digits the number has" (limit: Limit, more: u8)
-    with scenarios {
+test "a refusal gives the range, however many digits the number has" (limit: Limit, more: u8) {
   with_tool(
     () => for sign in ["", "-"] {
       for option in [limit.option, limit.option.replace(" ", "=")] {
@@ -385,7 +386,7 @@ test "a refusal gives the range, however many digits the number has" (limit: Lim
   )
 }
 
-test "an option's other mistakes aren't blamed on its limits" with scenarios {
+test "an option's other mistakes aren't blamed on its limits" {
   (option, message) = each(
     ("--workers many", "--workers has to be an integer"),
     ("--resize -1=3", "--resize must be at least 0, and not too large"),
@@ -398,7 +399,7 @@ test "an option's other mistakes aren't blamed on its limits" with scenarios {
   })
 }
 
-test "a paced run lasts until its last event arrives" with scenarios {
+test "a paced run lasts until its last event arrives" {
   with_tool(() => {
     lines =
       run_command("run -q --pace 10 --max-delay 1", input: "s a 500\ns a 1509\n").stdout.lines()
@@ -407,8 +408,7 @@ test "a paced run lasts until its last event arrives" with scenarios {
   })
 }
 
-test "--pace takes 1 to 4e18, and other numbers are refused before the input is read"
-    with scenarios {
+test "--pace takes 1 to 4e18, and other numbers are refused before the input is read" {
   with_tool(() => {
     for pace in [1, max_time] {
       expect run_command("run events --pace {pace}").exit_code == 0
@@ -421,7 +421,7 @@ test "--pace takes 1 to 4e18, and other numbers are refused before the input is 
   })
 }
 
-test "an input with an arrival after tick 10,000,000 is refused" with scenarios {
+test "an input with an arrival after tick 10,000,000 is refused" {
   (pace, input, tick) = each(
     (2, "web ada 7\napp bo 9\napp bo 20000009\napp bo 12\n", 10_000_001),
     (1, "web ada 4000000000000000000\napp bo 0\n", max_time),
@@ -440,44 +440,41 @@ test "an arrival at tick 10,000,000 is taken" {
   check_pace(Job { inputs, windowing, workers: 2, checkpoint_interval: 20, pace: 2 })
 }
 
-test "a paced run reports its backlog, cost and wait" with scenarios {
-  with_tool(() => {
-    options = "--pace 10 --max-delay 1 --results --checkpoint-every 10"
-    input = "web ada 1025\napp ada 1019\nweb bo 1300\nweb bo 1003\n"
-      + "app bo 1085\nweb ada 1295\napp ada 1410\n"
-    stdout = """
-      source-0 reads web
-      source-1 reads app
-      tick  0  start from the beginning, with 2 workers
-      tick 10  checkpoint 1 begins
-      tick 13  checkpoint 1 completes: 3 windows open, 0 closed, backlog 0
-      tick 23  checkpoint 2 begins
-      tick 26  checkpoint 2 completes: 3 windows open, 0 closed, backlog 0
-      tick 36  checkpoint 3 begins
-      tick 39  checkpoint 3 completes: 4 windows open, 1 closed, backlog 1
-      tick 40  1 result published
-      tick 40  checkpoint 4 begins
-      tick 43  checkpoint 4 completes: 0 windows open, 5 closed, backlog 0
-      tick 44  5 results published
+test "a paced run reports its backlog, cost and wait" {
+  options = "--pace 10 --max-delay 1 --results --checkpoint-every 10"
+  input = "web ada 1025\napp ada 1019\nweb bo 1300\nweb bo 1003\n"
+    + "app bo 1085\nweb ada 1295\napp ada 1410\n"
+  expect report_of(options, input) == """
+    source-0 reads web
+    source-1 reads app
+    tick  0  start from the beginning, with 2 workers
+    tick 10  checkpoint 1 begins
+    tick 13  checkpoint 1 completes: 3 windows open, 0 closed, backlog 0
+    tick 23  checkpoint 2 begins
+    tick 26  checkpoint 2 completes: 3 windows open, 0 closed, backlog 0
+    tick 36  checkpoint 3 begins
+    tick 39  checkpoint 3 completes: 4 windows open, 1 closed, backlog 1
+    tick 40  1 result published
+    tick 40  checkpoint 4 begins
+    tick 43  checkpoint 4 completes: 0 windows open, 5 closed, backlog 0
+    tick 44  5 results published
 
-      ada 960..1020 1
-      ada 1020..1080 1
-      bo 1080..1140 1
-      ada 1260..1320 1
-      bo 1260..1320 1
-      ada 1380..1440 1
+    ada 960..1020 1
+    ada 1020..1080 1
+    bo 1080..1140 1
+    ada 1260..1320 1
+    bo 1260..1320 1
+    ada 1380..1440 1
 
-      undisturbed: 6 results counting 6 events (1 late), in 46 ticks
-      disturbed:   6 results counting 6 events (1 late), in 46 ticks
-      network:     116 packets sent, 0 lost, 0 repeated
-      cost:        92 worker-ticks (92 undisturbed)
-      backlog:     at most 3 events (3 undisturbed)
-      wait:        at most 40 ticks (40 undisturbed)
-      The published results are the same.
+    undisturbed: 6 results counting 6 events (1 late), in 46 ticks
+    disturbed:   6 results counting 6 events (1 late), in 46 ticks
+    network:     116 packets sent, 0 lost, 0 repeated
+    cost:        92 worker-ticks (92 undisturbed)
+    backlog:     at most 3 events (3 undisturbed)
+    wait:        at most 40 ticks (40 undisturbed)
+    The published results are the same.
 
-      """
-    expect run_command("run {options}", input: input) == CommandResult { exit_code: 0, stdout }
-  })
+    """
 }
 
 // Two sources that are quiet, then have ten events in each unit of time, and are then quiet again.
@@ -493,184 +490,170 @@ fn busy_hour() -> Text {
   text
 }
 
-test "events keep arriving through a crash and a rewind" with scenarios {
-  with_tool(() => {
-    options = "--pace 1 --max-delay 1 --workers 1 --window 200 --checkpoint-every 60"
-      + " --crash 150=source-1"
-    stdout = """
-      source-0 reads a
-      source-1 reads b
-      tick   0  start from the beginning, with 1 worker
-      tick  60  checkpoint 1 begins
-      tick  64  checkpoint 1 completes: 2 windows open, 0 closed, backlog 0
-      tick 124  checkpoint 2 begins
-      tick 150  ! crash of source-1
-      tick 161  back to checkpoint 1: inputs rewind to [2, 2], windows are dealt [2]
-      tick 221  checkpoint 2 begins
-      tick 264  checkpoint 2 completes: 6 windows open, 0 closed, backlog 207
-      tick 324  checkpoint 3 begins
-      tick 327  checkpoint 3 completes: 4 windows open, 6 closed, backlog 0
-      tick 328  6 results published
-      tick 387  checkpoint 4 begins
-      tick 390  checkpoint 4 completes: 6 windows open, 0 closed, backlog 0
-      tick 450  checkpoint 5 begins
-      tick 453  checkpoint 5 completes: 2 windows open, 6 closed, backlog 0
-      tick 454  6 results published
-      tick 513  checkpoint 6 begins
-      tick 516  checkpoint 6 completes: 4 windows open, 0 closed, backlog 0
-      tick 576  checkpoint 7 begins
-      tick 579  checkpoint 7 completes: 5 windows open, 0 closed, backlog 0
-      tick 639  checkpoint 8 begins
-      tick 642  checkpoint 8 completes: 2 windows open, 6 closed, backlog 0
-      tick 643  6 results published
-      tick 702  checkpoint 9 begins
-      tick 705  checkpoint 9 completes: 4 windows open, 0 closed, backlog 0
-      tick 761  checkpoint 10 begins
-      tick 764  checkpoint 10 completes: 0 windows open, 5 closed, backlog 0
-      tick 765  5 results published
+test "events keep arriving through a crash and a rewind" {
+  options = "--pace 1 --max-delay 1 --workers 1 --window 200 --checkpoint-every 60"
+    + " --crash 150=source-1"
+  expect report_of(options, busy_hour()) == """
+    source-0 reads a
+    source-1 reads b
+    tick   0  start from the beginning, with 1 worker
+    tick  60  checkpoint 1 begins
+    tick  64  checkpoint 1 completes: 2 windows open, 0 closed, backlog 0
+    tick 124  checkpoint 2 begins
+    tick 150  ! crash of source-1
+    tick 161  back to checkpoint 1: inputs rewind to [2, 2], windows are dealt [2]
+    tick 221  checkpoint 2 begins
+    tick 264  checkpoint 2 completes: 6 windows open, 0 closed, backlog 207
+    tick 324  checkpoint 3 begins
+    tick 327  checkpoint 3 completes: 4 windows open, 6 closed, backlog 0
+    tick 328  6 results published
+    tick 387  checkpoint 4 begins
+    tick 390  checkpoint 4 completes: 6 windows open, 0 closed, backlog 0
+    tick 450  checkpoint 5 begins
+    tick 453  checkpoint 5 completes: 2 windows open, 6 closed, backlog 0
+    tick 454  6 results published
+    tick 513  checkpoint 6 begins
+    tick 516  checkpoint 6 completes: 4 windows open, 0 closed, backlog 0
+    tick 576  checkpoint 7 begins
+    tick 579  checkpoint 7 completes: 5 windows open, 0 closed, backlog 0
+    tick 639  checkpoint 8 begins
+    tick 642  checkpoint 8 completes: 2 windows open, 6 closed, backlog 0
+    tick 643  6 results published
+    tick 702  checkpoint 9 begins
+    tick 705  checkpoint 9 completes: 4 windows open, 0 closed, backlog 0
+    tick 761  checkpoint 10 begins
+    tick 764  checkpoint 10 completes: 0 windows open, 5 closed, backlog 0
+    tick 765  5 results published
 
-      undisturbed: 23 results counting 636 events (0 late), in 767 ticks
-      disturbed:   23 results counting 636 events (0 late), in 767 ticks
-      network:     451 packets sent, 0 lost, 0 repeated
-      cost:        767 worker-ticks (767 undisturbed)
-      backlog:     at most 607 events (602 undisturbed)
-      wait:        at most 128 ticks (117 undisturbed)
-      The published results are the same.
+    undisturbed: 23 results counting 636 events (0 late), in 767 ticks
+    disturbed:   23 results counting 636 events (0 late), in 767 ticks
+    network:     451 packets sent, 0 lost, 0 repeated
+    cost:        767 worker-ticks (767 undisturbed)
+    backlog:     at most 607 events (602 undisturbed)
+    wait:        at most 128 ticks (117 undisturbed)
+    The published results are the same.
 
-      """
-    expect run_command("run {options}", input: busy_hour())
-      == CommandResult { exit_code: 0, stdout }
-  })
+    """
 }
 
-test "autoscaling grows for a busy hour, and shrinks after it" with scenarios {
-  with_tool(() => {
-    options =
-      "--pace 1 --autoscale 1..4 --max-delay 1 --workers 1 --window 200" + " --checkpoint-every 60"
-    stdout = """
-      source-0 reads a
-      source-1 reads b
-      tick   0  start from the beginning, with 1 worker
-      tick  60  checkpoint 1 begins
-      tick  64  checkpoint 1 completes: 2 windows open, 0 closed, backlog 0
-      tick 124  checkpoint 2 begins
-      tick 167  checkpoint 2 completes: 6 windows open, 0 closed, backlog 341
-      tick 168  autoscale to 4 workers
-      tick 168  back to checkpoint 2: inputs rewind to [133, 132], windows are dealt [2, 2, 1, 1]
-      tick 228  checkpoint 3 begins
-      tick 231  checkpoint 3 completes: 8 windows open, 0 closed, backlog 0
-      tick 291  checkpoint 4 begins
-      tick 294  checkpoint 4 completes: 3 windows open, 6 closed, backlog 0
-      tick 295  6 results published
-      tick 354  checkpoint 5 begins
-      tick 357  checkpoint 5 completes: 5 windows open, 0 closed, backlog 0
-      tick 417  checkpoint 6 begins
-      tick 420  checkpoint 6 completes: 7 windows open, 0 closed, backlog 1
-      tick 480  checkpoint 7 begins
-      tick 484  checkpoint 7 completes: 3 windows open, 6 closed, backlog 0
-      tick 485  autoscale to 1 worker
-      tick 485  6 results published
-      tick 485  back to checkpoint 7: inputs rewind to [311, 311], windows are dealt [3]
-      tick 545  checkpoint 8 begins
-      tick 548  checkpoint 8 completes: 5 windows open, 0 closed, backlog 0
-      tick 608  checkpoint 9 begins
-      tick 611  checkpoint 9 completes: 7 windows open, 0 closed, backlog 0
-      tick 671  checkpoint 10 begins
-      tick 674  checkpoint 10 completes: 3 windows open, 6 closed, backlog 0
-      tick 675  6 results published
-      tick 734  checkpoint 11 begins
-      tick 737  checkpoint 11 completes: 4 windows open, 0 closed, backlog 0
-      tick 761  checkpoint 12 begins
-      tick 764  checkpoint 12 completes: 0 windows open, 5 closed, backlog 0
-      tick 765  5 results published
+test "autoscaling grows for a busy hour, and shrinks after it" {
+  options = "--pace 1 --autoscale 1..4 --max-delay 1 --workers 1 --window 200 --checkpoint-every 60"
+  expect report_of(options, busy_hour()) == """
+    source-0 reads a
+    source-1 reads b
+    tick   0  start from the beginning, with 1 worker
+    tick  60  checkpoint 1 begins
+    tick  64  checkpoint 1 completes: 2 windows open, 0 closed, backlog 0
+    tick 124  checkpoint 2 begins
+    tick 167  checkpoint 2 completes: 6 windows open, 0 closed, backlog 341
+    tick 168  autoscale to 4 workers
+    tick 168  back to checkpoint 2: inputs rewind to [133, 132], windows are dealt [2, 2, 1, 1]
+    tick 228  checkpoint 3 begins
+    tick 231  checkpoint 3 completes: 8 windows open, 0 closed, backlog 0
+    tick 291  checkpoint 4 begins
+    tick 294  checkpoint 4 completes: 3 windows open, 6 closed, backlog 0
+    tick 295  6 results published
+    tick 354  checkpoint 5 begins
+    tick 357  checkpoint 5 completes: 5 windows open, 0 closed, backlog 0
+    tick 417  checkpoint 6 begins
+    tick 420  checkpoint 6 completes: 7 windows open, 0 closed, backlog 1
+    tick 480  checkpoint 7 begins
+    tick 484  checkpoint 7 completes: 3 windows open, 6 closed, backlog 0
+    tick 485  autoscale to 1 worker
+    tick 485  6 results published
+    tick 485  back to checkpoint 7: inputs rewind to [311, 311], windows are dealt [3]
+    tick 545  checkpoint 8 begins
+    tick 548  checkpoint 8 completes: 5 windows open, 0 closed, backlog 0
+    tick 608  checkpoint 9 begins
+    tick 611  checkpoint 9 completes: 7 windows open, 0 closed, backlog 0
+    tick 671  checkpoint 10 begins
+    tick 674  checkpoint 10 completes: 3 windows open, 6 closed, backlog 0
+    tick 675  6 results published
+    tick 734  checkpoint 11 begins
+    tick 737  checkpoint 11 completes: 4 windows open, 0 closed, backlog 0
+    tick 761  checkpoint 12 begins
+    tick 764  checkpoint 12 completes: 0 windows open, 5 closed, backlog 0
+    tick 765  5 results published
 
-      undisturbed: 23 results counting 636 events (0 late), in 767 ticks
-      disturbed:   23 results counting 636 events (0 late), in 767 ticks
-      network:     664 packets sent, 0 lost, 0 repeated
-      cost:        1,718 worker-ticks (767 undisturbed)
-      backlog:     at most 602 events (602 undisturbed)
-      wait:        at most 95 ticks (117 undisturbed)
-      The published results are the same.
+    undisturbed: 23 results counting 636 events (0 late), in 767 ticks
+    disturbed:   23 results counting 636 events (0 late), in 767 ticks
+    network:     664 packets sent, 0 lost, 0 repeated
+    cost:        1,718 worker-ticks (767 undisturbed)
+    backlog:     at most 602 events (602 undisturbed)
+    wait:        at most 95 ticks (117 undisturbed)
+    The published results are the same.
 
-      """
-    expect run_command("run {options}", input: busy_hour())
-      == CommandResult { exit_code: 0, stdout }
-  })
+    """
 }
 
-test "a resize counts as a need, and a crash may name a worker below MAX" with scenarios {
-  with_tool(() => {
-    var input = ""
-    for index in 0..14 {
-      input.add("web {if index % 3 == 0 { "bo" } else { "ada" }} {40 * index}\n")
-    }
+test "a resize counts as a need, and a crash may name a worker below MAX" {
+  var input = ""
+  for index in 0..14 {
+    input.add("web {if index % 3 == 0 { "bo" } else { "ada" }} {40 * index}\n")
+  }
 
-    options = "--pace 1 --autoscale 2..6 --max-delay 1 --workers 1 --window 200"
-      + " --checkpoint-every 100 --resize 105=4 --crash 300=worker-5 --crash 315=coordinator --results"
-    stdout = """
-      source-0 reads web
-      tick   0  start from the beginning, with 1 worker
-      tick 100  checkpoint 1 begins
-      tick 103  checkpoint 1 completes: 2 windows open, 0 closed, backlog 0
-      tick 104  autoscale to 2 workers
-      tick 104  back to checkpoint 1: inputs rewind to [3], windows are dealt [1, 1]
-      tick 105  ! resize to 4 workers
-      tick 105  back to checkpoint 1: inputs rewind to [3], windows are dealt [1, 1, 0, 0]
-      tick 205  checkpoint 2 begins
-      tick 208  checkpoint 2 completes: 3 windows open, 0 closed, backlog 0
-      tick 300  ! worker-5 can't crash, since it isn't running
-      tick 308  checkpoint 3 begins
-      tick 311  checkpoint 3 completes: 2 windows open, 2 closed, backlog 0
-      tick 312  2 results published
-      tick 315  ! crash of coordinator
-      tick 325  back to checkpoint 3: inputs rewind to [8], windows are dealt [1, 1, 0, 0]
-      tick 425  checkpoint 4 begins
-      tick 428  checkpoint 4 completes: 3 windows open, 0 closed, backlog 0
-      tick 429  autoscale to 2 workers
-      tick 429  back to checkpoint 4: inputs rewind to [11], windows are dealt [1, 2]
-      tick 521  checkpoint 5 begins
-      tick 524  checkpoint 5 completes: 0 windows open, 4 closed, backlog 0
-      tick 525  4 results published
+  options = "--pace 1 --autoscale 2..6 --max-delay 1 --workers 1 --window 200"
+    + " --checkpoint-every 100 --resize 105=4 --crash 300=worker-5 --crash 315=coordinator"
+    + " --results"
+  expect report_of(options, input) == """
+    source-0 reads web
+    tick   0  start from the beginning, with 1 worker
+    tick 100  checkpoint 1 begins
+    tick 103  checkpoint 1 completes: 2 windows open, 0 closed, backlog 0
+    tick 104  autoscale to 2 workers
+    tick 104  back to checkpoint 1: inputs rewind to [3], windows are dealt [1, 1]
+    tick 105  ! resize to 4 workers
+    tick 105  back to checkpoint 1: inputs rewind to [3], windows are dealt [1, 1, 0, 0]
+    tick 205  checkpoint 2 begins
+    tick 208  checkpoint 2 completes: 3 windows open, 0 closed, backlog 0
+    tick 300  ! worker-5 can't crash, since it isn't running
+    tick 308  checkpoint 3 begins
+    tick 311  checkpoint 3 completes: 2 windows open, 2 closed, backlog 0
+    tick 312  2 results published
+    tick 315  ! crash of coordinator
+    tick 325  back to checkpoint 3: inputs rewind to [8], windows are dealt [1, 1, 0, 0]
+    tick 425  checkpoint 4 begins
+    tick 428  checkpoint 4 completes: 3 windows open, 0 closed, backlog 0
+    tick 429  autoscale to 2 workers
+    tick 429  back to checkpoint 4: inputs rewind to [11], windows are dealt [1, 2]
+    tick 521  checkpoint 5 begins
+    tick 524  checkpoint 5 completes: 0 windows open, 4 closed, backlog 0
+    tick 525  4 results published
 
-      bo 0..200 2
-      ada 0..200 3
-      bo 200..400 2
-      ada 200..400 3
-      bo 400..600 1
-      ada 400..600 3
+    bo 0..200 2
+    ada 0..200 3
+    bo 200..400 2
+    ada 200..400 3
+    bo 400..600 1
+    ada 400..600 3
 
-      undisturbed: 6 results counting 14 events (0 late), in 527 ticks
-      disturbed:   6 results counting 14 events (0 late), in 527 ticks
-      network:     162 packets sent, 0 lost, 0 repeated
-      cost:        1,598 worker-ticks (527 undisturbed)
-      backlog:     at most 3 events (3 undisturbed)
-      wait:        at most 125 ticks (116 undisturbed)
-      worker-5 wasn't running for its crash at tick 300
-      The published results are the same.
+    undisturbed: 6 results counting 14 events (0 late), in 527 ticks
+    disturbed:   6 results counting 14 events (0 late), in 527 ticks
+    network:     162 packets sent, 0 lost, 0 repeated
+    cost:        1,598 worker-ticks (527 undisturbed)
+    backlog:     at most 3 events (3 undisturbed)
+    wait:        at most 125 ticks (116 undisturbed)
+    worker-5 wasn't running for its crash at tick 300
+    The published results are the same.
 
-      """
-    expect run_command("run {options}", input: input) == CommandResult { exit_code: 0, stdout }
-  })
+    """
 }
 
-test "with nothing to measure, each figure is 0" with scenarios {
-  with_tool(() => {
-    options = "-q --pace 4000000000000000000 --autoscale 1000..1000"
-    stdout = """
-      undisturbed: 0 results counting 0 events (0 late), in 0 ticks
-      disturbed:   0 results counting 0 events (0 late), in 0 ticks
-      network:     0 packets sent, 0 lost, 0 repeated
-      cost:        0 worker-ticks (0 undisturbed)
-      backlog:     at most 0 events (0 undisturbed)
-      wait:        at most 0 ticks (0 undisturbed)
-      The published results are the same.
+test "with nothing to measure, each figure is 0" {
+  options = "-q --pace 4000000000000000000 --autoscale 1000..1000"
+  expect report_of(options, "") == """
+    undisturbed: 0 results counting 0 events (0 late), in 0 ticks
+    disturbed:   0 results counting 0 events (0 late), in 0 ticks
+    network:     0 packets sent, 0 lost, 0 repeated
+    cost:        0 worker-ticks (0 undisturbed)
+    backlog:     at most 0 events (0 undisturbed)
+    wait:        at most 0 ticks (0 undisturbed)
+    The published results are the same.
 
-      """
-    expect run_command("run {options}", input: "") == CommandResult { exit_code: 0, stdout }
-  })
+    """
 }
 
-test "a wrong --autoscale is refused before the input is read" with scenarios {
+test "a wrong --autoscale is refused before the input is read" {
   with_tool(() => {
     expect run_command("run --autoscale 1..4", input: "not an event\n")
       == wrong_option("--autoscale needs --pace")
@@ -681,7 +664,7 @@ test "a wrong --autoscale is refused before the input is read" with scenarios {
   })
 }
 
-test "--crash takes the workers below MAX, and those that the run starts with" with scenarios {
+test "--crash takes the workers below MAX, and those that the run starts with" {
   (workers, most) = each((2, 6), (9, 9))
   with_tool(() => {
     command = "run events --pace 1 --autoscale 1..6 --workers {workers}"
@@ -691,7 +674,7 @@ test "--crash takes the workers below MAX, and those that the run starts with" w
   })
 }
 
-test "the help gives the limits of --pace and --autoscale" with scenarios {
+test "the help gives the limits of --pace and --autoscale" {
   with_tool(() => {
     help = run_command("run --help").stdout
     expect help.contains("no arrival after tick 10000000 (1 to 4000000000000000000)")
@@ -699,195 +682,177 @@ test "the help gives the limits of --pace and --autoscale" with scenarios {
   })
 }
 
-// The till has nothing between times 0 and 290, while the web has an event every 20.
-fn quiet_till() -> Text {
-  web = List.filled_by(16, index => "web ada {20 * index}\n").join("")
-  "till bo 0\n{web}till bo 290\n"
+// The till has events only at times 0 and `back_at`. The web has one at every `step` up to `end`.
+fn quiet_till(back_at: Size, step: Size, end: Size) -> Text {
+  web = List.filled_by(end / step + 1, index => "web ada {step * index}\n").join("")
+  "till bo 0\n{web}till bo {back_at}\n"
 }
 
-test "with --idle, a quiet source doesn't hold back the results" with scenarios {
-  with_tool(() => {
-    options = "--pace 1 --max-delay 1 --checkpoint-every 70 --results --idle 30"
-    input = quiet_till()
-    stdout = """
-      source-0 reads till
-      source-1 reads web
-      tick   0  start from the beginning, with 2 workers
-      tick  70  checkpoint 1 begins
-      tick  74  checkpoint 1 completes: 3 windows open, 0 closed, backlog 0
-      tick 144  checkpoint 2 begins
-      tick 147  checkpoint 2 completes: 1 window open, 3 closed, backlog 0
-      tick 148  3 results published
-      tick 217  checkpoint 3 begins
-      tick 220  checkpoint 3 completes: 1 window open, 1 closed, backlog 1
-      tick 221  1 result published
-      tick 290  checkpoint 4 begins
-      tick 294  checkpoint 4 completes: 2 windows open, 1 closed, backlog 0
-      tick 295  1 result published
-      tick 301  checkpoint 5 begins
-      tick 304  checkpoint 5 completes: 0 windows open, 3 closed, backlog 0
-      tick 305  3 results published
+test "with --idle, a quiet source doesn't hold back the results" {
+  options = "--pace 1 --max-delay 1 --checkpoint-every 70 --results --idle 30"
+  input = quiet_till(back_at: 290, step: 20, end: 300)
+  expect report_of(options, input) == """
+    source-0 reads till
+    source-1 reads web
+    tick   0  start from the beginning, with 2 workers
+    tick  70  checkpoint 1 begins
+    tick  74  checkpoint 1 completes: 3 windows open, 0 closed, backlog 0
+    tick 144  checkpoint 2 begins
+    tick 147  checkpoint 2 completes: 1 window open, 3 closed, backlog 0
+    tick 148  3 results published
+    tick 217  checkpoint 3 begins
+    tick 220  checkpoint 3 completes: 1 window open, 1 closed, backlog 1
+    tick 221  1 result published
+    tick 290  checkpoint 4 begins
+    tick 294  checkpoint 4 completes: 2 windows open, 1 closed, backlog 0
+    tick 295  1 result published
+    tick 301  checkpoint 5 begins
+    tick 304  checkpoint 5 completes: 0 windows open, 3 closed, backlog 0
+    tick 305  3 results published
 
-      bo 0..60 1
-      ada 0..60 3
-      ada 60..120 3
-      ada 120..180 3
-      ada 180..240 3
-      bo 240..300 1
-      ada 240..300 3
-      ada 300..360 1
+    bo 0..60 1
+    ada 0..60 3
+    ada 60..120 3
+    ada 120..180 3
+    ada 180..240 3
+    bo 240..300 1
+    ada 240..300 3
+    ada 300..360 1
 
-      undisturbed: 8 results counting 18 events (0 late), in 307 ticks
-      disturbed:   8 results counting 18 events (0 late), in 307 ticks
-      network:     184 packets sent, 0 lost, 0 repeated
-      cost:        614 worker-ticks (614 undisturbed)
-      backlog:     at most 5 events (5 undisturbed)
-      wait:        at most 88 ticks (88 undisturbed)
-      The published results are the same.
+    undisturbed: 8 results counting 18 events (0 late), in 307 ticks
+    disturbed:   8 results counting 18 events (0 late), in 307 ticks
+    network:     184 packets sent, 0 lost, 0 repeated
+    cost:        614 worker-ticks (614 undisturbed)
+    backlog:     at most 5 events (5 undisturbed)
+    wait:        at most 88 ticks (88 undisturbed)
+    The published results are the same.
 
-      """
-    expect run_command("run {options}", input: input) == CommandResult { exit_code: 0, stdout }
-  })
+    """
 }
 
-test "a source that last read at tick 50 is quiet from tick 90 with --idle 40" with scenarios {
-  with_tool(() => {
-    options = "--pace 1 --max-delay 1 --checkpoint-every 1 -q --results --idle 40"
-    input = "till bo 0\ntill bo 50\ntill bo 200\n"
-    stdout = """
-      bo 0..60 2
-      bo 180..240 1
+test "a source that last read at tick 50 is quiet from tick 90 with --idle 40" {
+  options = "--pace 1 --max-delay 1 --checkpoint-every 1 -q --results --idle 40"
+  input = "till bo 0\ntill bo 50\ntill bo 200\n"
+  expect report_of(options, input) == """
+    bo 0..60 2
+    bo 180..240 1
 
-      undisturbed: 2 results counting 3 events (0 late), in 205 ticks
-      disturbed:   2 results counting 3 events (0 late), in 205 ticks
-      network:     626 packets sent, 0 lost, 0 repeated
-      cost:        410 worker-ticks (410 undisturbed)
-      backlog:     at most 1 event (1 undisturbed)
-      wait:        at most 35 ticks (35 undisturbed)
-      The published results are the same.
+    undisturbed: 2 results counting 3 events (0 late), in 205 ticks
+    disturbed:   2 results counting 3 events (0 late), in 205 ticks
+    network:     626 packets sent, 0 lost, 0 repeated
+    cost:        410 worker-ticks (410 undisturbed)
+    backlog:     at most 1 event (1 undisturbed)
+    wait:        at most 35 ticks (35 undisturbed)
+    The published results are the same.
 
-      """
-    expect run_command("run {options}", input: input) == CommandResult { exit_code: 0, stdout }
-  })
+    """
 }
 
-test "with --idle 41, it's quiet a tick later" with scenarios {
-  with_tool(() => {
-    options = "--pace 1 --max-delay 1 --checkpoint-every 1 -q --results --idle 41"
-    input = "till bo 0\ntill bo 50\ntill bo 200\n"
-    stdout = """
-      bo 0..60 2
-      bo 180..240 1
+test "a source that last read at tick 50 is quiet from tick 91 with --idle 41" {
+  options = "--pace 1 --max-delay 1 --checkpoint-every 1 -q --results --idle 41"
+  input = "till bo 0\ntill bo 50\ntill bo 200\n"
+  expect report_of(options, input) == """
+    bo 0..60 2
+    bo 180..240 1
 
-      undisturbed: 2 results counting 3 events (0 late), in 207 ticks
-      disturbed:   2 results counting 3 events (0 late), in 207 ticks
-      network:     632 packets sent, 0 lost, 0 repeated
-      cost:        414 worker-ticks (414 undisturbed)
-      backlog:     at most 1 event (1 undisturbed)
-      wait:        at most 36 ticks (36 undisturbed)
-      The published results are the same.
+    undisturbed: 2 results counting 3 events (0 late), in 207 ticks
+    disturbed:   2 results counting 3 events (0 late), in 207 ticks
+    network:     632 packets sent, 0 lost, 0 repeated
+    cost:        414 worker-ticks (414 undisturbed)
+    backlog:     at most 1 event (1 undisturbed)
+    wait:        at most 36 ticks (36 undisturbed)
+    The published results are the same.
 
-      """
-    expect run_command("run {options}", input: input) == CommandResult { exit_code: 0, stdout }
-  })
+    """
 }
 
-test "the clock keeps the origin and the pace, and --lateness still applies" with scenarios {
-  with_tool(() => {
-    options = "--pace 5 --max-delay 1 --checkpoint-every 1 -q --results --lateness 30 --idle 2"
-    input = "till bo 6000\ntill ada 6085\ntill bo 6055\ntill ada 6400\ntill bo 6100\n"
-    stdout = """
-      bo 6000..6060 2
-      ada 6060..6120 1
-      ada 6360..6420 1
+test "the clock keeps the origin and the pace, and --lateness still applies" {
+  options = "--pace 5 --max-delay 1 --checkpoint-every 1 -q --results --lateness 30 --idle 2"
+  input = "till bo 6000\ntill ada 6085\ntill bo 6055\ntill ada 6400\ntill bo 6100\n"
+  expect report_of(options, input) == """
+    bo 6000..6060 2
+    ada 6060..6120 1
+    ada 6360..6420 1
 
-      undisturbed: 3 results counting 4 events (1 late), in 85 ticks
-      disturbed:   3 results counting 4 events (1 late), in 85 ticks
-      network:     284 packets sent, 0 lost, 0 repeated
-      cost:        170 worker-ticks (170 undisturbed)
-      backlog:     at most 2 events (2 undisturbed)
-      wait:        at most 11 ticks (11 undisturbed)
-      The published results are the same.
+    undisturbed: 3 results counting 4 events (1 late), in 85 ticks
+    disturbed:   3 results counting 4 events (1 late), in 85 ticks
+    network:     284 packets sent, 0 lost, 0 repeated
+    cost:        170 worker-ticks (170 undisturbed)
+    backlog:     at most 2 events (2 undisturbed)
+    wait:        at most 11 ticks (11 undisturbed)
+    The published results are the same.
 
-      """
-    expect run_command("run {options}", input: input) == CommandResult { exit_code: 0, stdout }
-  })
+    """
 }
 
-test "a source follows the clock before its first event, and with autoscaling" with scenarios {
-  with_tool(() => {
-    options = "--pace 1 --max-delay 1 -q --results --window 100 --idle 5 --autoscale 1..3"
-    input = "web ada 1000\nweb cy 1040\nweb ada 1150\ntill bo 4000\n"
-    stdout = """
-      ada 1000..1100 1
-      cy 1000..1100 1
-      ada 1100..1200 1
-      bo 4000..4100 1
+test "a source follows the clock before its first event, and with autoscaling" {
+  options = "--pace 1 --max-delay 1 -q --results --window 100 --idle 5 --autoscale 1..3"
+  input = "web ada 1000\nweb cy 1040\nweb ada 1150\ntill bo 4000\n"
+  expect report_of(options, input) == """
+    ada 1000..1100 1
+    cy 1000..1100 1
+    ada 1100..1200 1
+    bo 4000..4100 1
 
-      undisturbed: 4 results counting 4 events (0 late), in 3,007 ticks
-      disturbed:   4 results counting 4 events (0 late), in 3,007 ticks
-      network:     2,034 packets sent, 0 lost, 0 repeated
-      cost:        3,330 worker-ticks (6,014 undisturbed)
-      backlog:     at most 1 event (1 undisturbed)
-      wait:        at most 31 ticks (31 undisturbed)
-      The published results are the same.
+    undisturbed: 4 results counting 4 events (0 late), in 3,007 ticks
+    disturbed:   4 results counting 4 events (0 late), in 3,007 ticks
+    network:     2,034 packets sent, 0 lost, 0 repeated
+    cost:        3,330 worker-ticks (6,014 undisturbed)
+    backlog:     at most 1 event (1 undisturbed)
+    wait:        at most 31 ticks (31 undisturbed)
+    The published results are the same.
 
-      """
-    expect run_command("run {options}", input: input) == CommandResult { exit_code: 0, stdout }
-  })
+    """
 }
 
-test "after its own crash, a source waits to be quiet again" with scenarios {
-  with_tool(() => {
-    options = "--pace 1 --max-delay 1 --checkpoint-every 50 --results --idle 30 --crash 115=source-0 --resize 200=3"
-    input = quiet_till()
-    stdout = """
-      source-0 reads till
-      source-1 reads web
-      tick   0  start from the beginning, with 2 workers
-      tick  50  checkpoint 1 begins
-      tick  53  checkpoint 1 completes: 2 windows open, 0 closed, backlog 0
-      tick 103  checkpoint 2 begins
-      tick 106  checkpoint 2 completes: 1 window open, 2 closed, backlog 0
-      tick 107  2 results published
-      tick 115  ! crash of source-0
-      tick 127  back to checkpoint 2: inputs rewind to [1, 6], windows are dealt [0, 1]
-      tick 177  checkpoint 3 begins
-      tick 180  checkpoint 3 completes: 1 window open, 1 closed, backlog 1
-      tick 181  1 result published
-      tick 200  ! resize to 3 workers
-      tick 200  back to checkpoint 3: inputs rewind to [1, 9], windows are dealt [0, 1, 0]
-      tick 250  checkpoint 4 begins
-      tick 254  checkpoint 4 completes: 2 windows open, 1 closed, backlog 0
-      tick 255  1 result published
-      tick 301  checkpoint 5 begins
-      tick 304  checkpoint 5 completes: 0 windows open, 4 closed, backlog 0
-      tick 305  4 results published
+test "after its own crash, a source waits to be quiet again" {
+  options = "--pace 1 --max-delay 1 --checkpoint-every 50 --results --idle 30"
+    + " --crash 115=source-0 --resize 200=3"
+  input = quiet_till(back_at: 290, step: 20, end: 300)
+  expect report_of(options, input) == """
+    source-0 reads till
+    source-1 reads web
+    tick   0  start from the beginning, with 2 workers
+    tick  50  checkpoint 1 begins
+    tick  53  checkpoint 1 completes: 2 windows open, 0 closed, backlog 0
+    tick 103  checkpoint 2 begins
+    tick 106  checkpoint 2 completes: 1 window open, 2 closed, backlog 0
+    tick 107  2 results published
+    tick 115  ! crash of source-0
+    tick 127  back to checkpoint 2: inputs rewind to [1, 6], windows are dealt [0, 1]
+    tick 177  checkpoint 3 begins
+    tick 180  checkpoint 3 completes: 1 window open, 1 closed, backlog 1
+    tick 181  1 result published
+    tick 200  ! resize to 3 workers
+    tick 200  back to checkpoint 3: inputs rewind to [1, 9], windows are dealt [0, 1, 0]
+    tick 250  checkpoint 4 begins
+    tick 254  checkpoint 4 completes: 2 windows open, 1 closed, backlog 0
+    tick 255  1 result published
+    tick 301  checkpoint 5 begins
+    tick 304  checkpoint 5 completes: 0 windows open, 4 closed, backlog 0
+    tick 305  4 results published
 
-      bo 0..60 1
-      ada 0..60 3
-      ada 60..120 3
-      ada 120..180 3
-      ada 180..240 3
-      bo 240..300 1
-      ada 240..300 3
-      ada 300..360 1
+    bo 0..60 1
+    ada 0..60 3
+    ada 60..120 3
+    ada 120..180 3
+    ada 180..240 3
+    bo 240..300 1
+    ada 240..300 3
+    ada 300..360 1
 
-      undisturbed: 8 results counting 18 events (0 late), in 307 ticks
-      disturbed:   8 results counting 18 events (0 late), in 307 ticks
-      network:     235 packets sent, 0 lost, 0 repeated
-      cost:        721 worker-ticks (614 undisturbed)
-      backlog:     at most 4 events (4 undisturbed)
-      wait:        at most 75 ticks (47 undisturbed)
-      The published results are the same.
+    undisturbed: 8 results counting 18 events (0 late), in 307 ticks
+    disturbed:   8 results counting 18 events (0 late), in 307 ticks
+    network:     235 packets sent, 0 lost, 0 repeated
+    cost:        721 worker-ticks (614 undisturbed)
+    backlog:     at most 4 events (4 undisturbed)
+    wait:        at most 75 ticks (47 undisturbed)
+    The published results are the same.
 
-      """
-    expect run_command("run {options}", input: input) == CommandResult { exit_code: 0, stdout }
-  })
+    """
 }
 
-test "--idle takes 1 to 10,000,000 and needs --pace, or is refused before the input is read"
-    with scenarios {
+test "--idle takes 1 to 10,000,000 and needs --pace, or is refused before the input is read" {
   with_tool(() => {
     for ticks in [1, 10_000_000] {
       expect run_command("run events --pace 1 --idle {ticks}").exit_code == 0
@@ -903,177 +868,149 @@ test "--idle takes 1 to 10,000,000 and needs --pace, or is refused before the in
   })
 }
 
-test "the help gives the limits of --idle" with scenarios {
+test "the help gives the limits of --idle" {
   with_tool(() => {
     help = run_command("run --help").stdout
     expect help.contains("--idle TICKS") and help.contains("needs --pace (1 to 10000000)")
   })
 }
 
-test "the byte order marks of joined files make no event and no source" with scenarios {
-  with_tool(() => {
-    first = "\u{feff}# batch 1\nweb ada 5\nweb ada 100\n"
-    input = "{first}\u{feff}# batch 2\n\u{feff}\u{feff}web ada 6\nweb bo 170\n"
-    stdout = """
-      source-0 reads web
-      tick 0  start from the beginning, with 2 workers
-      tick 2  checkpoint 1 begins
-      tick 5  checkpoint 1 completes: 0 windows open, 3 closed
-      tick 6  3 results published
+test "the byte order marks of joined files make no event and no source" {
+  first = "\u{feff}# batch 1\nweb ada 5\nweb ada 100\n"
+  input = "{first}\u{feff}# batch 2\n\u{feff}\u{feff}web ada 6\nweb bo 170\n"
+  expect report_of("--max-delay 1 --results", input) == """
+    source-0 reads web
+    tick 0  start from the beginning, with 2 workers
+    tick 2  checkpoint 1 begins
+    tick 5  checkpoint 1 completes: 0 windows open, 3 closed
+    tick 6  3 results published
 
-      ada 0..60 1
-      ada 60..120 1
-      bo 120..180 1
+    ada 0..60 1
+    ada 60..120 1
+    bo 120..180 1
 
-      undisturbed: 3 results counting 3 events (1 late), in 8 ticks
-      disturbed:   3 results counting 3 events (1 late), in 8 ticks
-      network:     26 packets sent, 0 lost, 0 repeated
-      The published results are the same.
+    undisturbed: 3 results counting 3 events (1 late), in 8 ticks
+    disturbed:   3 results counting 3 events (1 late), in 8 ticks
+    network:     26 packets sent, 0 lost, 0 repeated
+    The published results are the same.
 
-      """
-    expect run_command("run --max-delay 1 --results", input: input)
-      == CommandResult { exit_code: 0, stdout }
-  })
+    """
 }
 
-test "the second of two joined files doesn't hold back a paced run's results" with scenarios {
-  with_tool(() => {
-    lines = List.filled_by(30, index => "web ada {20 * index}\n")
-    input = "\u{feff}{lines[..15].join("")}\u{feff}{lines[15..].join("")}"
-    stdout = """
-      undisturbed: 10 results counting 30 events (0 late), in 587 ticks
-      disturbed:   10 results counting 30 events (0 late), in 587 ticks
-      network:     416 packets sent, 0 lost, 0 repeated
-      cost:        1,174 worker-ticks (1,174 undisturbed)
-      backlog:     at most 2 events (2 undisturbed)
-      wait:        at most 43 ticks (43 undisturbed)
-      The published results are the same.
+test "the second of two joined files doesn't hold back a paced run's results" {
+  lines = List.filled_by(30, index => "web ada {20 * index}\n")
+  input = "\u{feff}{lines[..15].join("")}\u{feff}{lines[15..].join("")}"
+  expect report_of("--pace 1 --max-delay 1 -q", input) == """
+    undisturbed: 10 results counting 30 events (0 late), in 587 ticks
+    disturbed:   10 results counting 30 events (0 late), in 587 ticks
+    network:     416 packets sent, 0 lost, 0 repeated
+    cost:        1,174 worker-ticks (1,174 undisturbed)
+    backlog:     at most 2 events (2 undisturbed)
+    wait:        at most 43 ticks (43 undisturbed)
+    The published results are the same.
 
-      """
-    expect run_command("run --pace 1 --max-delay 1 -q", input: input)
-      == CommandResult { exit_code: 0, stdout }
-  })
+    """
 }
 
-test "names that differ by an invisible character are printed differently" with scenarios {
-  with_tool(() => {
-    input = "web ada 5\nweb ada\u{200b} 6\nweb \u{feff}ada 7\nweb a\u{ad}da 8\n"
-      + "web\u{2060} ada\\u\{200b} 9\nweb café 9\n"
-    stdout = """
-      source-0 reads web
-      source-1 reads web\\u\{2060}
-      tick 0  start from the beginning, with 2 workers
-      tick 2  checkpoint 1 begins
-      tick 5  checkpoint 1 completes: 0 windows open, 6 closed
-      tick 6  6 results published
+test "names that differ by an invisible character are printed differently" {
+  input = "web ada 5\nweb ada\u{200b} 6\nweb \u{feff}ada 7\nweb a\u{ad}da 8\n"
+    + "web\u{2060} ada\\u\{200b} 9\nweb café 9\n"
+  expect report_of("--max-delay 1 --results", input) == """
+    source-0 reads web
+    source-1 reads web\\u\{2060}
+    tick 0  start from the beginning, with 2 workers
+    tick 2  checkpoint 1 begins
+    tick 5  checkpoint 1 completes: 0 windows open, 6 closed
+    tick 6  6 results published
 
-      ada 0..60 1
-      ada\\u\{200b} 0..60 1
-      \\u\{feff}ada 0..60 1
-      a\\u\{ad}da 0..60 1
-      ada\\u\{5c}u\{200b} 0..60 1
-      café 0..60 1
+    ada 0..60 1
+    ada\\u\{200b} 0..60 1
+    \\u\{feff}ada 0..60 1
+    a\\u\{ad}da 0..60 1
+    ada\\u\{5c}u\{200b} 0..60 1
+    café 0..60 1
 
-      undisturbed: 6 results counting 6 events (0 late), in 8 ticks
-      disturbed:   6 results counting 6 events (0 late), in 8 ticks
-      network:     42 packets sent, 0 lost, 0 repeated
-      The published results are the same.
+    undisturbed: 6 results counting 6 events (0 late), in 8 ticks
+    disturbed:   6 results counting 6 events (0 late), in 8 ticks
+    network:     42 packets sent, 0 lost, 0 repeated
+    The published results are the same.
 
-      """
-    expect run_command("run --max-delay 1 --results", input: input)
-      == CommandResult { exit_code: 0, stdout }
-  })
+    """
 }
 
-// The till has nothing between time 0 and the end, while the web has an event every 30.
-fn unused_till(end: Size) -> Text {
-  web = List.filled_by(end / 30 + 1, index => "web ada {30 * index}\n").join("")
-  "till bo 0\n{web}till bo {end}\n"
+test "resizes that come more often than --idle don't keep a source from being quiet" {
+  resizes = List.filled_by(7, index => "--resize {80 * (index + 1)}={3 - index % 2}").join(" ")
+  options = "--pace 1 --max-delay 1 -q --idle 100 {resizes}"
+  input = quiet_till(back_at: 600, step: 30, end: 600)
+  expect report_of(options, input) == """
+    undisturbed: 13 results counting 23 events (0 late), in 607 ticks
+    disturbed:   13 results counting 23 events (0 late), in 607 ticks
+    network:     769 packets sent, 0 lost, 0 repeated
+    cost:        1,501 worker-ticks (1,214 undisturbed)
+    backlog:     at most 2 events (2 undisturbed)
+    wait:        at most 65 ticks (56 undisturbed)
+    The published results are the same.
+
+    """
 }
 
-test "resizes that come more often than --idle don't keep a source from being quiet"
-    with scenarios {
-  with_tool(() => {
-    resizes = List.filled_by(7, index => "--resize {80 * (index + 1)}={3 - index % 2}").join(" ")
-    options = "--pace 1 --max-delay 1 -q --idle 100 {resizes}"
-    stdout = """
-      undisturbed: 13 results counting 23 events (0 late), in 607 ticks
-      disturbed:   13 results counting 23 events (0 late), in 607 ticks
-      network:     769 packets sent, 0 lost, 0 repeated
-      cost:        1,501 worker-ticks (1,214 undisturbed)
-      backlog:     at most 2 events (2 undisturbed)
-      wait:        at most 65 ticks (56 undisturbed)
-      The published results are the same.
+test "other nodes' crashes don't put off a source's being quiet" {
+  crashes = "--crash 60=worker-1 --crash 150=coordinator"
+  options = "--pace 1 --max-delay 1 --checkpoint-every 40 --idle 100 {crashes}"
+  input = quiet_till(back_at: 300, step: 30, end: 300)
+  expect report_of(options, input) == """
+    source-0 reads till
+    source-1 reads web
+    tick   0  start from the beginning, with 2 workers
+    tick  40  checkpoint 1 begins
+    tick  43  checkpoint 1 completes: 2 windows open, 0 closed, backlog 0
+    tick  60  ! crash of worker-1
+    tick  71  back to checkpoint 1: inputs rewind to [1, 2], windows are dealt [1, 1]
+    tick 111  checkpoint 2 begins
+    tick 114  checkpoint 2 completes: 1 window open, 2 closed, backlog 0
+    tick 115  2 results published
+    tick 150  ! crash of coordinator
+    tick 160  back to checkpoint 2: inputs rewind to [1, 4], windows are dealt [0, 1]
+    tick 200  checkpoint 3 begins
+    tick 203  checkpoint 3 completes: 2 windows open, 1 closed, backlog 0
+    tick 204  1 result published
+    tick 243  checkpoint 4 begins
+    tick 246  checkpoint 4 completes: 2 windows open, 1 closed, backlog 0
+    tick 247  1 result published
+    tick 286  checkpoint 5 begins
+    tick 289  checkpoint 5 completes: 1 window open, 1 closed, backlog 0
+    tick 290  1 result published
+    tick 301  checkpoint 6 begins
+    tick 304  checkpoint 6 completes: 0 windows open, 3 closed, backlog 0
+    tick 305  3 results published
 
-      """
-    expect run_command("run {options}", input: unused_till(600))
-      == CommandResult { exit_code: 0, stdout }
-  })
+    undisturbed: 8 results counting 13 events (0 late), in 308 ticks
+    disturbed:   8 results counting 13 events (0 late), in 307 ticks
+    network:     227 packets sent, 0 lost, 0 repeated
+    cost:        614 worker-ticks (616 undisturbed)
+    backlog:     at most 3 events (3 undisturbed)
+    wait:        at most 84 ticks (70 undisturbed)
+    The published results are the same.
+
+    """
 }
 
-test "other nodes' crashes don't put off a source's being quiet" with scenarios {
-  with_tool(() => {
-    crashes = "--crash 60=worker-1 --crash 150=coordinator"
-    options = "--pace 1 --max-delay 1 --checkpoint-every 40 --idle 100 {crashes}"
-    stdout = """
-      source-0 reads till
-      source-1 reads web
-      tick   0  start from the beginning, with 2 workers
-      tick  40  checkpoint 1 begins
-      tick  43  checkpoint 1 completes: 2 windows open, 0 closed, backlog 0
-      tick  60  ! crash of worker-1
-      tick  71  back to checkpoint 1: inputs rewind to [1, 2], windows are dealt [1, 1]
-      tick 111  checkpoint 2 begins
-      tick 114  checkpoint 2 completes: 1 window open, 2 closed, backlog 0
-      tick 115  2 results published
-      tick 150  ! crash of coordinator
-      tick 160  back to checkpoint 2: inputs rewind to [1, 4], windows are dealt [0, 1]
-      tick 200  checkpoint 3 begins
-      tick 203  checkpoint 3 completes: 2 windows open, 1 closed, backlog 0
-      tick 204  1 result published
-      tick 243  checkpoint 4 begins
-      tick 246  checkpoint 4 completes: 2 windows open, 1 closed, backlog 0
-      tick 247  1 result published
-      tick 286  checkpoint 5 begins
-      tick 289  checkpoint 5 completes: 1 window open, 1 closed, backlog 0
-      tick 290  1 result published
-      tick 301  checkpoint 6 begins
-      tick 304  checkpoint 6 completes: 0 windows open, 3 closed, backlog 0
-      tick 305  3 results published
+test "a source's own crash begins its count afresh" {
+  options = "--pace 1 --max-delay 1 -q --checkpoint-every 40 --idle 100 --crash 60=source-0"
+  input = quiet_till(back_at: 300, step: 30, end: 300)
+  expect report_of(options, input) == """
+    undisturbed: 8 results counting 13 events (0 late), in 308 ticks
+    disturbed:   8 results counting 13 events (0 late), in 307 ticks
+    network:     221 packets sent, 0 lost, 0 repeated
+    cost:        614 worker-ticks (616 undisturbed)
+    backlog:     at most 3 events (3 undisturbed)
+    wait:        at most 141 ticks (70 undisturbed)
+    The published results are the same.
 
-      undisturbed: 8 results counting 13 events (0 late), in 308 ticks
-      disturbed:   8 results counting 13 events (0 late), in 307 ticks
-      network:     227 packets sent, 0 lost, 0 repeated
-      cost:        614 worker-ticks (616 undisturbed)
-      backlog:     at most 3 events (3 undisturbed)
-      wait:        at most 84 ticks (70 undisturbed)
-      The published results are the same.
-
-      """
-    expect run_command("run {options}", input: unused_till(300))
-      == CommandResult { exit_code: 0, stdout }
-  })
+    """
 }
 
-test "a source's own crash begins its count afresh" with scenarios {
-  with_tool(() => {
-    options = "--pace 1 --max-delay 1 -q --checkpoint-every 40 --idle 100 --crash 60=source-0"
-    stdout = """
-      undisturbed: 8 results counting 13 events (0 late), in 308 ticks
-      disturbed:   8 results counting 13 events (0 late), in 307 ticks
-      network:     221 packets sent, 0 lost, 0 repeated
-      cost:        614 worker-ticks (616 undisturbed)
-      backlog:     at most 3 events (3 undisturbed)
-      wait:        at most 141 ticks (70 undisturbed)
-      The published results are the same.
-
-      """
-    expect run_command("run {options}", input: unused_till(300))
-      == CommandResult { exit_code: 0, stdout }
-  })
-}
-
-test "a lone CR doesn't end a line, and a last line needs no line end" with scenarios {
+test "a lone CR doesn't end a line, and a last line needs no line end" {
   with_tool(() => {
     expect run_command("run", input: "a b 5\ra b 6\r")
       == refusal("line 1: expected SOURCE CUSTOMER TIME")
