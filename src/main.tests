@@ -329,16 +329,39 @@ test "chaos doesn't resize past 1,000 workers" {
   })
 }
 
-// Each ends where its number goes. The run never reaches the resize.
-table Limit | option: Str        | low: Int | high: Int {
+// Each option ends where its number goes. The run never reaches the resize.
+table Limit | option: Str        | low: Int | high: Int  | needs: Str = "" {
   workers   | "--workers "       | 1        | 1000
   resize    | "--resize 900000=" | 1        | 1000
   chaos     | "--chaos "         | 0        | 100_000
   max_delay | "--max-delay "     | 1        | 1000
+  pace      | "--pace "          | 1        | 4_000_000_000_000_000_000
+  idle      | "--idle "          | 1        | 10_000_000 | "--pace 1"
 }
 
 fn Limit.refusal(self) -> CommandResult {
   wrong_option("{@option.cut(' ').0} must be {@low} to {@high}")
+}
+
+fn Limit.command(self, number: Str) -> Text { "run {@needs} {@option}{number}" }
+
+test "a number at either limit can run a job" {
+  limit = each(Limit.all)
+  number = each(limit.low, limit.high)
+  with_tool(() => {
+    expect run_command(limit.command("{number}"), input: events).exit_code == 0
+  })
+}
+
+test "a number outside its limits, or too long for 64 bits, is refused whatever the input" {
+  limit = each(Limit.all)
+  with_tool(() => {
+    for number in ["-1", "{limit.low - 1}", "{limit.high + 1}", "99999999999999999999"] {
+      for input in [four_events, "not an event\n"] {
+        expect run_command(limit.command(number), input: input) == limit.refusal()
+      }
+    }
+  })
 }
 
 test "a number is taken if it's within its limits, and else refused before the input is read" (
@@ -348,7 +371,7 @@ test "a number is taken if it's within its limits, and else refused before the i
   (low, high) = (limit.low, limit.high)
   with_tool(() => {
     for number in [drawn, drawn.floor_mod(2 * high), low - 1, low, high, high + 1] {
-      command = "run {limit.option}{number}"
+      command = limit.command("{number}")
       if low <= number <= high {
         expect run_command(command, input: "").exit_code == 0
       } else {
@@ -368,19 +391,13 @@ test "the help gives each limit" {
   })
 }
 
-test "a number too long for 64 bits is told its option's range too" {
-  with_tool(() => {
-    expect run_command("run events --workers 99999999999999999999")
-      == wrong_option("--workers must be 1 to 1000")
-  })
-}
-
 test "a refusal gives the range, however many digits the number has" (limit: Limit, more: u8) {
   with_tool(
     () => for sign in ["", "-"] {
       for option in [limit.option, limit.option.replace(" ", "=")] {
-        number = "{sign}{"9".repeat(6 + Int(more))}"
-        expect run_command("run --seed 2 {option}{number} -q events") == limit.refusal()
+        number = "{sign}{"9".repeat(max("{limit.high}".size, 6) + Int(more))}"
+        expect run_command("run --seed 2 {limit.needs} {option}{number} -q events")
+          == limit.refusal()
       }
     }
   )
@@ -405,19 +422,6 @@ test "a paced run lasts until its last event arrives" {
       run_command("run -q --pace 10 --max-delay 1", input: "s a 500\ns a 1509\n").stdout.lines()
     expect lines[0] == "undisturbed: 2 results counting 2 events (0 late), in 107 ticks"
     expect lines[1] == "disturbed:   2 results counting 2 events (0 late), in 107 ticks"
-  })
-}
-
-test "--pace takes 1 to 4e18, and other numbers are refused before the input is read" {
-  with_tool(() => {
-    for pace in [1, max_time] {
-      expect run_command("run events --pace {pace}").exit_code == 0
-    }
-
-    for pace in ["0", "-1", "4000000000000000001", "99999999999999999999"] {
-      expect run_command("run --pace {pace}", input: "not an event\n")
-        == wrong_option("--pace must be 1 to 4000000000000000000")
-    }
   })
 }
 
@@ -674,11 +678,12 @@ test "--crash takes the workers below MAX, and those that the run starts with" {
   })
 }
 
-test "the help gives the limits of --pace and --autoscale" {
+test "the help gives the other rules of --pace, --autoscale and --idle" {
   with_tool(() => {
     help = run_command("run --help").stdout
-    expect help.contains("no arrival after tick 10000000 (1 to 4000000000000000000)")
+    expect help.contains("no arrival after tick 10000000 (1 to ")
     expect help.contains("--autoscale MIN..MAX") and help.contains("(1 <= MIN <= MAX <= 1000)")
+    expect help.contains("--idle TICKS") and help.contains("needs --pace (1 to ")
   })
 }
 
@@ -852,26 +857,10 @@ test "after its own crash, a source waits to be quiet again" {
     """
 }
 
-test "--idle takes 1 to 10,000,000 and needs --pace, or is refused before the input is read" {
+test "--idle without --pace is refused before the input is read" {
+  input = each("web ada 5\n", "not an event\n")
   with_tool(() => {
-    for ticks in [1, 10_000_000] {
-      expect run_command("run events --pace 1 --idle {ticks}").exit_code == 0
-    }
-
-    for input in ["web ada 5\n", "not an event\n"] {
-      expect run_command("run --idle 30", input: input) == wrong_option("--idle needs --pace")
-      for ticks in ["0", "-1", "10000001", "99999999999999999999"] {
-        expect run_command("run --pace 1 --idle {ticks}", input: input)
-          == wrong_option("--idle must be 1 to 10000000")
-      }
-    }
-  })
-}
-
-test "the help gives the limits of --idle" {
-  with_tool(() => {
-    help = run_command("run --help").stdout
-    expect help.contains("--idle TICKS") and help.contains("needs --pace (1 to 10000000)")
+    expect run_command("run --idle 30", input: input) == wrong_option("--idle needs --pace")
   })
 }
 
