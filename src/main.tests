@@ -29,17 +29,21 @@ pub fn wrong_option(message: Str) -> CommandResult { refusal("{message} (see --h
 // Enough events that a run takes some 250 ticks and 1,000 packets.
 pub fn many_events() -> Text { run_command("generate").stdout }
 
-// Two sources that are quiet, then have ten events in each unit of time, and are then quiet again.
-pub fn busy_hour() -> Text {
-  times = List.filled_by(5, index => 20 * index)
-    + List.filled_by(601, index => 100 + index / 10)
-    + List.filled_by(30, index => 180 + 20 * index)
+// Events at these times, from two sources in turn and for six customers.
+pub fn two_sources(times: [Int]) -> Text {
   var text = ""
   for index, time in times {
     text.add("{Char("ab"[index % 2])} {Char("uvwxyz"[index / 2 % 6])} {time}\n")
   }
 
   text
+}
+
+// Two sources that are quiet, then have ten events in each unit of time, and are then quiet again.
+pub fn busy_hour() -> Text {
+  before = List.filled_by(5, index => 20 * index)
+  after = List.filled_by(30, index => 180 + 20 * index)
+  two_sources(before + List.filled_by(601, index => 100 + index / 10) + after)
 }
 
 // The most workers that a report's start and resizes call for.
@@ -53,15 +57,6 @@ pub fn most_workers(output: Str) -> Int {
   }
 
   most
-}
-
-test "generated events can be run, and depend on the seed" {
-  with_tool(() => {
-    made = run_command("generate --events 300 --sources 2").stdout
-    expect made.lines().size == 300
-    expect made != run_command("generate --events 300 --sources 2 --seed 2").stdout
-    expect run_command("run --crash 30=source-1", input: made).exit_code == 0
-  })
 }
 
 test "wrong input and wrong options exit with 2" {

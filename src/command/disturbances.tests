@@ -1,7 +1,7 @@
 // The faults that the command can be asked for: a bad network, crashes, resizes and chaos.
 import random
 import server/scenarios { run_command }
-import ../main { many_events, most_workers, refusal, with_tool }
+import ../main { many_events, most_workers, refusal, report_of, two_sources, with_tool }
 import ../protocol { Node }
 
 with scenarios
@@ -52,6 +52,44 @@ test "--resize deals the open windows to the new number of workers" {
   })
 }
 
+// Four events in each unit of time.
+fn steady_events() -> Text { two_sources(List.filled_by(400, index => index / 4)) }
+
+test "any resize rewinds, while a publisher's crash and a missed crash don't" {
+  options = "--max-delay 1 --workers 3 --checkpoint-every 4 --window 30 --resize 16=3 --resize 30=1"
+    + " --crash 28=publisher --crash 33=worker-2 --crash 5000=source-1"
+  expect report_of(options, steady_events()) == """
+    source-0 reads a
+    source-1 reads b
+    tick  0  start from the beginning, with 3 workers
+    tick  4  checkpoint 1 begins
+    tick 10  checkpoint 1 completes: 6 windows open, 0 closed
+    tick 14  checkpoint 2 begins
+    tick 16  ! resize to 3 workers
+    tick 16  back to checkpoint 1: inputs rewind to [40, 40], windows are dealt [2, 2, 2]
+    tick 20  checkpoint 2 begins
+    tick 26  checkpoint 2 completes: 12 windows open, 0 closed
+    tick 28  ! crash of publisher
+    tick 30  ! resize to 1 worker
+    tick 30  back to checkpoint 2: inputs rewind to [80, 80], windows are dealt [12]
+    tick 33  ! worker-2 can't crash, since it isn't running
+    tick 34  checkpoint 3 begins
+    tick 53  checkpoint 3 completes: 6 windows open, 6 closed
+    tick 54  6 results published
+    tick 54  checkpoint 4 begins
+    tick 93  checkpoint 4 completes: 0 windows open, 18 closed
+    tick 94  18 results published
+
+    undisturbed: 24 results counting 400 events (0 late), in 40 ticks
+    disturbed:   24 results counting 400 events (0 late), in 96 ticks
+    network:     308 packets sent, 0 lost, 0 repeated
+    worker-2 wasn't running for its crash at tick 33
+    the run ended before the crash of source-1 at tick 5000
+    The published results are the same.
+
+    """
+}
+
 test "a crash that couldn't happen is reported without the timeline too" {
   with_tool(() => {
     result = run_command("run events -q --crash 1=worker-2 --resize 5=3")
@@ -99,11 +137,44 @@ test "--crash takes just the workers that the run is given" (seed: u32) {
   })
 }
 
+test "--crash is refused for a worker beyond those of a resize" {
+  with_tool(() => {
+    expect run_command("run --resize 3=4 --crash 5=worker-4", input: "web ada 5\n")
+      == refusal("--crash names worker-4, which this run doesn't have")
+  })
+}
+
 test "chaos shows in the timeline" {
   with_tool(() => {
     result = run_command("run events --chaos 4")
     expect result.exit_code == 0 and result.stdout.count("  ! ") == 4
   })
+}
+
+test "a seed always gives the same chaos and the same network faults" {
+  options = "-q --results --window 50 --chaos 6 --max-delay 5 --loss 20 --repeats 20 --seed 7"
+  expect report_of(options, steady_events()) == """
+    u 0..50 34
+    v 0..50 34
+    w 0..50 34
+    x 0..50 34
+    y 0..50 32
+    z 0..50 32
+    u 50..100 34
+    v 50..100 34
+    w 50..100 32
+    x 50..100 32
+    y 50..100 34
+    z 50..100 34
+
+    undisturbed: 12 results counting 400 events (0 late), in 56 ticks
+    disturbed:   12 results counting 400 events (0 late), in 150 ticks
+    network:     180 packets sent, 43 lost, 34 repeated
+    worker-1 wasn't running for its crash at tick 32
+    worker-1 wasn't running for its crash at tick 32
+    The published results are the same.
+
+    """
 }
 
 test "chaos crashes one of the workers that --resize has left" {

@@ -134,6 +134,25 @@ test "a source follows the clock before its first event, and with autoscaling" {
     """
 }
 
+test "a source that's backed up doesn't follow the clock past an event that's waiting" {
+  options = "--pace 1 --max-delay 1 --workers 1 --window 10 --lateness 0 --idle 1 -q --results"
+  input = "till bo 0\n".repeat(300) + "till ada 5\ntill bo 200\n"
+  expect report_of(options, input) == """
+    bo 0..10 300
+    ada 0..10 1
+    bo 200..210 1
+
+    undisturbed: 3 results counting 302 events (0 late), in 207 ticks
+    disturbed:   3 results counting 302 events (0 late), in 207 ticks
+    network:     147 packets sent, 0 lost, 0 repeated
+    cost:        207 worker-ticks (207 undisturbed)
+    backlog:     at most 301 events (301 undisturbed)
+    wait:        at most 69 ticks (69 undisturbed)
+    The published results are the same.
+
+    """
+}
+
 test "resizes that come more often than --idle don't keep a source from being quiet" {
   resizes = List.filled_by(7, index => "--resize {80 * (index + 1)}={3 - index % 2}").join(" ")
   options = "--pace 1 --max-delay 1 -q --idle 100 {resizes}"

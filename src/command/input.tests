@@ -1,5 +1,5 @@
 // How the command reads its input, and prints the names in it.
-import server/scenarios { run_command }
+import server/scenarios { CommandResult, run_command, write_file }
 import ../main { refusal, report_of, with_tool }
 
 with scenarios
@@ -15,6 +15,43 @@ test "an empty input has no results" {
   with_tool(() => {
     result = run_command("run --results --chaos 3", input: "")
     expect result.exit_code == 0 and result.stdout.starts_with("undisturbed: 0 results")
+  })
+}
+
+test "a file may have comments, blank lines, tabs and CR LF" {
+  file = "# export\r\nweb ada 0\r\n\r\n\tweb  ada 12\r\nweb bo 9\r\napp bo 10\r\nweb ada 13\r\n"
+    + "web bo 9\r\n  # note\r\napp ada 9"
+  stdout = """
+    source-0 reads web
+    source-1 reads app
+    tick 0  start from the beginning, with 2 workers
+    tick 2  checkpoint 1 begins
+    tick 5  checkpoint 1 completes: 0 windows open, 4 closed
+    tick 6  4 results published
+
+    ada 0..10 2
+    bo 0..10 1
+    ada 10..20 2
+    bo 10..20 1
+
+    undisturbed: 4 results counting 6 events (1 late), in 8 ticks
+    disturbed:   4 results counting 6 events (1 late), in 8 ticks
+    network:     42 packets sent, 0 lost, 0 repeated
+    The published results are the same.
+
+    """
+  with_tool(() => {
+    write_file("export", file)
+    expect run_command("run export --max-delay 1 --results --window 10 --lateness 3")
+      == CommandResult { exit_code: 0, stdout }
+  })
+}
+
+test "a time after 4e18 is refused, and comments count in its line's number" {
+  input = "# export\nweb ada 4000000000000000000\nweb ada 4000000000000000001\n"
+  with_tool(() => {
+    expect run_command("run -q", input: input)
+      == refusal("line 3: the time has to be a whole number from 0 to 4e18")
   })
 }
 

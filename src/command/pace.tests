@@ -110,6 +110,47 @@ test "events keep arriving through a crash and a rewind" {
     """
 }
 
+test "windows that stay open over several checkpoints outlast a resize and a crash" {
+  options = "--pace 1 --max-delay 1 --workers 1 --window 100 --checkpoint-every 15 --resize 62=3"
+    + " --crash 100=coordinator"
+  var input = ""
+  for customer in 0..48 { input.add("web c{customer} 0\n") }
+  for step in 1..=13 { input.add("web c{7 * step % 50} {10 * step}\n") }
+  expect report_of(options, input) == """
+    source-0 reads web
+    tick   0  start from the beginning, with 1 worker
+    tick  15  checkpoint 1 begins
+    tick  18  checkpoint 1 completes: 48 windows open, 0 closed, backlog 0
+    tick  33  checkpoint 2 begins
+    tick  36  checkpoint 2 completes: 48 windows open, 0 closed, backlog 0
+    tick  51  checkpoint 3 begins
+    tick  54  checkpoint 3 completes: 48 windows open, 0 closed, backlog 0
+    tick  62  ! resize to 3 workers
+    tick  62  back to checkpoint 3: inputs rewind to [53], windows are dealt [16, 16, 16]
+    tick  77  checkpoint 4 begins
+    tick  80  checkpoint 4 completes: 49 windows open, 0 closed, backlog 1
+    tick  95  checkpoint 5 begins
+    tick  98  checkpoint 5 completes: 49 windows open, 0 closed, backlog 0
+    tick 100  ! crash of coordinator
+    tick 110  back to checkpoint 5: inputs rewind to [57], windows are dealt [17, 16, 16]
+    tick 125  checkpoint 6 begins
+    tick 128  checkpoint 6 completes: 3 windows open, 49 closed, backlog 0
+    tick 129  49 results published
+    tick 131  checkpoint 7 begins
+    tick 134  checkpoint 7 completes: 0 windows open, 4 closed, backlog 0
+    tick 135  4 results published
+
+    undisturbed: 53 results counting 61 events (0 late), in 137 ticks
+    disturbed:   53 results counting 61 events (0 late), in 137 ticks
+    network:     161 packets sent, 0 lost, 0 repeated
+    cost:        287 worker-ticks (137 undisturbed)
+    backlog:     at most 49 events (49 undisturbed)
+    wait:        at most 29 ticks (27 undisturbed)
+    The published results are the same.
+
+    """
+}
+
 test "with nothing to measure, each figure is 0" {
   options = "-q --pace 4000000000000000000 --autoscale 1000..1000"
   expect report_of(options, "") == """
