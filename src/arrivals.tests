@@ -1,8 +1,9 @@
 import random
+import ./fixtures { events_at }
 import ./model { arrived_by, random_job }
 
 fn arrivals_of(times: [List<Time>], pace: Pace) -> Arrivals {
-  Arrivals(times.map(input => input.map(time => Event { customer: 0, time })), pace)
+  Arrivals(times.map(input => events_at(input)), pace)
 }
 
 test "an event arrives with the newest time so far in its own source" {

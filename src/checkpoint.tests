@@ -1,4 +1,4 @@
-import ./model { snapshot_of }
+import ./fixtures { snapshot_of }
 
 fn tally_of(customer: Size) -> Tally { Tally { window: Window { end: 10, customer }, count: 3 } }
 

@@ -1,7 +1,7 @@
 import random
-import ./link { Batch }
-import ./model { arrived_by, origin, random_busy_job, snapshot_of }
-import ./protocol { Epoch, Message }
+import ./fixtures { events_at, first_batch, sent_to, snapshot_of }
+import ./model { arrived_by, origin, random_busy_job }
+import ./protocol { Message }
 import ./source { end_of_time }
 import ./windows { Tally, Time, Window }
 import ./worker { Part }
@@ -9,25 +9,10 @@ import ./worker { Part }
 const tens = Windowing { width: 10, lateness: 0 }
 const window = Window { end: 10, customer: 0 }
 
-// Delivers the first messages of a link.
-fn Machine.hear(edit self, sender: Node, epoch: Epoch, take messages: List<Message>) {
-  @receive(sender, :messages(epoch, Batch { first: 0, messages }))
-}
-
-fn sent_to(packets: [Packet], receiver: Node) -> List<Message> {
-  var messages = List<Message>()
-  for packet in packets {
-    if packet.receiver == receiver and packet.payload is :messages(_, batch) {
-      messages.extend(batch.messages)
-    }
-  }
-
-  messages
-}
-
 test "a source routes events by customer, and sends watermarks and markers to all" {
   var machine = Machine(:source(0))
-  machine.hear(:coordinator, 1, [:start_reading(Position { offset: 1 }, 2), :send_markers(4)])
+  start: Message = :start_reading(Position { offset: 1 }, 2)
+  machine.receive(:coordinator, first_batch(1, [start, :send_markers(4)]))
   machine.work(0, [Event { customer: 1, time: 2 }, Event { customer: 0, time: 3 }], 2, tens)
 
   packets = machine.flush(0, 5)
@@ -39,7 +24,7 @@ test "a source routes events by customer, and sends watermarks and markers to al
 
 test "a source stops reading while its messages aren't acknowledged" {
   var machine = Machine(:source(0))
-  machine.hear(:coordinator, 1, [:start_reading(Position {}, 1)])
+  machine.receive(:coordinator, first_batch(1, [:start_reading(Position {}, 1)]))
   input = List.filled(1000, Event { customer: 0, time: 3 })
   for now in 0..100 { machine.work(now, input, 1000, tens) }
   expect sent_to(machine.flush(100, 5), :worker(0)).size == 64
@@ -47,12 +32,12 @@ test "a source stops reading while its messages aren't acknowledged" {
 
 test "an event behind a marker is left out of that checkpoint" {
   var machine = Machine(:worker(0))
-  machine.hear(:coordinator, 1, [:start_counting([0, 0], [])])
-  machine.hear(:source(0), 1, [:event(window), :marker(1), :event(window)])
+  machine.receive(:coordinator, first_batch(1, [:start_counting([0, 0], [])]))
+  machine.receive(:source(0), first_batch(1, [:event(window), :marker(1), :event(window)]))
   machine.work(0, [], 0, tens)
   expect sent_to(machine.flush(0, 5), :coordinator) == []
 
-  machine.hear(:source(1), 1, [:event(window), :marker(1)])
+  machine.receive(:source(1), first_batch(1, [:event(window), :marker(1)]))
   machine.work(1, [], 0, tens)
   part = Part { open: snapshot_of([Tally { window, count: 2 }]), closed: [] }
   expect sent_to(machine.flush(1, 5), :coordinator) == [:worker_saved(1, part)]
@@ -60,11 +45,15 @@ test "an event behind a marker is left out of that checkpoint" {
 
 test "a new epoch's events wait for its saved windows" {
   var machine = Machine(:worker(0))
-  machine.hear(:coordinator, 1, [:start_counting([0], [Tally { window, count: 100 }])])
+  machine.receive(:coordinator, first_batch(1, [
+    :start_counting([0], [Tally { window, count: 100 }]),
+  ]))
   machine.work(0, [], 0, tens)
-  machine.hear(:source(0), 2, [:event(window), :marker(1)])
+  machine.receive(:source(0), first_batch(2, [:event(window), :marker(1)]))
   machine.work(1, [], 0, tens)
-  machine.hear(:coordinator, 2, [:start_counting([0], [Tally { window, count: 5 }])])
+  machine.receive(:coordinator, first_batch(2, [
+    :start_counting([0], [Tally { window, count: 5 }]),
+  ]))
   machine.work(2, [], 0, tens)
 
   part = Part { open: snapshot_of([Tally { window, count: 6 }]), closed: [] }
@@ -73,14 +62,14 @@ test "a new epoch's events wait for its saved windows" {
 
 test "in a tick, a source reads 8 events and a worker counts 4" {
   var source = Machine(:source(0))
-  source.hear(:coordinator, 1, [:start_reading(Position {}, 1)])
+  source.receive(:coordinator, first_batch(1, [:start_reading(Position {}, 1)]))
   source.work(0, List.filled(20, Event { customer: 0, time: 3 }), 20, tens)
   sent = sent_to(source.flush(0, 5), :worker(0))
   expect sent.size == 8
 
   var worker = Machine(:worker(0))
-  worker.hear(:coordinator, 1, [:start_counting([0], [])])
-  worker.hear(:source(0), 1, sent)
+  worker.receive(:coordinator, first_batch(1, [:start_counting([0], [])]))
+  worker.receive(:source(0), first_batch(1, sent))
   worker.work(0, [], 0, tens)
   expect worker.task is :counting(counts) and counts.open.get(window) == 4
 }
@@ -88,7 +77,7 @@ test "in a tick, a source reads 8 events and a worker counts 4" {
 test "a source waits for an event to arrive, but not to send a marker or to find its end" {
   input = List.filled(3, Event { customer: 0, time: 3 })
   var machine = Machine(:source(0))
-  machine.hear(:coordinator, 1, [:start_reading(Position {}, 1), :send_markers(1)])
+  machine.receive(:coordinator, first_batch(1, [:start_reading(Position {}, 1), :send_markers(1)]))
   machine.work(0, input, 2, tens)
   machine.work(1, input, 2, tens)
   expect sent_to(machine.flush(1, 1), :worker(0)) == [:event(window), :event(window), :marker(1)]
@@ -97,11 +86,9 @@ test "a source waits for an event to arrive, but not to send a marker or to find
   expect sent_to(machine.flush(2, 1), :worker(0))[3..] == [:event(window), :watermark(end_of_time)]
 }
 
-fn events_at(times: [Time]) -> List<Event> { times.map(time => Event { customer: 0, time }) }
-
 fn started_source() -> Machine {
   var machine = Machine(:source(0))
-  machine.hear(:coordinator, 1, [:start_reading(Position {}, 1)])
+  machine.receive(:coordinator, first_batch(1, [:start_reading(Position {}, 1)]))
   machine
 }
 
@@ -131,11 +118,11 @@ test "the count begins at the start, and at a rewind only if the source has cras
   var machine = started_source()
   expect [50, 54, 55].map(now => machine.idle_at(now, input, 0)) == [0, 0, 50]
 
-  machine.hear(:coordinator, 2, [:start_reading(Position {}, 1)])
+  machine.receive(:coordinator, first_batch(2, [:start_reading(Position {}, 1)]))
   expect [56, 60].map(now => machine.idle_at(now, input, 0)) == [50, 60]
 
   machine.crash()
-  machine.hear(:coordinator, 3, [:start_reading(Position {}, 1)])
+  machine.receive(:coordinator, first_batch(3, [:start_reading(Position {}, 1)]))
   expect [76, 80, 81].map(now => machine.idle_at(now, input, 0)) == [0, 0, 80]
 }
 
@@ -143,9 +130,9 @@ test "a quiet source tells each worker of each window's end once, and before its
   input = events_at([1000])
   var machine = Machine(:source(0))
   start: Message = :start_reading(Position {}, 2)
-  machine.hear(:coordinator, 1, [start])
+  machine.receive(:coordinator, first_batch(1, [start]))
   for now in 0..20 { machine.idle_at(now, input, 0) }
-  machine.hear(:coordinator, 1, [start, :send_markers(1)])
+  machine.receive(:coordinator, first_batch(1, [start, :send_markers(1)]))
   machine.idle_at(20, input, 0)
 
   packets = machine.flush(20, 5)
@@ -199,7 +186,7 @@ test "a rewind gives a backed-up source its 64 declarations again" {
   var machine = backed_up_source(input)
   for now in 12..1000 { machine.idle_at(now, input, 64) }
 
-  machine.hear(:coordinator, 2, [:start_reading(Position {}, 1)])
+  machine.receive(:coordinator, first_batch(2, [:start_reading(Position {}, 1)]))
   for now in 1000..1012 { expect machine.idle_at(now, input, 64) == 0 }
   expect machine.idle_at(1012, input, 64) == 1010
 }
@@ -249,7 +236,7 @@ test "however a source is rewound, only its own reading or crash puts off its be
 
     if now == down_until or rng.below(one_in) == 0 {
       epoch += 1
-      machine.hear(:coordinator, epoch, [:start_reading(saved, 1)])
+      machine.receive(:coordinator, first_batch(epoch, [:start_reading(saved, 1)]))
       (offset, watermark, sent) = (saved.offset, saved.watermark, 0)
       if counted_from is none { counted_from = now }
     }

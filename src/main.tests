@@ -1,7 +1,7 @@
 // These tests run the real main on a simulated machine. Those of one subject, such as the limits or
 // --idle, are in command/, and share the helpers here.
 import server/scenarios { CommandResult, run_command, start_command }
-import ./windows { Event }
+import ./fixtures { events_at }
 
 with scenarios
 
@@ -110,7 +110,7 @@ test "every option reaches the run that's reported" {
 }
 
 test "an arrival at tick 10,000,000 is taken" {
-  inputs = [[7], [9, 20_000_008]].map(times => times.map(time => Event { customer: 0, time }))
+  inputs = [events_at([7]), events_at([9, 20_000_008])]
   windowing = Windowing { width: 60, lateness: 10 }
   check_pace(Job { inputs, windowing, workers: 2, checkpoint_interval: 20, pace: 2 })
 }

@@ -2,7 +2,6 @@
 import random
 import ./cluster { Job }
 import ./network { Faults }
-import ./snapshot { Journal, Snapshot }
 import ./windows { Event, Tally, Window, Windowing }
 
 // The counts of the first `offsets[source]` events of each source, in order of window.
@@ -27,9 +26,6 @@ pub fn all_counts(job: Job) -> List<Tally> {
 }
 
 pub fn in_order(tallies: [Tally]) -> List<Tally> { tallies.sorted_by(tally => tally.window) }
-
-// What a worker saves of these open windows, before any source has declared anything.
-pub fn snapshot_of(open: [Tally]) -> Snapshot { Journal(copy open).snapshot(0, open.size) }
 
 // The earliest of the sources' first times.
 pub fn origin(inputs: [List<Event>]) -> Int {

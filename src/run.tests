@@ -1,5 +1,6 @@
 import random
 import ./chaos
+import ./fixtures { events_at }
 import ./model {
   all_counts, arrived_by, in_order, origin, random_busy_job, random_faults, random_job,
 }
@@ -99,7 +100,7 @@ test "each event is either counted or late, however the run is disturbed" (seed:
 
 // The figures of an undisturbed run of one source, whose results are published at tick 6.
 fn figures_of(times: [Time], pace: Int) -> Figures? {
-  inputs = [times.map(time => Event { customer: 0, time })]
+  inputs = [events_at(times)]
   windowing = Windowing { width: 10, lateness: max_time }
   undisturbed(Job { ..busy_job(), inputs, windowing, pace }).figures
 }
@@ -227,7 +228,7 @@ test "a pace at which everything arrives at once changes nothing but the figures
 
 // One source and one worker, at a pace of 1. The source is quiet at each tick that it doesn't read.
 fn idle_job(times: [Time], windowing: Windowing) -> Job {
-  inputs = [times.map(time => Event { customer: 0, time })]
+  inputs = [events_at(times)]
   Job { inputs, windowing, workers: 1, checkpoint_interval: 20, pace: 1, idle: 1 }
 }
 

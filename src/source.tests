@@ -1,6 +1,6 @@
-const tens = Windowing { width: 10, lateness: 3 }
+import ./fixtures { events_at }
 
-fn events_at(times: [Time]) -> List<Event> { times.map(time => Event { customer: 0, time }) }
+const tens = Windowing { width: 10, lateness: 3 }
 
 // Returns the ends of the windows of the events that are accepted from here on.
 fn read_rest(edit position: Position, input: [Event]) -> List<Int> {
