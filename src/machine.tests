@@ -191,54 +191,23 @@ test "a rewind gives a backed-up source its 64 declarations again" {
   expect machine.idle_at(1012, input, 64) == 1010
 }
 
-test "a source that keeps up declares just what its events and the clock allow" (seed: u32) {
-  var rng = random.new(seed)
+// Drives a source whose one worker acknowledges everything at once, and holds its position and its
+// declarations to a plain model. With `one_in`, it's rewound that often, and sometimes crashes.
+fn expect_source_matches_model(edit rng: random.Rng, quiet_after: Int, ticks: Int, one_in: Int?) {
   job = random_busy_job(edit rng)
-  (input, pace, quiet_after) = (job.inputs[0], rng.between(1, 9), rng.between(1, 30))
+  (input, pace) = (job.inputs[0], rng.between(1, 9))
   Windowing { width, lateness } = job.windowing
-  var machine = started_source(), offset = 0, last_read_at = 0, newest = 0, told = 0, sent = 0
-  for now in 0..10_000 {
-    present = origin(job.inputs) + now * pace
-    arrived = arrived_by(job.inputs, pace, now)[0]
-    next = min(offset + 8, arrived)
-    if next == input.size { break }
-
-    for event in input[offset..next] { newest = max(newest, event.time) }
-    if next > offset { last_read_at = now }
-    if now >= last_read_at + quiet_after { newest = max(newest, present) }
-    offset = next
-
-    machine.work(now, input, arrived, job.windowing, Idling { quiet_after, present })
-    messages = sent_to(machine.flush(now, 1), :worker(0))
-    passed = max(newest - lateness, 0) / width * width
-    expected: List<Message> = if passed > told { [:watermark(passed)] } else { [] }
-    expect messages.filter(message => message is not :event(_)) == expected
-    told = passed
-
-    sent += messages.size
-    if not messages.is_empty() { machine.receive(:worker(0), :messages_received(1, sent)) }
-  }
-}
-
-test "however a source is rewound, only its own reading or crash puts off its being quiet" (
-  seed: u32,
-) {
-  var rng = random.new(seed)
-  job = random_busy_job(edit rng)
-  (input, pace, quiet_after) = (job.inputs[0], rng.between(1, 9), rng.between(1, 60))
-  Windowing { width, lateness } = job.windowing
-  one_in = rng.between(2, 60)
   var machine = Machine(:source(0)), epoch = 0, sent = 0, saved = Position {}
-  var offset = 0, watermark = 0, counted_from: Int? = none, down_until = 0
-  for now in 0..2000 {
+  var offset = 0, watermark = 0, lull_since: Int? = none, down_until = 0
+  for now in 0..ticks {
     // For the ticks before it hears of a rewind, a source that has crashed does nothing.
     if now < down_until { continue }
 
-    if now == down_until or rng.below(one_in) == 0 {
+    if now == down_until or (one_in is some(odds) and rng.below(odds) == 0) {
       epoch += 1
       machine.receive(:coordinator, first_batch(epoch, [:start_reading(saved, 1)]))
       (offset, watermark, sent) = (saved.offset, saved.watermark, 0)
-      if counted_from is none { counted_from = now }
+      if lull_since is none { lull_since = now }
     }
 
     present = origin(job.inputs) + now * pace
@@ -247,23 +216,39 @@ test "however a source is rewound, only its own reading or crash puts off its be
     if next == input.size { break }
 
     var newest = input[offset..next].map(event => Int(event.time)).max() else 0
-    if next > offset { counted_from = now }
-    if counted_from is some(start) and now >= start + quiet_after { newest = present }
-    offset = next
-    watermark = max(watermark, max(newest - lateness, 0) / width * width)
+    if next > offset { lull_since = now }
+    if lull_since is some(start) and now >= start + quiet_after { newest = present }
+    passed = max(newest - lateness, 0) / width * width
+    declarations: List<Message> = if passed > watermark { [:watermark(passed)] } else { [] }
+    (offset, watermark) = (next, max(watermark, passed))
 
     machine.work(now, input, arrived, job.windowing, Idling { quiet_after, present })
     position = machine.position()
-    expect position.offset == offset and position.watermark == watermark
-
     messages = sent_to(machine.flush(now, 1), :worker(0))
+    expect position.offset == offset and position.watermark == watermark
+    expect messages.filter(message => message is not :event(_)) == declarations
+
     sent += messages.size
     if not messages.is_empty() { machine.receive(:worker(0), :messages_received(epoch, sent)) }
 
     if rng.below(10) == 0 { saved = position }
-    if rng.below(10 * one_in) == 0 {
+    if one_in is some(odds) and rng.below(10 * odds) == 0 {
       machine.crash()
-      (counted_from, down_until) = (none, now + rng.between(1, 20))
+      (lull_since, down_until) = (none, now + rng.between(1, 20))
     }
   }
+}
+
+test "a source that keeps up declares just what its events and the clock allow" (seed: u32) {
+  var rng = random.new(seed)
+  quiet_after = rng.between(1, 30)
+  expect_source_matches_model(edit rng, quiet_after, ticks: 10_000, one_in: none)
+}
+
+test "however a source is rewound, only its own reading or crash puts off its being quiet" (
+  seed: u32,
+) {
+  var rng = random.new(seed)
+  (quiet_after, one_in) = (rng.between(1, 60), rng.between(2, 60))
+  expect_source_matches_model(edit rng, quiet_after, ticks: 2000, one_in: one_in)
 }

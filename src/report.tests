@@ -49,16 +49,22 @@ test "names that differ only in a direction mark are told apart" {
   expect listing_for("ada\u{200e}") != listing_for("ada\u{200f}")
 }
 
-test "each name is shown in a way of its own, with nothing unsafe in it" {
-  // These can spell a control character, its replacement, or what an escape for it might be.
-  pieces = ["", "\u{1b}", "\u{1}", "\u{200f}", "\u{fffd}", `\`, `u{`, "1b}", "x1b"]
+// Every name that three of these pieces can spell.
+fn names_from(pieces: [Str]) -> Set<Text> {
   var names = Set<Text>()
-  for first_piece in pieces {
-    for second_piece in pieces {
-      for third_piece in pieces { names.add("{first_piece}{second_piece}{third_piece}") }
+  for start in pieces {
+    for middle in pieces {
+      for end in pieces { names.add("{start}{middle}{end}") }
     }
   }
 
+  names
+}
+
+test "each name is shown in a way of its own, with nothing unsafe in it" {
+  // These can spell a control character, its replacement, or what an escape for it might be.
+  pieces = ["", "\u{1b}", "\u{1}", "\u{200f}", "\u{fffd}", `\`, `u{`, "1b}", "x1b"]
+  names = names_from(pieces)
   for shown in [
     names.map(name => listing_for(name)),
     names.map(name => timeline(outcome, [name])),
@@ -96,10 +102,7 @@ fn as_seen(text: Str) -> Text {
 
 test "wherever a name is printed, no invisible character lets it pass for another" {
   pieces = ["", "a", "\u{ad}", "\u{200b}", "\u{200e}", "\u{2060}", "\u{feff}", `\`, `u{`, "ad}"]
-  names = Set.of(pieces.flat_map(start => pieces.flat_map(middle => {
-    pieces.map(end => "{start}{middle}{end}")
-  })))
-
+  names = names_from(pieces)
   differences = Map.of_pairs([(first, 1)])
   for shown in [
     names.map(name => listing_for(name)),

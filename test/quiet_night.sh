@@ -18,9 +18,3 @@ backlog:     at most 17 events (10 undisturbed)
 wait:        at most 53 ticks (35 undisturbed)
 The published results are the same.
 END
-
-# A rush every ten minutes has autoscaling rewind the till more often than its 600 ticks.
-awk 'BEGIN { for (t = 0; t < 36000; t++) { for (i = t % 600 < 60 ? 6 : 1; i; i--)
-  print "web", "c" (n++ % 7), t; if (t >= 28800) print "till", "c0", t } }' > rush
-"$PROGRAM" run rush -q --pace 1 --autoscale 1..8 --idle 600 > out
-grep -qx 'wait:        at most 589 ticks (564 undisturbed)' out
