@@ -5,7 +5,7 @@ import ./windows { Event, Time, max_time }
 // How many units of the events' time pass in a tick.
 pub type Pace = Int where 1 <= it <= max_time
 
-// Every tick is simulated, even an idle one. The owner chose this limit.
+// Every tick is simulated, even an empty one. The owner chose this limit.
 pub const max_arrival_tick = 10_000_000
 
 // The earliest of the sources' first times, which falls at tick 0.

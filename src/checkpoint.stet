@@ -8,13 +8,12 @@ import ./worker { Part }
 // they have no way to recover from, or publish, one that lacks a part.
 pub type Checkpoint {
   pub readonly number: Size,
-  pub readonly parts: Size,                // how many workers saved it
   pub readonly positions: List<Position>,  // one for each source
-  pub readonly open: List<Snapshot>,       // one for each of those workers
+  pub readonly open: List<Snapshot>,       // one for each worker that saved it
   pub readonly closed: List<Tally>,        // the results that this checkpoint releases
-  is_last: Bool,                           // kept, since a run asks at every tick
+  pub readonly is_final: Bool,             // kept, since a run asks at every tick
 }
-  claim @is_last == @positions.all(position => position.is_finished())
+  claim @is_final == @positions.all(position => position.is_finished())
 
 // The state before anything has been read.
 pub fn Checkpoint.initial(sources: Size) -> Checkpoint {
@@ -23,15 +22,12 @@ pub fn Checkpoint.initial(sources: Size) -> Checkpoint {
 
   Checkpoint {
     number: 0,
-    parts: 0,
     positions: List.filled(sources, Position {}),
     open: [],
     closed: [],
-    is_last: sources == 0,
+    is_final: sources == 0,
   }
 }
-
-pub fn Checkpoint.is_final(self) -> Bool { @is_last }
 
 pub fn Checkpoint.events_covered(self) -> Size { @positions.sum(position => position.offset) }
 
@@ -101,7 +97,7 @@ pub fn Draft.complete(self) -> Checkpoint? {
   claim (result is not none) == @is_full()
   claim if result is some(checkpoint) {
     checkpoint.number == @number
-      and checkpoint.parts == @parts.size
+      and checkpoint.open.size == @parts.size
       and checkpoint.positions.map(position => some(position)) == @positions
       and checkpoint.open.map(snapshot => some(snapshot)) == @parts.map(slot => slot?.open)
       and checkpoint.closed == @parts.flat_map(slot => slot?.closed else [])
@@ -112,8 +108,7 @@ pub fn Draft.complete(self) -> Checkpoint? {
   positions = @positions.map(slot => slot else panic("every source has reported"))
   Checkpoint {
     number: @number,
-    parts: @parts.size,
-    is_last: positions.all(position => position.is_finished()),
+    is_final: positions.all(position => position.is_finished()),
     positions,
     open: @parts.map(slot => (slot else panic("every worker has reported")).open),
     closed: @parts.flat_map(slot => (slot else panic("every worker has reported")).closed),

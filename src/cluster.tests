@@ -160,7 +160,7 @@ fn try_at_every_tick(recoveries: Int, disturb: fn(edit Cluster)) {
   calm_restarts = calm.finish_checked((edit running) => {
     machines = running.sources + running.workers
     if machines.any(machine => machine.mailbox.epoch == 0) { all_joined_at = running.now + 1 }
-    if running.coordinator.attempt?.draft is none and not running.coordinator.latest.is_final() {
+    if running.coordinator.attempt?.draft is none and not running.coordinator.latest.is_final {
       last_begun_at = running.now
     }
   })
@@ -237,5 +237,5 @@ test "a resize outlasts a crash that comes before the next checkpoint" {
     }
   })
 
-  expect cluster.coordinator.latest.parts == 5
+  expect cluster.coordinator.latest.open.size == 5
 }

@@ -53,7 +53,7 @@ pub type Coordinator {
       @results.pushed() == (old @results).pushed()
     } else {
       @latest.number == (old @latest).number + 1
-        and @latest.parts == old @workers
+        and @latest.open.size == old @workers
         and @latest.positions.size == (old @latest).positions.size
         and @results.pending == (old @results).pending + @latest.closed
     }
@@ -72,7 +72,7 @@ pub fn Coordinator.new(sources: Size, workers: WorkerCount, interval: Positive) 
   Coordinator { interval, workers, base: proof_only(latest), latest }
 }
 
-pub fn Coordinator.is_done(self) -> Bool { @latest.is_final() and @results.pending.is_empty() }
+pub fn Coordinator.is_done(self) -> Bool { @latest.is_final and @results.pending.is_empty() }
 
 pub fn Coordinator.crash(edit self) {
   claim @attempt is none and @mailbox.has_crashed
@@ -157,7 +157,7 @@ pub fn Coordinator.work(edit self, now: Tick) -> Progress? {
     return :checkpoint_completed
   }
 
-  if @latest.is_final() or now < attempt.next_checkpoint_at() { return none }
+  if @latest.is_final or now < attempt.next_checkpoint_at() { return none }
 
   number = @latest.number + 1
   attempt.draft = Draft(number, sources, @workers)
@@ -186,7 +186,7 @@ pub fn Coordinator.flush(edit self, now: Tick, timeout: Tick) -> List<Packet> {
 pub fn Coordinator.due_at(self, now: Tick, timeout: Tick) -> Int {
   attempt = @attempt else return now + 1
   resend_at = min(@mailbox.due_at(now, timeout), @results.due_at())
-  if attempt.draft is not none or @latest.is_final() { return resend_at }
+  if attempt.draft is not none or @latest.is_final { return resend_at }
 
   min(resend_at, attempt.next_checkpoint_at())
 }

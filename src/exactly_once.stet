@@ -141,7 +141,7 @@ pub proof fn published_is_safe(
 
 pub proof fn last_results_are_all(job: Job, released: [Tally], checkpoint: Checkpoint) {
   require are_right(job, released, checkpoint.positions)
-  claim if checkpoint.is_final() { is_exactly_once(job, released) }
+  claim if checkpoint.is_final { is_exactly_once(job, released) }
 }
 
 pub proof fn right_results_agree(job: Job, expected: [Tally], actual: [Tally], tally: Tally) {

@@ -312,7 +312,7 @@ fn count_events(edit worker: Worker, edit mailbox: Mailbox, now: Tick) {
       message = mailbox.pop(:source(source)) else break
       match message {
         :event(window) => {
-          worker.count(source, window)
+          worker.add_event(source, window)
           budget -= 1
         }
         :watermark(watermark) => worker.declare(source, watermark)

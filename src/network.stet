@@ -7,7 +7,7 @@ import ./protocol { Packet }
 // It stops short of 100, since a run could never end if every packet were lost.
 pub type Percent = Int where 0 <= it <= 99
 
-// In ticks. Every tick is simulated, even an idle one. The owner chose this limit.
+// In ticks. Every tick is simulated, even an empty one. The owner chose this limit.
 pub const longest_delay = 1000
 pub type Delay = Int where 1 <= it <= longest_delay
 

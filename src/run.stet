@@ -171,7 +171,7 @@ fn new_size(edit scaler: Autoscaler, cluster: Cluster, now: Tick) -> WorkerCount
 
   arrivals = cluster.arrivals else panic("autoscaling needs a pace")
   latest = cluster.coordinator.latest
-  if latest.is_final() { return none }
+  if latest.is_final { return none }
 
   need = autoscale.need(figures.backlog(arrivals, latest, now), arrivals, now)
   target = scaler.choose(now, need)

@@ -176,7 +176,7 @@ fn model_account(
     account.backlogs.push((now, backlog))
     recent = arrived - (if now < 100 { 0 } else { arrived_by(job.inputs, pace, now - 100).sum() })
     needs.push((now, (backlog + recent + 299) / 300))
-    if range is some(limits) and not cluster.coordinator.latest.is_final() {
+    if range is some(limits) and not cluster.coordinator.latest.is_final {
       greatest = needs.filter(((at, _)) => at >= now - 299).map(need => need.1).max() else 0
       target = greatest.clamp(limits.fewest, limits.most)
       if target != workers { account.resizes.push((now + 1, target)) }

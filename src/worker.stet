@@ -57,8 +57,7 @@ pub fn Worker.new(take watermarks: List<Int>, open: [Tally]) -> Worker {
 // markers have come, or it would be saved now and then read again after a rewind.
 pub fn Worker.is_listening(self, source: Size) -> Bool { not @marked[source] }
 
-// Counts one event.
-pub fn Worker.count(edit self, source: Size, window: Window) {
+pub fn Worker.add_event(edit self, source: Size, window: Window) {
   require @is_listening(source)
 
   // A source keeps its word, so a closed window is never opened again.

@@ -6,10 +6,10 @@ const second = Window { end: 20, customer: 7 }
 
 test "a window waits for the slowest source" {
   var worker = Worker([0, 0], [])
-  worker.count(0, first)
+  worker.add_event(0, first)
   worker.declare(0, 50)
-  worker.count(1, first)
-  worker.count(1, second)
+  worker.add_event(1, first)
+  worker.add_event(1, second)
   worker.declare(1, 9)
   expect worker.closed == []
 
@@ -20,7 +20,7 @@ test "a window waits for the slowest source" {
 
 test "a restored window goes on from its saved count" {
   var worker = Worker([10], [Tally { window: second, count: 4 }])
-  worker.count(0, second)
+  worker.add_event(0, second)
   worker.declare(0, 20)
   expect worker.closed == [Tally { window: second, count: 5 }]
 }
@@ -33,12 +33,12 @@ fn windows_of(part: Part?) -> (List<Tally>, List<Tally>)? {
 
 test "a worker saves when the last marker comes, and hands over a closed window once" {
   var worker = Worker([0, 0], [])
-  worker.count(0, first)
+  worker.add_event(0, first)
   worker.declare(0, 10)
   expect worker.mark(0) is none
   expect not worker.is_listening(0) and worker.is_listening(1)
 
-  worker.count(1, second)
+  worker.add_event(1, second)
   worker.declare(1, 10)
   open: List<Tally> = [Tally { window: second, count: 1 }]
   expect windows_of(worker.mark(1)) == (open, [Tally { window: first, count: 1 }])
@@ -53,7 +53,7 @@ test "each part keeps the windows that were open when it was saved, whatever fol
   for _ in 0..60 {
     // Mostly there's little between two checkpoints, so that they share a journal.
     for _ in 0..rng.below(if rng.below(8) == 0 { 300 } else { 4 }) {
-      worker.count(0, Window { end: watermark + rng.between(1, 30), customer: rng.below(20) })
+      worker.add_event(0, Window { end: watermark + rng.between(1, 30), customer: rng.below(20) })
     }
 
     if rng.below(4) == 0 {
