@@ -1,13 +1,13 @@
 // When each node next has something to do, so that a tick can pass over the others. It's harmless
 // to run a node sooner, but one that's run later would change the run's ticks and packets.
-import ./link { Tick, no_tick }
 import ./protocol { Node }
+import ./ticks { Tick, no_tick }
 
 pub type Agenda {
-  coordinator: Int = 0,
-  sources: List<Int>,
-  workers: List<Int>,  // of those that are switched on
-  earliest: Int = 0,   // no later than any of those
+  coordinator: Tick = 0,
+  sources: List<Tick>,
+  workers: List<Tick>,  // of those that are switched on
+  earliest: Tick = 0,   // no later than any of those
 }
 
 // Every node is due at once.
@@ -26,7 +26,7 @@ pub fn Agenda.is_due(self, node: Node, now: Tick) -> Bool {
   }
 }
 
-pub fn Agenda.set(edit self, node: Node, due_at: Int) {
+pub fn Agenda.set(edit self, node: Node, due_at: Tick) {
   @earliest = min(@earliest, due_at)
   match node {
     :coordinator => @coordinator = due_at

@@ -1,5 +1,5 @@
 // When each event arrives, in a run that replays its input at a pace.
-import ./link { no_tick }
+import ./ticks { Tick, no_tick }
 import ./windows { Event, Time, max_time }
 
 // How many units of the events' time pass in a tick.
@@ -84,8 +84,11 @@ pub fn Arrivals.time_at(self, now: Size) -> Time? {
   Time.of(try (try now.checked_mul(@pace)).checked_add(@origin))
 }
 
-// The first tick that begins at this time or later.
-pub fn Arrivals.first_tick_from(self, time: Int) -> Int { @tick_of(time - 1) + 1 }
+// The first tick that begins at this time or later. A very wide window can end beyond the last
+// tick.
+pub fn Arrivals.first_tick_from(self, time: Int) -> Tick {
+  (@tick_of(time - 1) + 1).clamp(0, no_tick)
+}
 
 // How many of a source's events have arrived by this tick.
 pub fn Arrivals.count(self, source: Size, now: Int) -> Size {
@@ -97,7 +100,7 @@ pub fn Arrivals.count(self, source: Size, now: Int) -> Size {
 }
 
 // When a source's next event arrives, after its first `count`.
-pub fn Arrivals.next_tick(self, source: Size, count: Size) -> Int {
+pub fn Arrivals.next_tick(self, source: Size, count: Size) -> Tick {
   @ticks[source].get(count) else no_tick
 }
 

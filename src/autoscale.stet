@@ -1,6 +1,6 @@
 // Chooses the number of workers by the load. It grows at once, and shrinks patiently.
 import ./arrivals { Arrivals }
-import ./link { Tick }
+import ./ticks { Tick }
 import ./windows { WorkerCount }
 
 // The owner chose these numbers.

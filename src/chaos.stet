@@ -1,8 +1,8 @@
 // Chooses crashes and resizes at random.
 import random
 import ./cluster { Job }
-import ./link { Tick }
 import ./run { Action, Disturbance }
+import ./ticks { Tick }
 import ./windows { max_workers }
 
 // All the disturbances are chosen before the run, and kept in memory. The owner chose this limit.

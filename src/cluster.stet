@@ -4,13 +4,13 @@ import ./arrivals { Arrivals, Pace, have_arrived, origin_of }
 import ./coordinator { Coordinator, Progress }
 import ./delivery { Mail, is_true_of_results }
 import ./exactly_once { Completion, are_right, are_true, is_exactly_once, is_right, is_safe_so_far }
-import ./link { Tick }
 import ./machine { Machine }
 import ./network { Faults, Network }
 import ./protocol { Node, Packet }
 import ./publisher { Publisher }
 import ./quiet { IdleTicks, Idling }
 import ./source { is_before_arrival }
+import ./ticks { Tick }
 import ./windows { Event, Positive, Windowing, WorkerCount }
 
 // How many ticks a node that crashes takes to come back.
@@ -315,7 +315,7 @@ fn Cluster.run_source(edit self, index: Size) {
 }
 
 // After its turn, when a source next has something to do, unless a packet comes.
-fn Cluster.source_due_at(self, index: Size, arrived: Size, idling: Idling?) -> Int {
+fn Cluster.source_due_at(self, index: Size, arrived: Size, idling: Idling?) -> Tick {
   source = @sources[index]
   input = @job.inputs[index]
   due_at = source.due_at(@now, @timeout, input, arrived)

@@ -4,11 +4,12 @@ part coordinator_proof
 
 import ./checkpoint { Checkpoint, Draft }
 import ./cuts { saved_parts, saved_positions }
-import ./link { Outbox, Tick }
+import ./link { Outbox }
 import ./mailbox { Mailbox }
 import ./protocol { Node, Packet, Payload }
 import ./source { Position }
 import ./streams { Streams }
+import ./ticks { Tick }
 import ./windows { Positive, Tally, Window, WorkerCount, owner, total }
 import ./worker { Part }
 
@@ -183,7 +184,7 @@ pub fn Coordinator.flush(edit self, now: Tick, timeout: Tick) -> List<Packet> {
 }
 
 // After this tick's work and flush, when it next has something to do, unless a packet comes.
-pub fn Coordinator.due_at(self, now: Tick, timeout: Tick) -> Int {
+pub fn Coordinator.due_at(self, now: Tick, timeout: Tick) -> Tick {
   attempt = @attempt else return now + 1
   resend_at = min(@mailbox.due_at(now, timeout), @results.due_at())
   if attempt.draft is not none or @latest.is_final { return resend_at }

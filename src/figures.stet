@@ -1,7 +1,7 @@
 // What a paced run costs, and how far it falls behind its input.
 import ./arrivals { Arrivals }
 import ./checkpoint { Checkpoint }
-import ./link { Tick }
+import ./ticks { Tick }
 import ./windows { Tally, WorkerCount }
 
 pub data Figures {

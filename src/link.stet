@@ -2,10 +2,7 @@
 // loses, repeats and reorders packets. A marker only divides a stream if nothing can overtake it.
 part link_proof
 
-pub type Tick = Size
-
-// When something is due that no passing of time will bring about.
-pub const no_tick = Int.max_value()
+import ./ticks { Tick, no_tick }
 
 // A receiver with this many messages waiting holds back its acknowledgment, and a source with this
 // many unacknowledged stops reading. That's how a busy worker slows the sources down.
@@ -47,7 +44,7 @@ pub fn Outbox.next_batch<T: Copy>(edit self, now: Tick, timeout: Tick) -> Batch<
 }
 
 // The tick from which `next_batch` has something to send.
-pub fn Outbox.due_at(self) -> Int {
+pub fn Outbox.due_at(self) -> Tick {
   if @pending.is_empty() { no_tick } else { @resend_at }
 }
 

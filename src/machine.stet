@@ -4,14 +4,14 @@ part machine_source_proof, machine_worker_proof
 
 import ./arrivals { Arrivals }
 import ./cuts { cut, cut_stays, declared, events, markers, saved_parts, saved_positions }
-import ./link { Tick, no_tick }
 import ./mailbox { Mailbox }
 import ./promises { Intake, Reading, is_part_between }
 import ./protocol { Message, Node, Packet, Payload }
 import ./quiet { IdleTicks, Idling, Lull }
 import ./source { Position, is_before_arrival }
 import ./streams { Streams }
-import ./windows { Event, Tally, Window, Windowing, WorkerCount, mentions, owner, total }
+import ./ticks { Tick, no_tick }
+import ./windows { Event, Window, Windowing, WorkerCount, owner, total }
 import ./worker { Part, Worker, is_passed }
 
 // Events in a tick. A source can keep two workers busy, so adding workers shortens a run.
@@ -186,7 +186,7 @@ pub fn Machine.flush(edit self, now: Tick, timeout: Tick) -> List<Packet> {
 
 // After this tick's work and flush, when it next has something to do. It may have sooner if a
 // packet comes, an event arrives or the clock moves on.
-pub fn Machine.due_at(self, now: Tick, timeout: Tick, input: [Event], arrived: Size) -> Int {
+pub fn Machine.due_at(self, now: Tick, timeout: Tick, input: [Event], arrived: Size) -> Tick {
   has_work = match @task {
     :idle => false
     :reading(position, _) => can_read(position, @mailbox, input, arrived)
@@ -205,7 +205,7 @@ pub fn Machine.clock_due_at(
   quiet_after: IdleTicks,
   arrivals: Arrivals,
   windowing: Windowing,
-) -> Int {
+) -> Tick {
   (:reading(position, _), some(lull)) = (@task, @lull) else return no_tick
   lull.due_at(position, position.awaits_arrival(input, arrived), quiet_after, arrivals, windowing)
 }

@@ -1,7 +1,8 @@
 // A node's links to the others, which last for one epoch.
-import ./link { Batch, Inbox, Outbox, Tick, no_tick }
+import ./link { Inbox, Outbox }
 import ./protocol { Epoch, Message, Node, Packet, Payload }
 import ./streams { Streams }
+import ./ticks { Tick, no_tick }
 
 type Link { outbox: Outbox<Message> = Outbox.new(), inbox: Inbox<Message> = Inbox.new() }
 
@@ -200,7 +201,7 @@ pub fn Mailbox.flush(edit self, now: Tick, timeout: Tick) -> List<Packet> {
 }
 
 // After this tick's flush, when the next has a packet, unless a message is sent, received or read.
-pub fn Mailbox.due_at(self, now: Tick, timeout: Tick) -> Int {
+pub fn Mailbox.due_at(self, now: Tick, timeout: Tick) -> Tick {
   if @has_crashed { return (now + 1).round_up(timeout) }
 
   var earliest = no_tick

@@ -8,12 +8,12 @@ import ./cluster { Job }
 import ./compare
 import ./generate
 import ./input { Input, Problem }
-import ./link { Tick }
 import ./network { Delay, Faults, Percent, longest_delay }
 import ./protocol { Node }
 import ./quiet { IdleTicks, max_idle_ticks }
 import ./report
 import ./run { Disturbance }
+import ./ticks { Tick }
 import ./windows { Positive, Time, Width, Windowing, WorkerCount, max_time, max_workers }
 
 // Simulates a stream pipeline that counts events per customer, as it crashes and is resized.

@@ -1,8 +1,8 @@
 // A simulated network, which delays, loses and repeats packets as its seed decides.
 import random
 import sorted { SortedMap }
-import ./link { Tick }
 import ./protocol { Packet }
+import ./ticks { Tick }
 
 // It stops short of 100, since a run could never end if every packet were lost.
 pub type Percent = Int where 0 <= it <= 99

@@ -1,6 +1,6 @@
 // What a source and a worker each promise of the reports that they send in one epoch. A promise
 // mentions only the messages that its own node has read and sent, so it's proved node by node.
-import ./cuts { cut, declared, events, markers, saved_parts, saved_positions }
+import ./cuts { cut, declared, events, markers, saved_positions }
 import ./protocol { Message }
 import ./source { Position }
 import ./streams { Streams }

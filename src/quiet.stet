@@ -1,7 +1,8 @@
 // When a source that has had no events for a while follows the clock instead.
 import ./arrivals { Arrivals }
-import ./link { Tick, capacity, no_tick }
+import ./link { capacity }
 import ./source { Position, is_before_arrival }
+import ./ticks { Tick, no_tick }
 import ./windows { Event, Time, Windowing }
 
 // The owner chose this limit.
@@ -67,7 +68,7 @@ pub fn Lull.due_at(
   quiet_after: IdleTicks,
   arrivals: Arrivals,
   windowing: Windowing,
-) -> Int {
+) -> Tick {
   if awaits_arrival and @leeway < capacity { return 0 }
   if @leeway == 0 or position.is_finished() { return no_tick }
 

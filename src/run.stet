@@ -4,9 +4,9 @@ import ./cluster { Cluster, Job }
 import ./coordinator { Coordinator, Progress }
 import ./exactly_once { is_exactly_once, right_results_agree }
 import ./figures { Figures, Meter }
-import ./link { Tick }
 import ./network { Faults, Traffic }
 import ./protocol { Node }
+import ./ticks { Tick }
 import ./windows { Tally, WorkerCount }
 
 pub type Action = crash(Node) | resize(WorkerCount)
