@@ -1,6 +1,6 @@
 // Chooses crashes and resizes at random.
 import random
-import ./cluster { Job }
+import ./job { Job }
 import ./run { Action, Disturbance }
 import ./ticks { Tick }
 import ./windows { max_workers }

@@ -1,58 +1,48 @@
 // The simulation: all the nodes and the network between them, moved on one tick at a time.
 import ./agenda { Agenda }
-import ./arrivals { Arrivals, Pace, have_arrived, origin_of }
+import ./arrivals { Arrivals, have_arrived, origin_of }
 import ./coordinator { Coordinator, Progress }
 import ./delivery { Mail, is_true_of_results }
 import ./exactly_once { Completion, are_right, are_true, is_exactly_once, is_right, is_safe_so_far }
+import ./job { Job }
 import ./machine { Machine }
 import ./network { Faults, Network }
 import ./protocol { Node, Packet }
 import ./publisher { Publisher }
-import ./quiet { IdleTicks, Idling }
+import ./quiet { Idling }
 import ./source { is_before_arrival }
 import ./ticks { Tick }
-import ./windows { Event, Positive, Windowing, WorkerCount }
+import ./windows { Event, WorkerCount }
 
 // How many ticks a node that crashes takes to come back.
 pub const downtime = 10
 
-pub data Job {
-  inputs: List<List<Event>>,  // one for each source
-  windowing: Windowing,
-  workers: WorkerCount,
-  checkpoint_interval: Positive,
-  pace: Pace? = none,       // none if the sources read flat out
-  idle: IdleTicks? = none,  // how soon a source is quiet, and follows the pace's clock
-}
-
-pub fn Job.arrivals(self) -> Arrivals? { Arrivals(@inputs, try @pace) }
-
 // Whether the first `count` events of an input have arrived by a tick.
-spec fn Job.has_arrived(self, input: [Event], count: Size, now: Tick) -> Bool {
+spec fn has_arrived(job: Job, input: [Event], count: Size, now: Tick) -> Bool {
   opaque
 
   claim if count == 0 { result }
 
-  pace = @pace else return true
-  count <= input.size and have_arrived(input[..count], origin_of(@inputs), pace, now)
+  pace = job.pace else return true
+  count <= input.size and have_arrived(input[..count], origin_of(job.inputs), pace, now)
 }
 
 // Whether a source that's told this at a tick is told the job's own idle ticks, and that tick's
 // time.
-spec fn Job.allows(self, idling: Idling?, now: Tick) -> Bool {
+spec fn is_allowed(job: Job, idling: Idling?, now: Tick) -> Bool {
   opaque
 
   claim if idling is none { result }
 
   given = idling else return true
-  pace = @pace else return false
-  @idle == given.quiet_after and given.present == origin_of(@inputs) + now * pace
+  pace = job.pace else return false
+  job.idle == given.quiet_after and given.present == origin_of(job.inputs) + now * pace
 }
 
-spec fn Job.is_timed_by(self, arrivals: Arrivals?) -> Bool {
+spec fn is_timed_by(job: Job, arrivals: Arrivals?) -> Bool {
   opaque
-  given = arrivals else return @pace is none
-  given.inputs == @inputs and given.origin == origin_of(@inputs) and @pace == given.pace
+  given = arrivals else return job.pace is none
+  given.inputs == job.inputs and given.origin == origin_of(job.inputs) and job.pace == given.pace
 }
 
 pub type Cluster {
@@ -91,7 +81,7 @@ pub type Cluster {
   claim @workers.size <= 1000
 
   // The arrivals are those of the job's own inputs and pace.
-  claim @job.is_timed_by(@arrivals)
+  claim is_timed_by(@job, @arrivals)
 
   // Each node that the coordinator counts on is there, and each source is true to its own input.
   claim @workers.size >= @coordinator.workers and are_true(@job, @sources)
@@ -190,12 +180,12 @@ pub fn Cluster.resize(edit self, workers: WorkerCount) {
 pub fn Cluster.tick(edit self) -> Progress? {
   // No event is read before it arrives, since a machine reads no more than it's told have arrived.
   claim before Machine.work(_, _, input, arrived, _, _) {
-    (old @job).has_arrived(input, arrived, old @now)
+    has_arrived(old @job, input, arrived, old @now)
   }
 
   // A source counts its lull in the cluster's ticks, and follows the job's clock.
   claim before Machine.work(_, now, _, _, _, idling) {
-    now == old @now and (old @job).allows(idling, now)
+    now == old @now and is_allowed(old @job, idling, now)
   }
 
   claim Machine.crash never called
@@ -296,11 +286,11 @@ fn Cluster.flush_coordinator(edit self) {
 
 fn Cluster.run_source(edit self, index: Size) {
   claim before Machine.work(_, _, input, count, _, _) {
-    (old @job).has_arrived(input, count, old @now)
+    has_arrived(old @job, input, count, old @now)
   }
 
   claim before Machine.work(_, now, _, _, _, given) {
-    now == old @now and (old @job).allows(given, now)
+    now == old @now and is_allowed(old @job, given, now)
   }
 
   arrived = arrived_count(@job, @arrivals, index, @now)
@@ -328,10 +318,10 @@ fn Cluster.source_due_at(self, index: Size, arrived: Size, idling: Idling?) -> T
 // How many of a source's events are there to be read. Without a pace, they all are.
 fn arrived_count(job: Job, arrivals: Arrivals?, source: Size, now: Tick) -> Size {
   require source < job.inputs.size
-  proved require job.is_timed_by(arrivals)
-  claim job.has_arrived(job.inputs[source], result, now)
+  proved require is_timed_by(job, arrivals)
+  claim has_arrived(job, job.inputs[source], result, now)
   claim every idling: Idling {
-    if job.allows(idling, now) {
+    if is_allowed(job, idling, now) {
       is_before_arrival(idling.present, job.inputs[source], result)
     }
   }
@@ -341,8 +331,8 @@ fn arrived_count(job: Job, arrivals: Arrivals?, source: Size, now: Tick) -> Size
 
 // None unless quiet sources are to follow the clock.
 fn idling_at(job: Job, arrivals: Arrivals?, now: Tick) -> Idling? {
-  proved require job.is_timed_by(arrivals)
-  claim job.allows(result, now)
+  proved require is_timed_by(job, arrivals)
+  claim is_allowed(job, result, now)
 
   Idling { quiet_after: try job.idle, present: try (try arrivals).time_at(now) }
 }

@@ -4,10 +4,10 @@ part exactly_once_proof
 
 import ./accepted { accepted_in }
 import ./checkpoint { Checkpoint }
-import ./cluster { Job }
 import ./coordinator { Coordinator, are_reported, is_share, nth_parts }
 import ./cuts { cut, cut_stays, events, markers, reports_grow, saved_parts, saved_positions }
 import ./delivery { Mail, reads_what_was_sent }
+import ./job { Job }
 import ./machine { Machine, parts_sent }
 import ./promises { Intake, Reading, is_part_between }
 import ./protocol { Message }

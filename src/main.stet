@@ -4,10 +4,10 @@ import io
 import ./arrivals { Pace, max_arrival_tick }
 import ./autoscale { WorkerRange }
 import ./chaos
-import ./cluster { Job }
 import ./compare
 import ./generate
 import ./input { Input, Problem }
+import ./job { Job }
 import ./network { Delay, Faults, Percent, longest_delay }
 import ./protocol { Node }
 import ./quiet { IdleTicks, max_idle_ticks }

@@ -1,6 +1,6 @@
 // What a job should publish, worked out slowly from the rules' words, and random jobs to try.
 import random
-import ./cluster { Job }
+import ./job { Job }
 import ./network { Faults }
 import ./windows { Event, Tally, Window, Windowing }
 

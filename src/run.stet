@@ -1,9 +1,10 @@
 // One run of a job from start to end, with its disturbances and a timeline of what happened.
 import ./autoscale { Autoscaler, WorkerRange }
-import ./cluster { Cluster, Job }
+import ./cluster { Cluster }
 import ./coordinator { Coordinator, Progress }
 import ./exactly_once { is_exactly_once, right_results_agree }
 import ./figures { Figures, Meter }
+import ./job { Job }
 import ./network { Faults, Traffic }
 import ./protocol { Node }
 import ./ticks { Tick }

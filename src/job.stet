@@ -1,0 +1,15 @@
+// What a run is asked to count, and how. It says nothing of crashes, resizes or the network.
+import ./arrivals { Arrivals, Pace }
+import ./quiet { IdleTicks }
+import ./windows { Event, Positive, Windowing, WorkerCount }
+
+pub data Job {
+  inputs: List<List<Event>>,  // one for each source
+  windowing: Windowing,
+  workers: WorkerCount,
+  checkpoint_interval: Positive,
+  pace: Pace? = none,       // none if the sources read flat out
+  idle: IdleTicks? = none,  // how soon a source is quiet, and follows the pace's clock
+}
+
+pub fn Job.arrivals(self) -> Arrivals? { Arrivals(@inputs, try @pace) }
