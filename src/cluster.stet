@@ -5,14 +5,15 @@ import ./coordinator { Coordinator, Progress }
 import ./delivery { Mail, is_true_of_results }
 import ./exactly_once { Completion, are_right, are_true, is_exactly_once, is_right, is_safe_so_far }
 import ./job { Job }
-import ./machine { Machine }
 import ./network { Faults, Network }
 import ./protocol { Node, Packet }
 import ./publisher { Publisher }
 import ./quiet { Idling }
 import ./source { is_before_arrival }
+import ./source_machine { SourceMachine }
 import ./ticks { Tick }
 import ./windows { Event, WorkerCount }
+import ./worker_machine { WorkerMachine }
 
 // How many ticks a node that crashes takes to come back.
 pub const downtime = 10
@@ -53,8 +54,8 @@ pub type Cluster {
   pub readonly network: Network,
   pub readonly coordinator: Coordinator,
   pub readonly publisher: Publisher = Publisher(),
-  sources: List<Machine>,
-  workers: List<Machine>,            // including those that a resize has switched off
+  sources: List<SourceMachine>,
+  workers: List<WorkerMachine>,      // including those that a resize has switched off
   back_at: Map<Node, Tick> = Map(),  // for each node that has crashed
   agenda: Agenda,
 }
@@ -93,8 +94,8 @@ pub type Cluster {
 
 spec fn mail_of(
   coordinator: Coordinator,
-  sources: [Machine],
-  workers: [Machine],
+  sources: [SourceMachine],
+  workers: [WorkerMachine],
   network: Network,
 ) -> Mail {
   Mail { coordinator: coordinator.mailbox, sources, workers, packets: network.history }
@@ -111,8 +112,8 @@ pub fn Cluster.new(job: Job, faults: Faults, seed: Int) -> Cluster {
     timeout: faults.round_trip(),
     network: Network(faults, seed),
     coordinator,
-    sources: List.filled_by(job.inputs.size, index => Machine(:source(index))),
-    workers: List.filled_by(job.workers, index => Machine(:worker(index))),
+    sources: List.filled_by(job.inputs.size, index => SourceMachine(index)),
+    workers: List.filled_by(job.workers, index => WorkerMachine(index)),
     agenda: Agenda(job.inputs.size, job.workers),
   }
 }
@@ -168,7 +169,7 @@ pub fn Cluster.resize(edit self, workers: WorkerCount) {
   // A worker that's switched off keeps its disk. If it came back blank, it could take the middle
   // of an old epoch's stream for the start of a new one.
   for index in workers..@coordinator.workers { @workers[index].crash() }
-  for index in @workers.size..workers { @workers.push(Machine(:worker(index))) }
+  for index in @workers.size..workers { @workers.push(WorkerMachine(index)) }
   @coordinator.resize(workers)
   @agenda = Agenda(@sources.size, workers)
 
@@ -178,17 +179,18 @@ pub fn Cluster.resize(edit self, workers: WorkerCount) {
 
 // Returns what the coordinator achieved, if anything.
 pub fn Cluster.tick(edit self) -> Progress? {
-  // No event is read before it arrives, since a machine reads no more than it's told have arrived.
-  claim before Machine.work(_, _, input, arrived, _, _) {
+  // No event is read before it arrives, since a source reads no more than it's told have arrived.
+  claim before SourceMachine.work(_, _, input, arrived, _, _) {
     has_arrived(old @job, input, arrived, old @now)
   }
 
   // A source counts its lull in the cluster's ticks, and follows the job's clock.
-  claim before Machine.work(_, now, _, _, _, idling) {
+  claim before SourceMachine.work(_, now, _, _, _, idling) {
     now == old @now and is_allowed(old @job, idling, now)
   }
 
-  claim Machine.crash never called
+  claim before WorkerMachine.work(_, now) { now == old @now }
+  claim SourceMachine.crash never called and WorkerMachine.crash never called
 
   for packet in @network.arrivals(@now) {
     if @is_running(packet.receiver) {
@@ -285,11 +287,11 @@ fn Cluster.flush_coordinator(edit self) {
 }
 
 fn Cluster.run_source(edit self, index: Size) {
-  claim before Machine.work(_, _, input, count, _, _) {
+  claim before SourceMachine.work(_, _, input, count, _, _) {
     has_arrived(old @job, input, count, old @now)
   }
 
-  claim before Machine.work(_, now, _, _, _, given) {
+  claim before SourceMachine.work(_, now, _, _, _, given) {
     now == old @now and is_allowed(old @job, given, now)
   }
 
@@ -338,17 +340,13 @@ fn idling_at(job: Job, arrivals: Arrivals?, now: Tick) -> Idling? {
 }
 
 fn Cluster.run_worker(edit self, index: Size) {
-  claim before Machine.work(_, now, _, arrived, _, idling) {
-    now == old @now and arrived == 0 and idling is none
-  }
-
-  @workers[index].work(@now, [], 0, @job.windowing)
+  @workers[index].work(@now)
   packets = @workers[index].flush(@now, @timeout)
   prove @mail().differs_only_at(:worker(index), (old self).mail())
   proof delivery.work_keeps_order((old self).mail(), @mail())
   proof delivery.knows_its_name(@mail(), :worker(index))
   @post(packets)
-  @agenda.set(:worker(index), @workers[index].due_at(@now, @timeout, [], 0))
+  @agenda.set(:worker(index), @workers[index].due_at(@now, @timeout))
 }
 
 fn Cluster.post(edit self, take packets: List<Packet>) {

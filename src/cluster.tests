@@ -158,8 +158,9 @@ fn try_at_every_tick(recoveries: Int, disturb: fn(edit Cluster)) {
   var calm = Cluster(job, faults, 1)
   var all_joined_at = 0, last_begun_at = 0
   calm_restarts = calm.finish_checked((edit running) => {
-    machines = running.sources + running.workers
-    if machines.any(machine => machine.mailbox.epoch == 0) { all_joined_at = running.now + 1 }
+    epochs = running.sources.map(source => source.mailbox.epoch)
+      + running.workers.map(worker => worker.mailbox.epoch)
+    if epochs.has(0) { all_joined_at = running.now + 1 }
     if running.coordinator.attempt?.draft is none and not running.coordinator.latest.is_final {
       last_begun_at = running.now
     }

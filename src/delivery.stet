@@ -1,16 +1,17 @@
 // Why a node reads just what its peers sent it in the current epoch, in order and once each,
 // whichever of the packets that were ever sent arrive, and however often. Earlier epochs need no
 // such care, since no checkpoint is completed from them.
-import ./machine { Machine }
 import ./mailbox { Mailbox }
 import ./protocol { Message, Node, Packet }
+import ./source_machine { SourceMachine }
 import ./windows { Tally }
+import ./worker_machine { WorkerMachine }
 
 // Every node's mailbox, and every packet that has been sent.
 pub spec data Mail {
   coordinator: Mailbox,
-  sources: List<Machine>,
-  workers: List<Machine>,
+  sources: List<SourceMachine>,
+  workers: List<WorkerMachine>,
   packets: List<Packet>,
 }
 

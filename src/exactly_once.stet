@@ -8,12 +8,13 @@ import ./coordinator { Coordinator, are_reported, is_share, nth_parts }
 import ./cuts { cut, cut_stays, events, markers, reports_grow, saved_parts, saved_positions }
 import ./delivery { Mail, reads_what_was_sent }
 import ./job { Job }
-import ./machine { Machine, parts_sent }
 import ./promises { Intake, Reading, is_part_between }
 import ./protocol { Message }
 import ./source { Position, passed_is_final }
+import ./source_machine { SourceMachine }
 import ./windows { Tally, Window, mentions, mentions_have_counts, owner, total }
 import ./worker { Part }
+import ./worker_machine { parts_sent }
 
 // How many of all the job's events are accepted into a window.
 pub spec fn true_count(job: Job, window: Window) -> Int {
@@ -93,7 +94,7 @@ pub spec fn Completion.is_sound(self) -> Bool {
 }
 
 // Whether each source has kept its promise, about its own input.
-pub spec fn are_true(job: Job, sources: [Machine]) -> Bool {
+pub spec fn are_true(job: Job, sources: [SourceMachine]) -> Bool {
   sources.size == job.inputs.size
     and every index, source in sources { source.is_true_to(job.inputs[index], job.windowing) }
 }

@@ -1,4 +1,4 @@
-part of machine
+part of worker_machine
 
 pub spec fn parts_sent(mailbox: Mailbox) -> [Part] { saved_parts(mailbox.sent.of(:coordinator)) }
 

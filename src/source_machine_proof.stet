@@ -1,7 +1,7 @@
-part of machine
+part of source_machine
 
-// If this machine was started as a source of this input, it has kept a source's promise.
-pub spec fn Machine.is_true_to(self, input: [Event], windowing: Windowing) -> Bool {
+// If it was started, and given this input, it has kept a source's promise.
+pub spec fn SourceMachine.is_true_to(self, input: [Event], windowing: Windowing) -> Bool {
   reading = Reading.told_in(@mailbox.popped, input, windowing) else return true
   if not reading.is_sound() { return true }
 

@@ -1,16 +1,14 @@
 import random
-import ./fixtures { events_at, first_batch, sent_to, snapshot_of }
+import ./fixtures { events_at, first_batch, sent_to }
 import ./model { arrived_by, origin, random_busy_job }
-import ./protocol { Message }
 import ./source { end_of_time }
-import ./windows { Tally, Time, Window }
-import ./worker { Part }
+import ./windows { Time }
 
 const tens = Windowing { width: 10, lateness: 0 }
 const window = Window { end: 10, customer: 0 }
 
 test "a source routes events by customer, and sends watermarks and markers to all" {
-  var machine = Machine(:source(0))
+  var machine = SourceMachine(0)
   start: Message = :start_reading(Position { offset: 1 }, 2)
   machine.receive(:coordinator, first_batch(1, [start, :send_markers(4)]))
   machine.work(0, [Event { customer: 1, time: 2 }, Event { customer: 0, time: 3 }], 2, tens)
@@ -23,60 +21,22 @@ test "a source routes events by customer, and sends watermarks and markers to al
 }
 
 test "a source stops reading while its messages aren't acknowledged" {
-  var machine = Machine(:source(0))
+  var machine = SourceMachine(0)
   machine.receive(:coordinator, first_batch(1, [:start_reading(Position {}, 1)]))
   input = List.filled(1000, Event { customer: 0, time: 3 })
   for now in 0..100 { machine.work(now, input, 1000, tens) }
   expect sent_to(machine.flush(100, 5), :worker(0)).size == 64
 }
 
-test "an event behind a marker is left out of that checkpoint" {
-  var machine = Machine(:worker(0))
-  machine.receive(:coordinator, first_batch(1, [:start_counting([0, 0], [])]))
-  machine.receive(:source(0), first_batch(1, [:event(window), :marker(1), :event(window)]))
-  machine.work(0, [], 0, tens)
-  expect sent_to(machine.flush(0, 5), :coordinator) == []
-
-  machine.receive(:source(1), first_batch(1, [:event(window), :marker(1)]))
-  machine.work(1, [], 0, tens)
-  part = Part { open: snapshot_of([Tally { window, count: 2 }]), closed: [] }
-  expect sent_to(machine.flush(1, 5), :coordinator) == [:worker_saved(1, part)]
-}
-
-test "a new epoch's events wait for its saved windows" {
-  var machine = Machine(:worker(0))
-  machine.receive(:coordinator, first_batch(1, [
-    :start_counting([0], [Tally { window, count: 100 }]),
-  ]))
-  machine.work(0, [], 0, tens)
-  machine.receive(:source(0), first_batch(2, [:event(window), :marker(1)]))
-  machine.work(1, [], 0, tens)
-  machine.receive(:coordinator, first_batch(2, [
-    :start_counting([0], [Tally { window, count: 5 }]),
-  ]))
-  machine.work(2, [], 0, tens)
-
-  part = Part { open: snapshot_of([Tally { window, count: 6 }]), closed: [] }
-  expect sent_to(machine.flush(2, 5), :coordinator) == [:worker_saved(1, part)]
-}
-
-test "in a tick, a source reads 8 events and a worker counts 4" {
-  var source = Machine(:source(0))
-  source.receive(:coordinator, first_batch(1, [:start_reading(Position {}, 1)]))
-  source.work(0, List.filled(20, Event { customer: 0, time: 3 }), 20, tens)
-  sent = sent_to(source.flush(0, 5), :worker(0))
-  expect sent.size == 8
-
-  var worker = Machine(:worker(0))
-  worker.receive(:coordinator, first_batch(1, [:start_counting([0], [])]))
-  worker.receive(:source(0), first_batch(1, sent))
-  worker.work(0, [], 0, tens)
-  expect worker.task is :counting(counts) and counts.open.get(window) == 4
+test "in a tick, a source reads 8 events" {
+  var machine = started_source()
+  machine.work(0, List.filled(20, Event { customer: 0, time: 3 }), 20, tens)
+  expect sent_to(machine.flush(0, 5), :worker(0)) == List.filled<Message>(8, :event(window))
 }
 
 test "a source waits for an event to arrive, but not to send a marker or to find its end" {
   input = List.filled(3, Event { customer: 0, time: 3 })
-  var machine = Machine(:source(0))
+  var machine = SourceMachine(0)
   machine.receive(:coordinator, first_batch(1, [:start_reading(Position {}, 1), :send_markers(1)]))
   machine.work(0, input, 2, tens)
   machine.work(1, input, 2, tens)
@@ -86,20 +46,20 @@ test "a source waits for an event to arrive, but not to send a marker or to find
   expect sent_to(machine.flush(2, 1), :worker(0))[3..] == [:event(window), :watermark(end_of_time)]
 }
 
-fn started_source() -> Machine {
-  var machine = Machine(:source(0))
+fn started_source() -> SourceMachine {
+  var machine = SourceMachine(0)
   machine.receive(:coordinator, first_batch(1, [:start_reading(Position {}, 1)]))
   machine
 }
 
-fn Machine.position(self) -> Position {
+fn SourceMachine.position(self) -> Position {
   :reading(position, _) = @task else panic("it's a source")
   position
 }
 
 // Does a tick's work at a pace of 1 from time 0, as a source that's quiet after 5 ticks. Returns
 // its watermark.
-fn Machine.idle_at(edit self, now: Time, input: [Event], arrived: Size) -> ignorable Int {
+fn SourceMachine.idle_at(edit self, now: Time, input: [Event], arrived: Size) -> ignorable Int {
   @work(now, input, arrived, tens, Idling { quiet_after: 5, present: now })
   @position().watermark
 }
@@ -128,7 +88,7 @@ test "the count begins at the start, and at a rewind only if the source has cras
 
 test "a quiet source tells each worker of each window's end once, and before its marker" {
   input = events_at([1000])
-  var machine = Machine(:source(0))
+  var machine = SourceMachine(0)
   start: Message = :start_reading(Position {}, 2)
   machine.receive(:coordinator, first_batch(1, [start]))
   for now in 0..20 { machine.idle_at(now, input, 0) }
@@ -150,7 +110,7 @@ test "a source that has crashed doesn't follow the clock" {
 }
 
 // It has read the first 64 events of its input, and none has been acknowledged.
-fn backed_up_source(input: [Event]) -> Machine {
+fn backed_up_source(input: [Event]) -> SourceMachine {
   var machine = started_source()
   for now in 0..8 { machine.idle_at(now, input, 64) }
   machine
@@ -197,7 +157,7 @@ fn expect_source_matches_model(edit rng: random.Rng, quiet_after: Int, ticks: In
   job = random_busy_job(edit rng)
   (input, pace) = (job.inputs[0], rng.between(1, 9))
   Windowing { width, lateness } = job.windowing
-  var machine = Machine(:source(0)), epoch = 0, sent = 0, saved = Position {}
+  var machine = SourceMachine(0), epoch = 0, sent = 0, saved = Position {}
   var offset = 0, watermark = 0, lull_since: Int? = none, down_until = 0
   for now in 0..ticks {
     // For the ticks before it hears of a rewind, a source that has crashed does nothing.

@@ -1,47 +1,38 @@
-// A node that runs a source or a worker. It turns messages into calls of their rules, and keeps
-// nothing through a crash but its mailbox's epoch.
-part machine_source_proof, machine_worker_proof
+// The node that runs a source. It turns messages into calls of a source's rules, and keeps nothing
+// through a crash but its mailbox's epoch.
+part source_machine_proof
 
 import ./arrivals { Arrivals }
-import ./cuts { cut, cut_stays, declared, events, markers, saved_parts, saved_positions }
+import ./cuts { cut, cut_stays, declared, events, markers, saved_positions }
 import ./mailbox { Mailbox }
-import ./promises { Intake, Reading, is_part_between }
+import ./promises { Reading }
 import ./protocol { Message, Node, Packet, Payload }
 import ./quiet { IdleTicks, Idling, Lull }
 import ./source { Position, is_before_arrival }
 import ./streams { Streams }
 import ./ticks { Tick, no_tick }
-import ./windows { Event, Window, Windowing, WorkerCount, owner, total }
-import ./worker { Part, Worker, is_passed }
+import ./windows { Event, Window, Windowing, WorkerCount, owner }
 
 // Events in a tick. A source can keep two workers busy, so adding workers shortens a run.
 const source_speed = 8
-const worker_speed = 4
 
-type Task = idle | reading(Position, workers: WorkerCount) | counting(Worker)
+type Task = unstarted | reading(Position, workers: WorkerCount)
 
-pub type Machine {
+pub type SourceMachine {
   pub readonly mailbox: Mailbox,
-  task: Task = :idle,
-  lull: Lull? = none,  // a source's, once it's started. Unlike the task, it outlasts a rewind
+  task: Task = :unstarted,
+  lull: Lull? = none,  // once it's started. Unlike the task, it outlasts a rewind
 }
   // It does nothing in an epoch until it's started, and then does just as it was told.
   claim match (@mailbox.popped.of(:coordinator).first(), @task) {
-    (none, :idle) => @mailbox.is_unused()
-    (some(_), :idle) => @mailbox.has_crashed
+    (none, :unstarted) => @mailbox.is_unused()
+    (some(_), :unstarted) => @mailbox.has_crashed
     (some(:start_reading(_, told)), :reading(_, workers)) => workers == told
-    (some(:start_counting(_, _)), :counting(_)) => true
     else => false
   }
 
-  // A worker keeps its promise, and holds just what it has read and not yet reported.
-  claim if Intake.told_in(@mailbox.popped) is some(intake) {
-    intake.is_kept_by(parts_sent(@mailbox))
-  }
-  claim if @task is :counting(worker) { is_counting(worker, @mailbox) }
-
   claim every pub method except [receive] { @mailbox.follows(old @mailbox) }
-  claim every pub method except [work] { @task is :idle or identical(@task, old @task) }
+  claim every pub method except [work] { @task is :unstarted or identical(@task, old @task) }
 
   // No packet puts off a source's becoming quiet, not even the news of a rewind.
   claim every pub method except [work, crash] { @lull == old @lull }
@@ -55,46 +46,44 @@ pub type Machine {
     }
   }
 
-pub fn Machine.new(node: Node) -> Machine {
+pub fn SourceMachine.new(index: Size) -> SourceMachine {
   claim result.lull is none
 
-  Machine { mailbox: Mailbox(node) }
+  SourceMachine { mailbox: Mailbox(:source(index)) }
 }
 
 // Where a source will read on from: its position, or the one that it has just been sent back to.
-spec fn Machine.next_position(self) -> Position? {
+spec fn SourceMachine.next_position(self) -> Position? {
   match (@task, @mailbox.arrived.of(:coordinator).first()) {
-    (:reading(position, _), _) | (:idle, some(:start_reading(position, _))) => position
+    (:reading(position, _), _) | (:unstarted, some(:start_reading(position, _))) => position
     else => none
   }
 }
 
 // It has no task and no lull, and its mailbox has no links.
-pub spec fn Machine.has_lost_memory(self) -> Bool {
-  @task is :idle and @lull is none and @mailbox.has_crashed
+pub spec fn SourceMachine.has_lost_memory(self) -> Bool {
+  @task is :unstarted and @lull is none and @mailbox.has_crashed
 }
 
-pub fn Machine.crash(edit self) {
+pub fn SourceMachine.crash(edit self) {
   claim @has_lost_memory()
 
   @mailbox.crash()
-  @task = :idle
+  @task = :unstarted
   @lull = none
 }
 
-pub fn Machine.receive(edit self, sender: Node, payload: Payload) {
+pub fn SourceMachine.receive(edit self, sender: Node, payload: Payload) {
   claim @mailbox.has_received(old @mailbox, sender, payload)
 
   epoch = @mailbox.epoch
   @mailbox.receive(sender, payload)
-
-  // News of an epoch may come from a peer first. The old task mustn't touch that peer's messages.
-  if @mailbox.epoch != epoch { @task = :idle }
+  if @mailbox.epoch != epoch { @task = :unstarted }
 }
 
 // Does one tick's work. `input` is a source's events, which it can read again from any offset.
 // Only the first `arrived` of them are there to be read yet.
-pub fn Machine.work(
+pub fn SourceMachine.work(
   edit self,
   now: Tick,
   input: [Event],
@@ -135,25 +124,23 @@ pub fn Machine.work(
       or (idling is some(given) and @lull is some(lull) and now >= lull.since + given.quiet_after)
   }
 
-  if @task is :idle {
+  if @task is :unstarted {
     @task = match @mailbox.pop(:coordinator) {
-      none => :idle
+      none => :unstarted
       some(:start_reading(position, workers)) => {
         // Its links are new, so it has all its leeway again, but a rewind doesn't end its lull.
         @lull = Lull(@lull?.since else now)
         :reading(position, workers)
       }
-      some(:start_counting(watermarks, open)) => :counting(Worker(watermarks, open))
       some(_) => panic("the coordinator opens each link with a start")
     }
   }
 
-  proof if old @task is :idle and @task is :counting(worker) { worker_starts(worker, @mailbox) }
   spec started = self
   prove if (old self).is_true_to(input, windowing) { @is_true_to(input, windowing) }
 
   match edit @task {
-    :idle => {}
+    :unstarted => {}
     :reading(position, workers) => {
       edit lull = @lull else panic("a source that's started has a lull")
       from = copy position
@@ -174,11 +161,10 @@ pub fn Machine.work(
         source_keeps_promise(reading, routed, uncut, @mailbox.sent, reached, position)
       }
     }
-    :counting(worker) => count_events(edit worker, edit @mailbox, now)
   }
 }
 
-pub fn Machine.flush(edit self, now: Tick, timeout: Tick) -> List<Packet> {
+pub fn SourceMachine.flush(edit self, now: Tick, timeout: Tick) -> List<Packet> {
   claim every packet in result { @mailbox.accounts_for(packet) }
 
   @mailbox.flush(now, timeout)
@@ -186,19 +172,17 @@ pub fn Machine.flush(edit self, now: Tick, timeout: Tick) -> List<Packet> {
 
 // After this tick's work and flush, when it next has something to do. It may have sooner if a
 // packet comes, an event arrives or the clock moves on.
-pub fn Machine.due_at(self, now: Tick, timeout: Tick, input: [Event], arrived: Size) -> Tick {
+pub fn SourceMachine.due_at(self, now: Tick, timeout: Tick, input: [Event], arrived: Size) -> Tick {
   has_work = match @task {
-    :idle => false
+    :unstarted => false
     :reading(position, _) => can_read(position, @mailbox, input, arrived)
-    :counting(worker) =>
-      @mailbox.has_mail(sender => sender is :source(index) and worker.is_listening(index))
   }
 
   if has_work { now + 1 } else { @mailbox.due_at(now, timeout) }
 }
 
 // When the clock next gives something to do to a source that may follow it.
-pub fn Machine.clock_due_at(
+pub fn SourceMachine.clock_due_at(
   self,
   input: [Event],
   arrived: Size,
@@ -289,40 +273,4 @@ fn broadcast(edit mailbox: Mailbox, workers: WorkerCount, message: Message) {
   claim mailbox.follows(old mailbox) and identical(mailbox.popped, old mailbox.popped)
 
   for index in 0..workers { mailbox.send(:worker(index), message) }
-}
-
-fn count_events(edit worker: Worker, edit mailbox: Mailbox, now: Tick) {
-  proved require is_counting(worker, mailbox)
-  claim is_counting(worker, mailbox)
-  claim mailbox.follows(old mailbox)
-  claim mailbox.popped.of(:coordinator) == (old mailbox.popped).of(:coordinator)
-
-  sources = worker.watermarks.size
-  var budget = worker_speed
-
-  // The sources take turns at going first.
-  for turn in 0..sources {
-    invariant is_counting(worker, mailbox)
-
-    source = (now + turn) % sources
-    while budget > 0 and worker.is_listening(source) {
-      invariant is_counting(worker, mailbox)
-
-      spec (earlier, unread) = (worker, mailbox)
-      message = mailbox.pop(:source(source)) else break
-      match message {
-        :event(window) => {
-          worker.add_event(source, window)
-          budget -= 1
-        }
-        :watermark(watermark) => worker.declare(source, watermark)
-        :marker(checkpoint) => if worker.mark(source) is some(part) {
-          mailbox.send(:coordinator, :worker_saved(checkpoint, part))
-        }
-        else => panic("a source sends only events, watermarks and markers")
-      }
-
-      proof worker_keeps_promise(earlier, unread, source, message, worker, mailbox)
-    }
-  }
 }
