@@ -9,23 +9,22 @@ import ./network { Faults, Network }
 import ./protocol { Node, Packet }
 import ./publisher { Publisher }
 import ./quiet { Idling }
-import ./source { is_before_arrival }
+import ./source { Feed, is_before_arrival }
 import ./source_machine { SourceMachine }
 import ./ticks { Tick }
-import ./windows { Event, WorkerCount }
+import ./windows { WorkerCount }
 import ./worker_machine { WorkerMachine }
 
 // How many ticks a node that crashes takes to come back.
 pub const downtime = 10
 
-// Whether the first `count` events of an input have arrived by a tick.
-spec fn has_arrived(job: Job, input: [Event], count: Size, now: Tick) -> Bool {
+// Whether the events that a feed offers have really arrived by a tick.
+spec fn has_arrived(job: Job, feed: Feed, now: Tick) -> Bool {
   opaque
 
-  claim if count == 0 { result }
-
   pace = job.pace else return true
-  count <= input.size and have_arrived(input[..count], origin_of(job.inputs), pace, now)
+  feed.arrived <= feed.events.size
+    and have_arrived(feed.events[..feed.arrived], origin_of(job.inputs), pace, now)
 }
 
 // Whether a source that's told this at a tick is told the job's own idle ticks, and that tick's
@@ -180,12 +179,10 @@ pub fn Cluster.resize(edit self, workers: WorkerCount) {
 // Returns what the coordinator achieved, if anything.
 pub fn Cluster.tick(edit self) -> Progress? {
   // No event is read before it arrives, since a source reads no more than it's told have arrived.
-  claim before SourceMachine.work(_, _, input, arrived, _, _) {
-    has_arrived(old @job, input, arrived, old @now)
-  }
+  claim before SourceMachine.work(_, _, feed, _, _) { has_arrived(old @job, feed, old @now) }
 
   // A source counts its lull in the cluster's ticks, and follows the job's clock.
-  claim before SourceMachine.work(_, now, _, _, _, idling) {
+  claim before SourceMachine.work(_, now, _, _, idling) {
     now == old @now and is_allowed(old @job, idling, now)
   }
 
@@ -287,48 +284,45 @@ fn Cluster.flush_coordinator(edit self) {
 }
 
 fn Cluster.run_source(edit self, index: Size) {
-  claim before SourceMachine.work(_, _, input, count, _, _) {
-    has_arrived(old @job, input, count, old @now)
-  }
-
-  claim before SourceMachine.work(_, now, _, _, _, given) {
+  claim before SourceMachine.work(_, _, given, _, _) { has_arrived(old @job, given, old @now) }
+  claim before SourceMachine.work(_, now, _, _, given) {
     now == old @now and is_allowed(old @job, given, now)
   }
 
-  arrived = arrived_count(@job, @arrivals, index, @now)
+  feed = feed_at(@job, @arrivals, index, @now)
   idling = idling_at(@job, @arrivals, @now)
-  @sources[index].work(@now, @job.inputs[index], arrived, @job.windowing, idling)
+  @sources[index].work(@now, feed, @job.windowing, idling)
   packets = @sources[index].flush(@now, @timeout)
   prove @mail().differs_only_at(:source(index), (old self).mail())
   proof delivery.work_keeps_order((old self).mail(), @mail())
   proof delivery.knows_its_name(@mail(), :source(index))
   @post(packets)
-  @agenda.set(:source(index), @source_due_at(index, arrived, idling))
+  @agenda.set(:source(index), @source_due_at(index, feed, idling))
 }
 
 // After its turn, when a source next has something to do, unless a packet comes.
-fn Cluster.source_due_at(self, index: Size, arrived: Size, idling: Idling?) -> Tick {
+fn Cluster.source_due_at(self, index: Size, feed: Feed, idling: Idling?) -> Tick {
   source = @sources[index]
-  input = @job.inputs[index]
-  due_at = source.due_at(@now, @timeout, input, arrived)
+  due_at = source.due_at(@now, @timeout, feed)
   arrivals = @arrivals else return due_at
-  soonest = min(due_at, arrivals.next_tick(index, arrived))
+  soonest = min(due_at, arrivals.next_tick(index, feed.arrived))
   given = idling else return soonest
-  min(soonest, source.clock_due_at(input, arrived, given.quiet_after, arrivals, @job.windowing))
+  min(soonest, source.clock_due_at(feed, given.quiet_after, arrivals, @job.windowing))
 }
 
-// How many of a source's events are there to be read. Without a pace, they all are.
-fn arrived_count(job: Job, arrivals: Arrivals?, source: Size, now: Tick) -> Size {
+// Without a pace, all of a source's events are there to be read.
+fn feed_at(job: Job, arrivals: Arrivals?, source: Size, now: Tick) -> Feed {
+  from job
+
   require source < job.inputs.size
   proved require is_timed_by(job, arrivals)
-  claim has_arrived(job, job.inputs[source], result, now)
+  claim result.events == job.inputs[source] and has_arrived(job, result, now)
   claim every idling: Idling {
-    if is_allowed(job, idling, now) {
-      is_before_arrival(idling.present, job.inputs[source], result)
-    }
+    if is_allowed(job, idling, now) { is_before_arrival(idling.present, result) }
   }
 
-  arrivals?.count(source, now) else job.inputs[source].size
+  events = job.inputs[source]
+  Feed { events, arrived: arrivals?.count(source, now) else events.size }
 }
 
 // None unless quiet sources are to follow the clock.

@@ -2,7 +2,7 @@ import random
 import ./model {
   all_counts, arrived_by, counts_up_to, in_order, random_busy_job, random_faults, random_job,
 }
-import ./windows { Tally, Windowing }
+import ./windows { Event, Tally, Windowing }
 
 // Runs to the end, calling `disturb` before each tick. It checks the whole pipeline against the
 // model at every checkpoint. Returns how many times the pipeline was started again.

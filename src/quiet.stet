@@ -1,9 +1,9 @@
 // When a source that has had no events for a while follows the clock instead.
 import ./arrivals { Arrivals }
 import ./link { capacity }
-import ./source { Position, is_before_arrival }
+import ./source { Feed, Position, is_before_arrival }
 import ./ticks { Tick, no_tick }
-import ./windows { Event, Time, Windowing }
+import ./windows { Time, Windowing }
 
 // The owner chose this limit.
 pub const max_idle_ticks = 10_000_000
@@ -36,23 +36,22 @@ pub fn Lull.keep_up(
   edit position: Position,
   now: Tick,
   idling: Idling,
-  input: [Event],
-  arrived: Size,
+  feed: Feed,
   windowing: Windowing,
 ) {
-  proved require is_before_arrival(idling.present, input, arrived)
+  proved require is_before_arrival(idling.present, feed)
   claim @since == old @since
   claim if now < @since + idling.quiet_after { position == old position }
   claim position.offset == old position.offset and position.late == old position.late
   claim old position.watermark
     <= position.watermark
     <= max(old position.watermark, idling.present - windowing.lateness)
-  claim if (old position).fits(input, windowing) { position.fits(input, windowing) }
+  claim if (old position).fits(feed.events, windowing) { position.fits(feed.events, windowing) }
 
   if now - @since < idling.quiet_after or @leeway == 0 { return }
 
   declared = position.watermark
-  if not position.follow_clock(idling.present, input, arrived, windowing) {
+  if not position.follow_clock(idling.present, feed, windowing) {
     // The clock only gets further ahead, so there's no use in looking again at each tick.
     @leeway = 0
   } else if position.watermark > declared {

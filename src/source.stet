@@ -5,6 +5,12 @@ import ./windows { Event, Time, Window, Windowing }
 // The watermark of a source that has read all of its input. It's past the end of every window.
 pub const end_of_time = Int.max_value()
 
+// A source's input, as it stands at one tick.
+pub data Feed {
+  events: [Event],  // all of them, which it can read again from any offset
+  arrived: Size,    // how many are there to be read yet
+}
+
 // All that a source knows, so going back to an earlier Position rewinds it exactly.
 pub data Position {
   offset: Size = 0,    // how many events it has read
@@ -36,9 +42,10 @@ spec fn spares(watermark: Int, input: [Event], from: Int, to: Int, windowing: Wi
   }
 }
 
-// Whether the events after the first `arrived` are all still to come at this time.
-pub spec fn is_before_arrival(present: Time, input: [Event], arrived: Size) -> Bool {
-  arrived >= input.size or any event in input[..arrived + 1] { event.time > present }
+// Whether the events that haven't arrived are all still to come at this time.
+pub spec fn is_before_arrival(present: Time, feed: Feed) -> Bool {
+  feed.arrived >= feed.events.size
+    or any event in feed.events[..feed.arrived + 1] { event.time > present }
 }
 
 // How many of the events before this position are accepted into a window.
@@ -108,8 +115,8 @@ fn watermark_at(time: Time, windowing: Windowing) -> Int {
 }
 
 // Whether its next event has yet to arrive. The end of the input needs no wait.
-pub fn Position.awaits_arrival(self, input: [Event], arrived: Size) -> Bool {
-  arrived <= @offset < input.size
+pub fn Position.awaits_arrival(self, feed: Feed) -> Bool {
+  feed.arrived <= @offset < feed.events.size
 }
 
 // The earliest time that would let a source which hasn't finished declare any more.
@@ -119,14 +126,8 @@ pub fn Position.next_declaration(self, windowing: Windowing) -> Int {
 
 // Declares what an event of the present time would allow. Returns false, and declares nothing, if
 // that would make an event late which has arrived and is waiting to be read.
-pub fn Position.follow_clock(
-  edit self,
-  present: Time,
-  input: [Event],
-  arrived: Size,
-  windowing: Windowing,
-) -> Bool {
-  proved require is_before_arrival(present, input, arrived)
+pub fn Position.follow_clock(edit self, present: Time, feed: Feed, windowing: Windowing) -> Bool {
+  proved require is_before_arrival(present, feed)
 
   // It reads nothing, and declares no more than an event of that time would allow.
   claim @offset == old @offset and @late == old @late
@@ -138,20 +139,23 @@ pub fn Position.follow_clock(
   }
 
   // It makes no event late, and only one that has arrived can hold it back.
-  claim if (old self).fits(input, windowing) { @fits(input, windowing) }
-  claim if (old self).awaits_arrival(input, arrived) { result }
+  claim if (old self).fits(feed.events, windowing) { @fits(feed.events, windowing) }
+  claim if (old self).awaits_arrival(feed) { result }
 
   passed = watermark_at(present, windowing)
 
   // A copy looks through the waiting events, until they'd take it as far as the clock does.
   var ahead = copy self
-  while ahead.watermark < passed and not ahead.awaits_arrival(input, arrived) {
-    invariant if @awaits_arrival(input, arrived) { ahead == self }
-    invariant if @fits(input, windowing) {
-      ahead.fits(input, windowing) and spares(passed, input, @offset, ahead.offset, windowing)
+  while ahead.watermark < passed and not ahead.awaits_arrival(feed) {
+    invariant if @awaits_arrival(feed) { ahead == self }
+    invariant if @fits(feed.events, windowing) {
+      ahead.fits(feed.events, windowing)
+        and spares(passed, feed.events, @offset, ahead.offset, windowing)
     }
 
-    if ahead.advance(input, windowing) is some(window) and window.end <= passed { return false }
+    if ahead.advance(feed.events, windowing) is some(window) and window.end <= passed {
+      return false
+    }
   }
 
   @watermark = max(@watermark, passed)

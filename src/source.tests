@@ -37,24 +37,26 @@ test "a source with no events finishes at once" {
 test "following the clock declares what an event of that time would, and reads nothing" {
   (present, watermark) = each((0, 10), (22, 10), (23, 20), (99, 90))
   var position = Position { offset: 1, watermark: 10 }
-  expect position.follow_clock(present, events_at([13, 100]), 1, tens)
+  feed = Feed { events: events_at([13, 100]), arrived: 1 }
+  expect position.follow_clock(present, feed, tens)
   expect position == Position { offset: 1, watermark }
 }
 
 test "following the clock doesn't make a waiting event late, even one that's behind others" {
   var position = Position {}
-  expect not position.follow_clock(13, events_at([11, 12, 9, 100]), 3, tens)
+  feed = Feed { events: events_at([11, 12, 9, 100]), arrived: 3 }
+  expect not position.follow_clock(13, feed, tens)
   expect position == Position {}
 }
 
 test "waiting events of a later window, or that are late anyway, don't hold the clock back" {
   input = events_at(each([21, 22, 20], [5, 5, 5], [23, 15, 15]))
   var position = Position { watermark: 10 }
-  expect position.follow_clock(23, input, 3, tens)
+  expect position.follow_clock(23, Feed { events: input, arrived: 3 }, tens)
   expect position == Position { watermark: 20 }
 }
 
 test "a source that has finished stays past everything" {
   var position = Position { watermark: end_of_time }
-  expect position.follow_clock(50, [], 0, tens) and position.is_finished()
+  expect position.follow_clock(50, Feed { events: [], arrived: 0 }, tens) and position.is_finished()
 }

@@ -8,7 +8,7 @@ import ./mailbox { Mailbox }
 import ./promises { Reading }
 import ./protocol { Message, Node, Packet, Payload }
 import ./quiet { IdleTicks, Idling, Lull }
-import ./source { Position, is_before_arrival }
+import ./source { Feed, Position, is_before_arrival }
 import ./streams { Streams }
 import ./ticks { Tick, no_tick }
 import ./windows { Event, Window, Windowing, WorkerCount, owner }
@@ -81,20 +81,18 @@ pub fn SourceMachine.receive(edit self, sender: Node, payload: Payload) {
   if @mailbox.epoch != epoch { @task = :unstarted }
 }
 
-// Does one tick's work. `input` is a source's events, which it can read again from any offset.
-// Only the first `arrived` of them are there to be read yet.
+// Does one tick's work.
 pub fn SourceMachine.work(
   edit self,
   now: Tick,
-  input: [Event],
-  arrived: Size,
+  feed: Feed,
   windowing: Windowing,
   idling: Idling? = none,
 ) {
-  proved require if idling is some(given) { is_before_arrival(given.present, input, arrived) }
-  claim if (old self).is_true_to(input, windowing) { @is_true_to(input, windowing) }
+  proved require if idling is some(given) { is_before_arrival(given.present, feed) }
+  claim if (old self).is_true_to(feed.events, windowing) { @is_true_to(feed.events, windowing) }
   claim before Position.advance(position, given, _) {
-    given == input and (position.offset < arrived or position.offset >= input.size)
+    given == feed.events and (position.offset < feed.arrived or position.offset >= feed.events.size)
   }
 
   // A source's lull begins when it's started without one, and again each time that it reads an
@@ -108,7 +106,7 @@ pub fn SourceMachine.work(
   }
 
   // It follows the clock only once that lull is long enough, and so not in a tick when it reads.
-  claim before Position.follow_clock(position, present, _, _, _) {
+  claim before Position.follow_clock(position, present, _, _) {
     (old self).next_position()?.offset == position.offset
       and old @lull is some(lull)
       and idling is some(given)
@@ -120,7 +118,7 @@ pub fn SourceMachine.work(
   claim if (old self).next_position() is some(was) and @task is :reading(position, _) {
     position == was
       or position.offset > was.offset
-      or (position.is_finished() and was.offset >= input.size)
+      or (position.is_finished() and was.offset >= feed.events.size)
       or (idling is some(given) and @lull is some(lull) and now >= lull.since + given.quiet_after)
   }
 
@@ -137,25 +135,25 @@ pub fn SourceMachine.work(
   }
 
   spec started = self
-  prove if (old self).is_true_to(input, windowing) { @is_true_to(input, windowing) }
+  prove if (old self).is_true_to(feed.events, windowing) { @is_true_to(feed.events, windowing) }
 
   match edit @task {
     :unstarted => {}
     :reading(position, workers) => {
       edit lull = @lull else panic("a source that's started has a lull")
       from = copy position
-      read_events(edit position, edit @mailbox, workers, input, arrived, windowing)
-      lull.note_reading(now, position.offset > from.offset, position.awaits_arrival(input, arrived))
+      read_events(edit position, edit @mailbox, workers, feed, windowing)
+      lull.note_reading(now, position.offset > from.offset, position.awaits_arrival(feed))
       spec (reached, routed) = (position, @mailbox.sent)
       if idling is some(given) {
         told = position.watermark
-        lull.keep_up(edit position, now, given, input, arrived, windowing)
+        lull.keep_up(edit position, now, given, feed, windowing)
         declare(edit @mailbox, workers, told, position.watermark)
       }
 
       spec uncut = @mailbox.sent
       send_markers(position, edit @mailbox, workers)
-      proof if Reading.told_in(started.mailbox.popped, input, windowing) is some(reading) {
+      proof if Reading.told_in(started.mailbox.popped, feed.events, windowing) is some(reading) {
         // To follow the clock is like reading on a second time, past no events.
         source_keeps_promise(reading, started.mailbox.sent, routed, routed, from, reached)
         source_keeps_promise(reading, routed, uncut, @mailbox.sent, reached, position)
@@ -172,10 +170,10 @@ pub fn SourceMachine.flush(edit self, now: Tick, timeout: Tick) -> List<Packet> 
 
 // After this tick's work and flush, when it next has something to do. It may have sooner if a
 // packet comes, an event arrives or the clock moves on.
-pub fn SourceMachine.due_at(self, now: Tick, timeout: Tick, input: [Event], arrived: Size) -> Tick {
+pub fn SourceMachine.due_at(self, now: Tick, timeout: Tick, feed: Feed) -> Tick {
   has_work = match @task {
     :unstarted => false
-    :reading(position, _) => can_read(position, @mailbox, input, arrived)
+    :reading(position, _) => can_read(position, @mailbox, feed)
   }
 
   if has_work { now + 1 } else { @mailbox.due_at(now, timeout) }
@@ -184,30 +182,28 @@ pub fn SourceMachine.due_at(self, now: Tick, timeout: Tick, input: [Event], arri
 // When the clock next gives something to do to a source that may follow it.
 pub fn SourceMachine.clock_due_at(
   self,
-  input: [Event],
-  arrived: Size,
+  feed: Feed,
   quiet_after: IdleTicks,
   arrivals: Arrivals,
   windowing: Windowing,
 ) -> Tick {
   (:reading(position, _), some(lull)) = (@task, @lull) else return no_tick
-  lull.due_at(position, position.awaits_arrival(input, arrived), quiet_after, arrivals, windowing)
+  lull.due_at(position, position.awaits_arrival(feed), quiet_after, arrivals, windowing)
 }
 
-fn can_read(position: Position, mailbox: Mailbox, input: [Event], arrived: Size) -> Bool {
-  not (position.is_finished() or position.awaits_arrival(input, arrived) or mailbox.is_backed_up())
+fn can_read(position: Position, mailbox: Mailbox, feed: Feed) -> Bool {
+  not (position.is_finished() or position.awaits_arrival(feed) or mailbox.is_backed_up())
 }
 
 fn read_events(
   edit position: Position,
   edit mailbox: Mailbox,
   workers: WorkerCount,
-  input: [Event],
-  arrived: Size,
+  feed: Feed,
   windowing: Windowing,
 ) {
   // Each event that's accepted goes to its customer's owner, once, and to no other worker.
-  spec step = Reading { input, windowing, start: old position, workers }
+  spec step = Reading { input: feed.events, windowing, start: old position, workers }
   claim if step.is_sound() { has_routed(old mailbox.sent, mailbox.sent, step, position) }
 
   // Every worker is told the watermark that the source has come to.
@@ -218,9 +214,9 @@ fn read_events(
   // Its position moves only by an event, or at the end of the input.
   claim position == old position
     or position.offset > old position.offset
-    or (position.is_finished() and position.offset == old position.offset >= input.size)
+    or (position.is_finished() and position.offset == old position.offset >= feed.events.size)
 
-  if not can_read(position, mailbox, input, arrived) { return }
+  if not can_read(position, mailbox, feed) { return }
 
   told = position.watermark
   for _ in 0..source_speed {
@@ -229,9 +225,9 @@ fn read_events(
       and position.watermark >= told
     invariant has_no_new_cut(old mailbox.sent, mailbox.sent, workers)
 
-    if position.awaits_arrival(input, arrived) { break }
+    if position.awaits_arrival(feed) { break }
 
-    if position.advance(input, windowing) is some(window) {
+    if position.advance(feed.events, windowing) is some(window) {
       mailbox.send(:worker(owner(window.customer, workers)), :event(window))
     }
   }

@@ -11,7 +11,8 @@ test "a source routes events by customer, and sends watermarks and markers to al
   var machine = SourceMachine(0)
   start: Message = :start_reading(Position { offset: 1 }, 2)
   machine.receive(:coordinator, first_batch(1, [start, :send_markers(4)]))
-  machine.work(0, [Event { customer: 1, time: 2 }, Event { customer: 0, time: 3 }], 2, tens)
+  input = [Event { customer: 1, time: 2 }, Event { customer: 0, time: 3 }]
+  machine.work(0, Feed { events: input, arrived: 2 }, tens)
 
   packets = machine.flush(0, 5)
   end = Position { offset: 2, watermark: end_of_time }
@@ -24,13 +25,17 @@ test "a source stops reading while its messages aren't acknowledged" {
   var machine = SourceMachine(0)
   machine.receive(:coordinator, first_batch(1, [:start_reading(Position {}, 1)]))
   input = List.filled(1000, Event { customer: 0, time: 3 })
-  for now in 0..100 { machine.work(now, input, 1000, tens) }
+  for now in 0..100 {
+    machine.work(now, Feed { events: input, arrived: 1000 }, tens)
+  }
+
   expect sent_to(machine.flush(100, 5), :worker(0)).size == 64
 }
 
 test "in a tick, a source reads 8 events" {
   var machine = started_source()
-  machine.work(0, List.filled(20, Event { customer: 0, time: 3 }), 20, tens)
+  input = List.filled(20, Event { customer: 0, time: 3 })
+  machine.work(0, Feed { events: input, arrived: 20 }, tens)
   expect sent_to(machine.flush(0, 5), :worker(0)) == List.filled<Message>(8, :event(window))
 }
 
@@ -38,11 +43,11 @@ test "a source waits for an event to arrive, but not to send a marker or to find
   input = List.filled(3, Event { customer: 0, time: 3 })
   var machine = SourceMachine(0)
   machine.receive(:coordinator, first_batch(1, [:start_reading(Position {}, 1), :send_markers(1)]))
-  machine.work(0, input, 2, tens)
-  machine.work(1, input, 2, tens)
+  machine.work(0, Feed { events: input, arrived: 2 }, tens)
+  machine.work(1, Feed { events: input, arrived: 2 }, tens)
   expect sent_to(machine.flush(1, 1), :worker(0)) == [:event(window), :event(window), :marker(1)]
 
-  machine.work(2, input, 3, tens)
+  machine.work(2, Feed { events: input, arrived: 3 }, tens)
   expect sent_to(machine.flush(2, 1), :worker(0))[3..] == [:event(window), :watermark(end_of_time)]
 }
 
@@ -60,7 +65,7 @@ fn SourceMachine.position(self) -> Position {
 // Does a tick's work at a pace of 1 from time 0, as a source that's quiet after 5 ticks. Returns
 // its watermark.
 fn SourceMachine.idle_at(edit self, now: Time, input: [Event], arrived: Size) -> ignorable Int {
-  @work(now, input, arrived, tens, Idling { quiet_after: 5, present: now })
+  @work(now, Feed { events: input, arrived }, tens, Idling { quiet_after: 5, present: now })
   @position().watermark
 }
 
@@ -105,7 +110,7 @@ test "a source that has crashed doesn't follow the clock" {
   var machine = started_source()
   machine.idle_at(0, input, 0)
   machine.crash()
-  machine.work(50, input, 0, tens, Idling { quiet_after: 5, present: 50 })
+  machine.work(50, Feed { events: input, arrived: 0 }, tens, Idling { quiet_after: 5, present: 50 })
   expect sent_to(machine.flush(50, 5), :worker(0)) == []
 }
 
@@ -182,7 +187,11 @@ fn expect_source_matches_model(edit rng: random.Rng, quiet_after: Int, ticks: In
     declarations: List<Message> = if passed > watermark { [:watermark(passed)] } else { [] }
     (offset, watermark) = (next, max(watermark, passed))
 
-    machine.work(now, input, arrived, job.windowing, Idling { quiet_after, present })
+    machine.work(now, Feed { events: input, arrived }, job.windowing, Idling {
+      quiet_after,
+      present,
+    })
+
     position = machine.position()
     messages = sent_to(machine.flush(now, 1), :worker(0))
     expect position.offset == offset and position.watermark == watermark
