@@ -16,26 +16,28 @@ import ./windows { Event, Window, Windowing, WorkerCount, owner }
 // Events in a tick. A source can keep two workers busy, so adding workers shortens a run.
 const source_speed = 8
 
-type Task = unstarted | reading(Position, workers: WorkerCount)
+// What a source has in memory while it's started.
+data Task { position: Position, workers: WorkerCount, lull: Lull }
 
-pub type SourceMachine {
-  pub readonly mailbox: Mailbox,
-  task: Task = :unstarted,
-  lull: Lull? = none,  // once it's started. Unlike the task, it outlasts a rewind
-}
+type State =
+  | unstarted      // in this run, or since its crash
+  | rewound(Lull)  // it has heard of a new epoch, and only its lull outlasts that
+  | reading(Task)
+
+pub type SourceMachine { pub readonly mailbox: Mailbox, state: State = :unstarted }
   // It does nothing in an epoch until it's started, and then does just as it was told.
-  claim match (@mailbox.popped.of(:coordinator).first(), @task) {
-    (none, :unstarted) => @mailbox.is_unused()
+  claim match (@mailbox.popped.of(:coordinator).first(), @state) {
+    (none, :unstarted | :rewound(_)) => @mailbox.is_unused()
     (some(_), :unstarted) => @mailbox.has_crashed
-    (some(:start_reading(_, told)), :reading(_, workers)) => workers == told
+    (some(:start_reading(_, told)), :reading(task)) => task.workers == told
     else => false
   }
 
   claim every pub method except [receive] { @mailbox.follows(old @mailbox) }
-  claim every pub method except [work] { @task is :unstarted or identical(@task, old @task) }
+  claim every pub method except [work] { @state is not :reading(_) or @state == old @state }
 
   // No packet puts off a source's becoming quiet, not even the news of a rewind.
-  claim every pub method except [work, crash] { @lull == old @lull }
+  claim every pub method except [work, crash] { @lull() == (old self).lull() }
 
   // A source keeps its promise, as long as it's always given the same input.
   claim every pub method except [work] {
@@ -47,30 +49,38 @@ pub type SourceMachine {
   }
 
 pub fn SourceMachine.new(index: Size) -> SourceMachine {
-  claim result.lull is none
+  claim result.lull() is none
 
   SourceMachine { mailbox: Mailbox(:source(index)) }
 }
 
-// Where a source will read on from: its position, or the one that it has just been sent back to.
+fn SourceMachine.lull(self) -> Lull? {
+  match @state {
+    :unstarted => none
+    :rewound(lull) => lull
+    :reading(task) => task.lull
+  }
+}
+
+// Where it will read on from: its position, or the one that it has just been sent back to.
 spec fn SourceMachine.next_position(self) -> Position? {
-  match (@task, @mailbox.arrived.of(:coordinator).first()) {
-    (:reading(position, _), _) | (:unstarted, some(:start_reading(position, _))) => position
+  match (@state, @mailbox.arrived.of(:coordinator).first()) {
+    (:reading(task), _) => task.position
+    (_, some(:start_reading(position, _))) => position
     else => none
   }
 }
 
 // It has no task and no lull, and its mailbox has no links.
 pub spec fn SourceMachine.has_lost_memory(self) -> Bool {
-  @task is :unstarted and @lull is none and @mailbox.has_crashed
+  @state is :unstarted and @mailbox.has_crashed
 }
 
 pub fn SourceMachine.crash(edit self) {
   claim @has_lost_memory()
 
   @mailbox.crash()
-  @task = :unstarted
-  @lull = none
+  @state = :unstarted
 }
 
 pub fn SourceMachine.receive(edit self, sender: Node, payload: Payload) {
@@ -78,7 +88,7 @@ pub fn SourceMachine.receive(edit self, sender: Node, payload: Payload) {
 
   epoch = @mailbox.epoch
   @mailbox.receive(sender, payload)
-  if @mailbox.epoch != epoch { @task = :unstarted }
+  if @mailbox.epoch != epoch and @state is :reading(task) { @state = :rewound(task.lull) }
 }
 
 // Does one tick's work.
@@ -97,69 +107,51 @@ pub fn SourceMachine.work(
 
   // A source's lull begins when it's started without one, and again each time that it reads an
   // event. Nothing else moves it.
-  claim if @task is :reading(position, _) {
+  claim if @state is :reading(task) {
     (old self).next_position() is some(was)
-      and @lull?.since
-        == if position.offset == was.offset { (old @lull)?.since else now } else { now }
+      and task.lull.since
+        == if task.position.offset == was.offset { (old self).lull()?.since else now } else { now }
   } else {
-    @lull == old @lull
+    @lull() == (old self).lull()
   }
 
   // It follows the clock only once that lull is long enough, and so not in a tick when it reads.
   claim before Position.follow_clock(position, present, _, _) {
     (old self).next_position()?.offset == position.offset
-      and old @lull is some(lull)
+      and (old self).lull() is some(lull)
       and idling is some(given)
       and now >= lull.since + given.quiet_after
       and present == given.present
   }
 
   // Until then, nothing but an event or the end of its input moves its watermark.
-  claim if (old self).next_position() is some(was) and @task is :reading(position, _) {
-    position == was
-      or position.offset > was.offset
-      or (position.is_finished() and was.offset >= feed.events.size)
-      or (idling is some(given) and @lull is some(lull) and now >= lull.since + given.quiet_after)
+  claim if (old self).next_position() is some(was) and @state is :reading(task) {
+    task.position == was
+      or task.position.offset > was.offset
+      or (task.position.is_finished() and was.offset >= feed.events.size)
+      or (idling is some(given) and now >= task.lull.since + given.quiet_after)
   }
 
-  if @task is :unstarted {
-    @task = match @mailbox.pop(:coordinator) {
-      none => :unstarted
-      some(:start_reading(position, workers)) => {
-        // Its links are new, so it has all its leeway again, but a rewind doesn't end its lull.
-        @lull = Lull(@lull?.since else now)
-        :reading(position, workers)
-      }
-      some(_) => panic("the coordinator opens each link with a start")
+  if @state is not :reading(_) { @start(now) }
+  if edit @state is :reading(task) {
+    task.read(edit @mailbox, now, feed, windowing)
+    if idling is some(given) {
+      task.follow_clock(edit @mailbox, now, given, feed, windowing)
     }
+
+    task.send_markers(edit @mailbox)
   }
+}
 
-  spec started = self
-  prove if (old self).is_true_to(feed.events, windowing) { @is_true_to(feed.events, windowing) }
+// Goes to the position that it's given, if the coordinator's start has come.
+fn SourceMachine.start(edit self, now: Tick) {
+  proved require @state is not :reading(_)
 
-  match edit @task {
-    :unstarted => {}
-    :reading(position, workers) => {
-      edit lull = @lull else panic("a source that's started has a lull")
-      from = copy position
-      read_events(edit position, edit @mailbox, workers, feed, windowing)
-      lull.note_reading(now, position.offset > from.offset, position.awaits_arrival(feed))
-      spec (reached, routed) = (position, @mailbox.sent)
-      if idling is some(given) {
-        told = position.watermark
-        lull.keep_up(edit position, now, given, feed, windowing)
-        declare(edit @mailbox, workers, told, position.watermark)
-      }
+  message = @mailbox.pop(:coordinator) else return
+  :start_reading(position, workers) = message else panic("a source's link opens with its start")
 
-      spec uncut = @mailbox.sent
-      send_markers(position, edit @mailbox, workers)
-      proof if Reading.told_in(started.mailbox.popped, feed.events, windowing) is some(reading) {
-        // To follow the clock is like reading on a second time, past no events.
-        source_keeps_promise(reading, started.mailbox.sent, routed, routed, from, reached)
-        source_keeps_promise(reading, routed, uncut, @mailbox.sent, reached, position)
-      }
-    }
-  }
+  // Its links are new, so it has all its leeway again, but a rewind doesn't end its lull.
+  @state = :reading(Task { position, workers, lull: Lull(@lull()?.since else now) })
 }
 
 pub fn SourceMachine.flush(edit self, now: Tick, timeout: Tick) -> List<Packet> {
@@ -171,11 +163,7 @@ pub fn SourceMachine.flush(edit self, now: Tick, timeout: Tick) -> List<Packet> 
 // After this tick's work and flush, when it next has something to do. It may have sooner if a
 // packet comes, an event arrives or the clock moves on.
 pub fn SourceMachine.due_at(self, now: Tick, timeout: Tick, feed: Feed) -> Tick {
-  has_work = match @task {
-    :unstarted => false
-    :reading(position, _) => can_read(position, @mailbox, feed)
-  }
-
+  has_work = @state is :reading(task) and can_read(task.position, @mailbox, feed)
   if has_work { now + 1 } else { @mailbox.due_at(now, timeout) }
 }
 
@@ -187,12 +175,70 @@ pub fn SourceMachine.clock_due_at(
   arrivals: Arrivals,
   windowing: Windowing,
 ) -> Tick {
-  (:reading(position, _), some(lull)) = (@task, @lull) else return no_tick
-  lull.due_at(position, position.awaits_arrival(feed), quiet_after, arrivals, windowing)
+  :reading(task) = @state else return no_tick
+  task.lull.due_at(
+    task.position,
+    task.position.awaits_arrival(feed),
+    quiet_after,
+    arrivals,
+    windowing,
+  )
 }
 
 fn can_read(position: Position, mailbox: Mailbox, feed: Feed) -> Bool {
   not (position.is_finished() or position.awaits_arrival(feed) or mailbox.is_backed_up())
+}
+
+// Reads and routes the tick's events, any of which ends its lull.
+fn Task.read(edit self, edit mailbox: Mailbox, now: Tick, feed: Feed, windowing: Windowing) {
+  claim @keeps_promise(mailbox, old self, old mailbox, feed.events, windowing)
+
+  offset = @position.offset
+  read_events(edit @position, edit mailbox, @workers, feed, windowing)
+  @lull.note_reading(now, @position.offset > offset, @position.awaits_arrival(feed))
+  proof moving_on_keeps_promise(self, mailbox, old self, old mailbox, feed.events, windowing)
+}
+
+// If the source is quiet, tells the workers how far the clock has come.
+fn Task.follow_clock(
+  edit self,
+  edit mailbox: Mailbox,
+  now: Tick,
+  idling: Idling,
+  feed: Feed,
+  windowing: Windowing,
+) {
+  proved require is_before_arrival(idling.present, feed)
+  claim @keeps_promise(mailbox, old self, old mailbox, feed.events, windowing)
+
+  told = @position.watermark
+  @lull.keep_up(edit @position, now, idling, feed, windowing)
+  declare(edit mailbox, @workers, told, @position.watermark)
+
+  // To follow the clock is like reading on past no events.
+  proof moving_on_keeps_promise(self, mailbox, old self, old mailbox, feed.events, windowing)
+}
+
+// Cuts the stream at its position, if the coordinator has asked. A source that's backed up or
+// finished still does, since workers may be holding other sources back until its marker comes.
+fn Task.send_markers(self, edit mailbox: Mailbox) {
+  // Every worker's marker comes at the position that's saved, with nothing sent in between.
+  claim if mailbox.popped.of(:coordinator) != (old mailbox.popped).of(:coordinator) {
+    is_cut_at(old mailbox.sent, mailbox.sent, @workers, @position)
+  } else {
+    identical(mailbox.sent, old mailbox.sent)
+  }
+
+  claim mailbox.follows(old mailbox) and (old mailbox.popped).is_prefix_of(mailbox.popped)
+  claim every input: List<Event> {
+    every windowing: Windowing { @keeps_promise(mailbox, self, old mailbox, input, windowing) }
+  }
+
+  message = mailbox.pop(:coordinator) else return
+  :send_markers(checkpoint) = message else panic("a started source is only asked for markers")
+  broadcast(edit mailbox, @workers, :marker(checkpoint))
+  mailbox.send(:coordinator, :source_saved(checkpoint, @position))
+  proof cutting_keeps_promise(self, mailbox, old mailbox)
 }
 
 fn read_events(
@@ -244,24 +290,6 @@ fn declare(edit mailbox: Mailbox, workers: WorkerCount, told: Int, watermark: In
   claim mailbox.follows(old mailbox) and identical(mailbox.popped, old mailbox.popped)
 
   if watermark > told { broadcast(edit mailbox, workers, :watermark(watermark)) }
-}
-
-// Cuts the stream at this position, if the coordinator has asked. A source that's backed up or
-// finished still does, since workers may be holding other sources back until its marker comes.
-fn send_markers(position: Position, edit mailbox: Mailbox, workers: WorkerCount) {
-  // Every worker's marker comes at the position that's saved, with nothing sent in between.
-  claim if mailbox.popped.of(:coordinator) != (old mailbox.popped).of(:coordinator) {
-    is_cut_at(old mailbox.sent, mailbox.sent, workers, position)
-  } else {
-    identical(mailbox.sent, old mailbox.sent)
-  }
-
-  claim mailbox.follows(old mailbox) and (old mailbox.popped).is_prefix_of(mailbox.popped)
-
-  message = mailbox.pop(:coordinator) else return
-  :send_markers(checkpoint) = message else panic("a started source is only asked for markers")
-  broadcast(edit mailbox, workers, :marker(checkpoint))
-  mailbox.send(:coordinator, :source_saved(checkpoint, position))
 }
 
 fn broadcast(edit mailbox: Mailbox, workers: WorkerCount, message: Message) {

@@ -58,8 +58,8 @@ fn started_source() -> SourceMachine {
 }
 
 fn SourceMachine.position(self) -> Position {
-  :reading(position, _) = @task else panic("it's a source")
-  position
+  :reading(task) = @state else panic("it's started")
+  task.position
 }
 
 // Does a tick's work at a pace of 1 from time 0, as a source that's quiet after 5 ticks. Returns
@@ -78,7 +78,7 @@ test "a source is quiet from 5 ticks after it last read an event, even a late on
   expect machine.idle_at(31, input, 2) == 30
 }
 
-test "the count begins at the start, and at a rewind only if the source has crashed" {
+test "a lull begins at the start, and at a rewind only if the source has crashed" {
   input = events_at([1000])
   var machine = started_source()
   expect [50, 54, 55].map(now => machine.idle_at(now, input, 0)) == [0, 0, 50]

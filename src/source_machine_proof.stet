@@ -6,7 +6,27 @@ pub spec fn SourceMachine.is_true_to(self, input: [Event], windowing: Windowing)
   if not reading.is_sound() { return true }
 
   reading.is_kept_by(@mailbox.sent)
-    and if @task is :reading(position, _) { has_sent_up_to(reading, @mailbox.sent, position) }
+    and if @state is :reading(task) { has_sent_up_to(reading, @mailbox.sent, task.position) }
+}
+
+// Whether a task has kept its promise so far, and is in the state to go on keeping it.
+spec fn Task.is_true_to(self, mailbox: Mailbox, input: [Event], windowing: Windowing) -> Bool {
+  reading = Reading.told_in(mailbox.popped, input, windowing) else return false
+  reading.workers == @workers
+    and reading.is_kept_by(mailbox.sent)
+    and has_sent_up_to(reading, mailbox.sent, @position)
+}
+
+// Whether one step of a tick has left that so.
+spec fn Task.keeps_promise(
+  self,
+  mailbox: Mailbox,
+  earlier: Task,
+  unsent: Mailbox,
+  input: [Event],
+  windowing: Windowing,
+) -> Bool {
+  if earlier.is_true_to(unsent, input, windowing) { @is_true_to(mailbox, input, windowing) }
 }
 
 // Whether every worker has been sent just what it's owed at this position.
@@ -104,28 +124,40 @@ proof fn new_cut_is_right(reading: Reading, earlier: Streams, sent: Streams, pos
   prove has_sent_up_to(reading, sent, position)
 }
 
-// In a tick, a source reads on from one position to another, and then may cut its streams.
-proof fn source_keeps_promise(
-  reading: Reading,
-  earlier: Streams,
-  uncut: Streams,
-  sent: Streams,
-  from: Position,
-  to: Position,
+// A source moves on from one position to another, and sends the workers what lies between.
+proof fn moving_on_keeps_promise(
+  task: Task,
+  mailbox: Mailbox,
+  earlier: Task,
+  unsent: Mailbox,
+  input: [Event],
+  windowing: Windowing,
 ) {
-  spec step = Reading { ..reading, start: from }
+  spec step = Reading { input, windowing, start: earlier.position, workers: earlier.workers }
 
-  require if step.is_sound() { has_routed(earlier, uncut, step, to) }
-  require has_declared(earlier, uncut, step, to.watermark),
-    has_no_new_cut(earlier, uncut, reading.workers)
-  require identical(sent, uncut) or is_cut_at(uncut, sent, reading.workers, to)
+  require task.workers == earlier.workers, identical(mailbox.popped, unsent.popped)
+  require if step.is_sound() { has_routed(unsent.sent, mailbox.sent, step, task.position) }
+  require has_declared(unsent.sent, mailbox.sent, step, task.position.watermark)
+  require has_no_new_cut(unsent.sent, mailbox.sent, task.workers)
 
-  claim if reading.is_kept_by(earlier) and has_sent_up_to(reading, earlier, from) {
-    reading.is_kept_by(sent) and has_sent_up_to(reading, sent, to)
+  claim task.keeps_promise(mailbox, earlier, unsent, input, windowing)
+
+  if earlier.is_true_to(unsent, input, windowing)
+      and Reading.told_in(unsent.popped, input, windowing) is some(reading) {
+    cuts_stay(reading, unsent.sent, mailbox.sent)
   }
+}
 
-  if reading.is_kept_by(earlier) and has_sent_up_to(reading, earlier, from) {
-    cuts_stay(reading, earlier, uncut)
-    if not identical(sent, uncut) { new_cut_is_right(reading, uncut, sent, to) }
+// A source cuts its streams where it is.
+proof fn cutting_keeps_promise(task: Task, mailbox: Mailbox, unsent: Mailbox) {
+  require unsent.popped.is_prefix_of(mailbox.popped)
+  require is_cut_at(unsent.sent, mailbox.sent, task.workers, task.position)
+  claim every input: List<Event> {
+    every windowing: Windowing { task.keeps_promise(mailbox, task, unsent, input, windowing) }
+  } by {
+    if task.is_true_to(unsent, input, windowing)
+        and Reading.told_in(unsent.popped, input, windowing) is some(reading) {
+      new_cut_is_right(reading, unsent.sent, mailbox.sent, task.position)
+    }
   }
 }

@@ -257,7 +257,7 @@ test "after its own crash, a source waits to be quiet again" {
     """
 }
 
-test "a source's own crash begins its count afresh" {
+test "a source's own crash begins its lull afresh" {
   options = "--pace 1 --max-delay 1 -q --checkpoint-every 40 --idle 100 --crash 60=source-0"
   input = quiet_till(back_at: 300, step: 30, end: 300)
   expect report_of(options, input) == """
