@@ -84,12 +84,6 @@ pub fn Arrivals.time_at(self, now: Size) -> Time? {
   Time.of(try (try now.checked_mul(@pace)).checked_add(@origin))
 }
 
-// The first tick that begins at this time or later. A very wide window can end beyond the last
-// tick.
-pub fn Arrivals.first_tick_from(self, time: Int) -> Tick {
-  (@tick_of(time - 1) + 1).clamp(0, no_tick)
-}
-
 // How many of a source's events have arrived by this tick.
 pub fn Arrivals.count(self, source: Size, now: Int) -> Size {
   spec input = @inputs[source]

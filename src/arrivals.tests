@@ -28,12 +28,6 @@ test "the clock runs from the origin to the last time, and no further" {
   expect arrivals_of([[max_time]], max_time).time_at(2) is none
 }
 
-test "a time before the origin is due at once, and one beyond the last tick never is" {
-  arrivals = arrivals_of([[50]], 5)
-  expect [0, 50, 51, 55, 56].map(time => arrivals.first_tick_from(time)) == [0, 0, 1, 1, 2]
-  expect arrivals.first_tick_from(2 * max_time) == no_tick
-}
-
 expect arrivals_of([], 1).last_tick() == 0 and arrivals_of([[], [9]], 1).ticks == [[], [0]]
 
 test "the counts are the model's" (seed: u32) {

@@ -297,17 +297,7 @@ fn Cluster.run_source(edit self, index: Size) {
   proof delivery.work_keeps_order((old self).mail(), @mail())
   proof delivery.knows_its_name(@mail(), :source(index))
   @post(packets)
-  @agenda.set(:source(index), @source_due_at(index, feed, idling))
-}
-
-// After its turn, when a source next has something to do, unless a packet comes.
-fn Cluster.source_due_at(self, index: Size, feed: Feed, idling: Idling?) -> Tick {
-  source = @sources[index]
-  due_at = source.due_at(@now, @timeout, feed)
-  arrivals = @arrivals else return due_at
-  soonest = min(due_at, arrivals.next_tick(index, feed.arrived))
-  given = idling else return soonest
-  min(soonest, source.clock_due_at(feed, given.quiet_after, arrivals, @job.windowing))
+  @agenda.set(:source(index), @sources[index].due_at(@now, @timeout, feed, @job.windowing, idling))
 }
 
 // Without a pace, all of a source's events are there to be read.
@@ -322,7 +312,9 @@ fn feed_at(job: Job, arrivals: Arrivals?, source: Size, now: Tick) -> Feed {
   }
 
   events = job.inputs[source]
-  Feed { events, arrived: arrivals?.count(source, now) else events.size }
+  paced = arrivals else return Feed { events, arrived: events.size }
+  arrived = paced.count(source, now)
+  Feed { events, arrived, next_arrival: paced.next_tick(source, arrived) }
 }
 
 // None unless quiet sources are to follow the clock.
@@ -330,7 +322,8 @@ fn idling_at(job: Job, arrivals: Arrivals?, now: Tick) -> Idling? {
   proved require is_timed_by(job, arrivals)
   claim is_allowed(job, result, now)
 
-  Idling { quiet_after: try job.idle, present: try (try arrivals).time_at(now) }
+  paced = try arrivals
+  Idling { quiet_after: try job.idle, present: try paced.time_at(now), pace: paced.pace }
 }
 
 fn Cluster.run_worker(edit self, index: Size) {

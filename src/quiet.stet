@@ -1,5 +1,5 @@
 // When a source that has had no events for a while follows the clock instead.
-import ./arrivals { Arrivals }
+import ./arrivals { Pace }
 import ./link { capacity }
 import ./source { Feed, Position, is_before_arrival }
 import ./ticks { Tick, no_tick }
@@ -10,7 +10,13 @@ pub const max_idle_ticks = 10_000_000
 pub type IdleTicks = Int where 1 <= it <= max_idle_ticks
 
 // What a source is told at each tick, if it's to follow the clock when it's quiet.
-pub data Idling { quiet_after: IdleTicks, present: Time }
+pub data Idling { quiet_after: IdleTicks, present: Time, pace: Pace }
+
+// The first tick after `now` at which the clock has reached a time.
+fn Idling.tick_reaching(self, time: Int, now: Tick) -> Tick {
+  // A very wide window can end beyond the last tick.
+  Tick.of(now + max((time - @present).ceil_div(@pace), 1)) else no_tick
+}
 
 // What a source keeps in memory about its time without events.
 pub type Lull {
@@ -63,13 +69,20 @@ pub fn Lull.keep_up(
 pub fn Lull.due_at(
   self,
   position: Position,
-  awaits_arrival: Bool,
-  quiet_after: IdleTicks,
-  arrivals: Arrivals,
+  now: Tick,
+  idling: Idling,
+  feed: Feed,
   windowing: Windowing,
 ) -> Tick {
-  if awaits_arrival and @leeway < capacity { return 0 }
+  // It has caught up, so the next tick gives back the leeway that it has used.
+  if position.awaits_arrival(feed) and @leeway < capacity { return now + 1 }
   if @leeway == 0 or position.is_finished() { return no_tick }
 
-  max(@since + quiet_after, arrivals.first_tick_from(position.next_declaration(windowing)))
+  max(@since + idling.quiet_after, idling.tick_reaching(position.next_declaration(windowing), now))
+}
+
+test "a time that has passed is due at the next tick, and one beyond the last tick never is" {
+  idling = Idling { quiet_after: 1, present: 50, pace: 5 }
+  expect [0, 50, 55, 56].map(time => idling.tick_reaching(time, 7)) == [8, 8, 8, 9]
+  expect idling.tick_reaching(8_000_000_000_000_000_000, 7) == no_tick
 }

@@ -1,5 +1,6 @@
 // The rules of a source, which reads one input in order and says how far its time has come.
 import ./accepted { accepted_in, is_accepted }
+import ./ticks { Tick, no_tick }
 import ./windows { Event, Time, Window, Windowing }
 
 // The watermark of a source that has read all of its input. It's past the end of every window.
@@ -7,8 +8,9 @@ pub const end_of_time = Int.max_value()
 
 // A source's input, as it stands at one tick.
 pub data Feed {
-  events: [Event],  // all of them, which it can read again from any offset
-  arrived: Size,    // how many are there to be read yet
+  events: [Event],               // all of them, which it can read again from any offset
+  arrived: Size,                 // how many are there to be read yet
+  next_arrival: Tick = no_tick,  // when there will be more
 }
 
 // All that a source knows, so going back to an earlier Position rewinds it exactly.

@@ -2,15 +2,14 @@
 // through a crash but its mailbox's epoch.
 part source_machine_proof
 
-import ./arrivals { Arrivals }
 import ./cuts { cut, cut_stays, declared, events, markers, saved_positions }
 import ./mailbox { Mailbox }
 import ./promises { Reading }
 import ./protocol { Message, Node, Packet, Payload }
-import ./quiet { IdleTicks, Idling, Lull }
+import ./quiet { Idling, Lull }
 import ./source { Feed, Position, is_before_arrival }
 import ./streams { Streams }
-import ./ticks { Tick, no_tick }
+import ./ticks { Tick }
 import ./windows { Event, Window, Windowing, WorkerCount, owner }
 
 // Events in a tick. A source can keep two workers busy, so adding workers shortens a run.
@@ -160,29 +159,22 @@ pub fn SourceMachine.flush(edit self, now: Tick, timeout: Tick) -> List<Packet> 
   @mailbox.flush(now, timeout)
 }
 
-// After this tick's work and flush, when it next has something to do. It may have sooner if a
-// packet comes, an event arrives or the clock moves on.
-pub fn SourceMachine.due_at(self, now: Tick, timeout: Tick, feed: Feed) -> Tick {
-  has_work = @state is :reading(task) and can_read(task.position, @mailbox, feed)
-  if has_work { now + 1 } else { @mailbox.due_at(now, timeout) }
-}
-
-// When the clock next gives something to do to a source that may follow it.
-pub fn SourceMachine.clock_due_at(
+// After this tick's work and flush, when it next has something to do, unless a packet comes. That
+// may be to read on, to send again, to read an event that arrives, or to follow the clock.
+pub fn SourceMachine.due_at(
   self,
+  now: Tick,
+  timeout: Tick,
   feed: Feed,
-  quiet_after: IdleTicks,
-  arrivals: Arrivals,
   windowing: Windowing,
+  idling: Idling?,
 ) -> Tick {
-  :reading(task) = @state else return no_tick
-  task.lull.due_at(
-    task.position,
-    task.position.awaits_arrival(feed),
-    quiet_after,
-    arrivals,
-    windowing,
-  )
+  :reading(task) = @state else return @mailbox.due_at(now, timeout)
+  if can_read(task.position, @mailbox, feed) { return now + 1 }
+
+  soonest = min(@mailbox.due_at(now, timeout), feed.next_arrival)
+  given = idling else return soonest
+  min(soonest, task.lull.due_at(task.position, now, given, feed, windowing))
 }
 
 fn can_read(position: Position, mailbox: Mailbox, feed: Feed) -> Bool {

@@ -65,7 +65,8 @@ fn SourceMachine.position(self) -> Position {
 // Does a tick's work at a pace of 1 from time 0, as a source that's quiet after 5 ticks. Returns
 // its watermark.
 fn SourceMachine.idle_at(edit self, now: Time, input: [Event], arrived: Size) -> ignorable Int {
-  @work(now, Feed { events: input, arrived }, tens, Idling { quiet_after: 5, present: now })
+  idling = Idling { quiet_after: 5, present: now, pace: 1 }
+  @work(now, Feed { events: input, arrived }, tens, idling)
   @position().watermark
 }
 
@@ -110,7 +111,8 @@ test "a source that has crashed doesn't follow the clock" {
   var machine = started_source()
   machine.idle_at(0, input, 0)
   machine.crash()
-  machine.work(50, Feed { events: input, arrived: 0 }, tens, Idling { quiet_after: 5, present: 50 })
+  idling = Idling { quiet_after: 5, present: 50, pace: 1 }
+  machine.work(50, Feed { events: input, arrived: 0 }, tens, idling)
   expect sent_to(machine.flush(50, 5), :worker(0)) == []
 }
 
@@ -187,11 +189,8 @@ fn expect_source_matches_model(edit rng: random.Rng, quiet_after: Int, ticks: In
     declarations: List<Message> = if passed > watermark { [:watermark(passed)] } else { [] }
     (offset, watermark) = (next, max(watermark, passed))
 
-    machine.work(now, Feed { events: input, arrived }, job.windowing, Idling {
-      quiet_after,
-      present,
-    })
-
+    idling = Idling { quiet_after, present, pace }
+    machine.work(now, Feed { events: input, arrived }, job.windowing, idling)
     position = machine.position()
     messages = sent_to(machine.flush(now, 1), :worker(0))
     expect position.offset == offset and position.watermark == watermark
