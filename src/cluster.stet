@@ -39,7 +39,7 @@ spec fn is_allowed(job: Job, idling: Idling?, now: Tick) -> Bool {
   job.idle == given.quiet_after and given.present == origin_of(job.inputs) + now * pace
 }
 
-spec fn is_timed_by(job: Job, arrivals: Arrivals?) -> Bool {
+spec fn is_timed_by(job: Job, arrivals: Frozen<Arrivals>?) -> Bool {
   opaque
   given = arrivals else return job.pace is none
   given.inputs == job.inputs and given.origin == origin_of(job.inputs) and job.pace == given.pace
@@ -47,7 +47,7 @@ spec fn is_timed_by(job: Job, arrivals: Arrivals?) -> Bool {
 
 pub type Cluster {
   pub readonly job: read Job,
-  pub readonly arrivals: Arrivals?,  // if the job has a pace
+  pub readonly arrivals: Frozen<Arrivals>?,  // if the job has a pace
   timeout: Tick,
   pub readonly now: Tick = 0,
   pub readonly network: Network,
@@ -301,7 +301,7 @@ fn Cluster.run_source(edit self, index: Size) {
 }
 
 // Without a pace, all of a source's events are there to be read.
-fn feed_at(job: Job, arrivals: Arrivals?, source: Size, now: Tick) -> Feed {
+fn feed_at(job: Job, arrivals: Frozen<Arrivals>?, source: Size, now: Tick) -> Feed {
   from job
 
   require source < job.inputs.size
@@ -318,7 +318,7 @@ fn feed_at(job: Job, arrivals: Arrivals?, source: Size, now: Tick) -> Feed {
 }
 
 // None unless quiet sources are to follow the clock.
-fn idling_at(job: Job, arrivals: Arrivals?, now: Tick) -> Idling? {
+fn idling_at(job: Job, arrivals: Frozen<Arrivals>?, now: Tick) -> Idling? {
   proved require is_timed_by(job, arrivals)
   claim is_allowed(job, result, now)
 

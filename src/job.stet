@@ -12,4 +12,5 @@ pub data Job {
   idle: IdleTicks? = none,  // how soon a source is quiet, and follows the pace's clock
 }
 
-pub fn Job.arrivals(self) -> Arrivals? { Arrivals(@inputs, try @pace) }
+// They're as many as the events, so a run's cluster and its meter share them.
+pub fn Job.arrivals(self) -> Frozen<Arrivals>? { Frozen.of(Arrivals(@inputs, try @pace)) }

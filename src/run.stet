@@ -46,6 +46,8 @@ pub fn disturbed(
   seed: Int,
   range: WorkerRange? = none,
 ) -> Outcome {
+  require range is none or job.pace is not none
+
   // Each window's count is published once, and includes each accepted event once.
   claim is_exactly_once(job, result.published)
 
@@ -59,50 +61,17 @@ pub fn disturbed(
         and limits.fewest <= workers <= limits.most)
   }
 
-  var cluster = Cluster(job, faults, seed), timeline = List<(Tick, Happening)>()
-  var upcoming = Deque.of(disturbances.sorted_by(disturbance => disturbance.at))
-  var meter = Meter(), scaler = range.map(limits => Autoscaler(limits, job.workers))
-  while not cluster.is_done() {
-    invariant scaler?.range == range
-    invariant every waiting in upcoming.items() { disturbances.has(waiting) }
+  var run = Run(job, disturbances, faults, seed, range)
+  while not run.cluster.is_done() {
+    invariant run.cluster.job == job
+    invariant if run.pacing?.scaler is some(scaler) { scaler.range == range }
+    invariant every waiting in run.upcoming.items() { disturbances.has(waiting) }
 
-    now = cluster.now
-    while upcoming.first() is some(next) and next.at == now {
-      timeline.push((now, apply(edit cluster, next.action)))
-      if next.action is :resize(workers) and edit scaler is some(told) {
-        told.add_need(now, workers)
-      }
-
-      upcoming.pop_front()
-    }
-
-    published_before = cluster.publisher.published.size
-    progress = cluster.tick()
-    results = cluster.publisher.published[published_before..]
-    backlog = measure(edit meter, cluster, progress, results, now)
-    if not results.is_empty() { timeline.push((now, :published(results.size))) }
-    if progress is some(made) {
-      timeline.push((now, describe(made, cluster.coordinator, backlog)))
-    }
-
-    // The cluster is now at the start of the next tick, whose disturbances have yet to come.
-    if progress == :checkpoint_completed and edit scaler is some(asked) {
-      if new_size(edit asked, cluster, now) is some(workers) {
-        cluster.resize(workers)
-        timeline.push((cluster.now, :autoscaled(workers)))
-      }
-    }
+    run.disturb()
+    if run.tick() == :checkpoint_completed { run.autoscale() }
   }
 
-  Outcome {
-    published: cluster.publisher.published,
-    late: cluster.coordinator.latest.positions.sum(position => position.late),
-    ticks: cluster.now,
-    traffic: cluster.network.traffic,
-    timeline,
-    unreached: upcoming.into_list(),
-    figures: if job.pace is none { none } else { meter.figures },
-  }
+  run.into_outcome()
 }
 
 // However it's disturbed or autoscaled, a run publishes the same results as an undisturbed one.
@@ -137,6 +106,49 @@ pub proof fn pace_changes_nothing(job: Job, tally: Tally) {
   }
 }
 
+// A run that's under way.
+type Run {
+  cluster: Cluster,
+  upcoming: Deque<Disturbance>,  // in order of time
+  timeline: List<(Tick, Happening)> = [],
+  pacing: Pacing?,  // if the job has a pace
+}
+
+// Only a pace gives a run figures to measure, and a load to scale by.
+type Pacing { meter: Meter, scaler: Autoscaler? }
+
+fn Run.new(
+  job: Job,
+  disturbances: [Disturbance],
+  faults: Faults,
+  seed: Int,
+  range: WorkerRange?,
+) -> Run {
+  cluster = Cluster(job, faults, seed)
+  pacing = cluster.arrivals.map(arrivals => Pacing {
+    meter: Meter(arrivals),
+    scaler: range.map(limits => Autoscaler(limits, job.workers)),
+  })
+
+  Run { cluster, upcoming: Deque.of(disturbances.sorted_by(disturbance => disturbance.at)), pacing }
+}
+
+// Applies the disturbances of the tick that's about to run.
+fn Run.disturb(edit self) {
+  now = @cluster.now
+  while @upcoming.first() is some(next) and next.at == now {
+    @timeline.push((now, apply(edit @cluster, next.action)))
+    if next.action is :resize(workers) { @note_resize(workers) }
+    @upcoming.pop_front()
+  }
+}
+
+// To autoscaling, a resize that was asked for is a need.
+fn Run.note_resize(edit self, workers: WorkerCount) {
+  edit pacing = @pacing else return
+  if edit pacing.scaler is some(scaler) { scaler.add_need(@cluster.now, workers) }
+}
+
 fn apply(edit cluster: Cluster, action: Action) -> Happening {
   match action {
     :crash(node) if not cluster.is_running(node) => return :not_running(node)
@@ -147,36 +159,50 @@ fn apply(edit cluster: Cluster, action: Action) -> Happening {
   :disturbed(action)
 }
 
-// Adds the tick that has just ended, and returns the backlog if a checkpoint completed in it. Does
-// nothing if the job has no pace.
-fn measure(
-  edit meter: Meter,
-  cluster: Cluster,
-  progress: Progress?,
-  results: [Tally],
-  now: Tick,
-) -> Size? {
-  arrivals = try cluster.arrivals
-  meter.add_tick(cluster.coordinator.workers)
-  meter.add_results(results, arrivals, now)
-  if progress != :checkpoint_completed { return none }
+// Moves on one tick, and measures it and adds it to the timeline.
+fn Run.tick(edit self) -> Progress? {
+  (now, published_before) = (@cluster.now, @cluster.publisher.published.size)
+  progress = @cluster.tick()
+  coordinator = @cluster.coordinator
+  results = @cluster.publisher.published[published_before..]
+  if edit @pacing is some(pacing) {
+    pacing.meter.add_tick(coordinator.workers, results, now)
+    if progress == :checkpoint_completed { pacing.meter.add_checkpoint(coordinator.latest, now) }
+  }
 
-  meter.add_checkpoint(cluster.coordinator.latest, arrivals, now)
-  figures.backlog(arrivals, cluster.coordinator.latest, now)
+  if not results.is_empty() { @timeline.push((now, :published(results.size))) }
+  if progress is some(made) {
+    @timeline.push((now, describe(made, coordinator, @pacing?.meter.backlog)))
+  }
+
+  progress
 }
 
-// Returns the number of workers to resize to, if any, after a checkpoint has completed.
-fn new_size(edit scaler: Autoscaler, cluster: Cluster, now: Tick) -> WorkerCount? {
-  claim scaler.range == old scaler.range
-  claim if result is some(workers) { scaler.range.fewest <= workers <= scaler.range.most }
+// Call this after a tick that completed a checkpoint, and before the next one's disturbances.
+fn Run.autoscale(edit self) {
+  edit pacing = @pacing else return
+  edit scaler = pacing.scaler else return
+  if @cluster.coordinator.latest.is_final { return }
 
-  arrivals = cluster.arrivals else panic("autoscaling needs a pace")
-  latest = cluster.coordinator.latest
-  if latest.is_final { return none }
+  completed_at = @cluster.now - 1
+  need = autoscale.need(pacing.meter.backlog, pacing.meter.arrivals.value, completed_at)
+  workers = scaler.choose(completed_at, need)
+  if workers != @cluster.coordinator.workers {
+    @cluster.resize(workers)
+    @timeline.push((@cluster.now, :autoscaled(workers)))
+  }
+}
 
-  need = autoscale.need(figures.backlog(arrivals, latest, now), arrivals, now)
-  target = scaler.choose(now, need)
-  if target == cluster.coordinator.workers { none } else { target }
+fn Run.into_outcome(take self) -> Outcome {
+  Outcome {
+    published: @cluster.publisher.published,
+    late: @cluster.coordinator.latest.positions.sum(position => position.late),
+    ticks: @cluster.now,
+    traffic: @cluster.network.traffic,
+    timeline: @timeline,
+    unreached: @upcoming.into_list(),
+    figures: @pacing?.meter.figures,
+  }
 }
 
 fn describe(progress: Progress, coordinator: Coordinator, backlog: Size?) -> Happening {
