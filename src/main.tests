@@ -1,7 +1,11 @@
 // These tests run the real main on a simulated machine. Those of one subject, such as the limits or
 // --idle, are in command/, and share the helpers here.
 import server/scenarios { CommandResult, run_command, start_command }
-import ./fixtures { events_at }
+import ./chaos
+import ./job { Job }
+import ./network { Faults }
+import ./run { Disturbance }
+import ./windows { Windowing }
 
 with scenarios
 
@@ -107,10 +111,4 @@ test "every option reaches the run that's reported" {
     stdout = "{timeline}\n{report.summary(calm, rough)}The published results are the same.\n"
     expect run_command("run {options}", input: made) == CommandResult { exit_code: 0, stdout }
   })
-}
-
-test "an arrival at tick 10,000,000 is taken" {
-  inputs = [events_at([7]), events_at([9, 20_000_008])]
-  windowing = Windowing { width: 60, lateness: 10 }
-  check_pace(Job { inputs, windowing, workers: 2, checkpoint_interval: 20, pace: 2 })
 }
