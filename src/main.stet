@@ -6,7 +6,7 @@ import ./compare
 import ./generate
 import ./input { Input, Problem }
 import ./options { Command, GenerateOptions, RunOptions, SlowPace, UnknownNode, with_range }
-import ./report
+import ./report { Legend, Sections }
 import ./run
 
 // Prints the report, and returns whether the two runs published the same results.
@@ -38,12 +38,9 @@ fn run_and_compare(input: Input, options: RunOptions) -> Bool {
   actual = run.disturbed(job, disturbances, options.faults(), options.seed, options.autoscale)
   differences = compare.differences(expected.published, actual.published)
 
-  legend = report.Legend { customers: input.customer_names(), width: options.window }
-  var sections = List<Text>()
-  if not options.quiet { sections.push(report.timeline(actual, input.source_names())) }
-  if options.results { sections.push(report.results(actual.published, legend)) }
-  sections.push(report.summary(expected, actual) + report.verdict(differences, legend))
-  io.write_stdout(sections.filter(section => not section.is_empty()).join("\n"))
+  legend = Legend(input, options.window)
+  sections = Sections { timeline: not options.quiet, results: options.results }
+  io.write_stdout(report.whole(expected, actual, differences, legend, sections))
 
   differences.is_empty()
 }

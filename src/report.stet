@@ -1,10 +1,33 @@
 // Puts a run into words.
 import ./figures { Figures }
+import ./input { Input }
 import ./run { Action, Happening, Outcome }
 import ./windows { Tally, Width }
 
-// Gives a result its customer's name and its window's start.
-pub data Legend { customers: List<Text>, width: Width }
+// Gives the sources and the customers their names, and a window its start.
+pub data Legend { sources: List<Text>, customers: List<Text>, width: Width }
+
+pub fn Legend.new(input: Input, width: Width) -> Legend {
+  Legend { sources: input.source_names(), customers: input.customer_names(), width }
+}
+
+// Which sections come before the summary.
+pub data Sections { timeline: Bool, results: Bool }
+
+// All that the command prints, with a blank line between sections.
+pub fn whole(
+  undisturbed: Outcome,
+  disturbed: Outcome,
+  differences: Map<Tally, Int>,
+  legend: Legend,
+  sections: Sections,
+) -> Text {
+  var texts = List<Text>()
+  if sections.timeline { texts.push(timeline(disturbed, legend.sources)) }
+  if sections.results { texts.push(results(disturbed.published, legend)) }
+  texts.push(summary(undisturbed, disturbed) + verdict(differences, legend))
+  texts.filter(text => not text.is_empty()).join("\n")
+}
 
 fn Legend.describe(self, tally: Tally) -> Text {
   name = escaped(@customers[tally.window.customer])
@@ -66,7 +89,7 @@ fn describe_action(action: Action) -> Text {
 }
 
 // Sorted, so that the listings of two runs can be compared line by line.
-pub fn results(published: [Tally], legend: Legend) -> Text {
+fn results(published: [Tally], legend: Legend) -> Text {
   published.sorted_by(tally => tally.window).map(tally => "{legend.describe(tally)}\n").join("")
 }
 
@@ -110,7 +133,7 @@ fn compare_figures(undisturbed: Figures, disturbed: Figures) -> Text {
   lines.map(((start, figure)) => "{start} ({figure.with_commas()} undisturbed)\n").join("")
 }
 
-pub fn verdict(differences: Map<Tally, Int>, legend: Legend) -> Text {
+fn verdict(differences: Map<Tally, Int>, legend: Legend) -> Text {
   if differences.is_empty() { return "The published results are the same.\n" }
 
   var text = "The published results DIFFER.\n"

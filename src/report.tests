@@ -2,7 +2,7 @@ import ./network { Traffic }
 import ./run { Disturbance }
 import ./windows { Window }
 
-const legend = Legend { customers: ["ada", "b\u{1b}o"], width: 60 }
+const legend = Legend { sources: ["web"], customers: ["ada", "b\u{1b}o"], width: 60 }
 const first = Tally { window: Window { end: 60, customer: 0 }, count: 3 }
 const second = Tally { window: Window { end: 120, customer: 1 }, count: 1 }
 
@@ -42,7 +42,7 @@ test "a verdict lists each difference" {
 }
 
 fn listing_for(customer: Str) -> Text {
-  results([first], Legend { customers: [customer], width: 60 })
+  results([first], Legend { ..legend, customers: [customer] })
 }
 
 test "names that differ only in a direction mark are told apart" {
@@ -107,7 +107,7 @@ test "wherever a name is printed, no invisible character lets it pass for anothe
   for shown in [
     names.map(name => listing_for(name)),
     names.map(name => timeline(outcome, [name])),
-    names.map(name => verdict(differences, Legend { customers: [name], width: 60 })),
+    names.map(name => verdict(differences, Legend { ..legend, customers: [name] })),
   ] {
     expect Set.of(shown.map(text => as_seen(text))).size == names.size
   }
