@@ -327,6 +327,8 @@ fn idling_at(job: Job, arrivals: Frozen<Arrivals>?, now: Tick) -> Idling? {
 }
 
 fn Cluster.run_worker(edit self, index: Size) {
+  claim before WorkerMachine.work(_, now) { now == old @now }
+
   @workers[index].work(@now)
   packets = @workers[index].flush(@now, @timeout)
   prove @mail().differs_only_at(:worker(index), (old self).mail())

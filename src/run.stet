@@ -38,7 +38,7 @@ pub fn undisturbed(job: Job) -> Outcome {
   disturbed(job, [], Faults {}, 0)
 }
 
-// With a range, the run is also resized by its load. The job then has to have a pace.
+// With a range, a job that has a pace is also resized by its load.
 pub fn disturbed(
   job: Job,
   disturbances: [Disturbance],
@@ -46,8 +46,6 @@ pub fn disturbed(
   seed: Int,
   range: WorkerRange? = none,
 ) -> Outcome {
-  require range is none or job.pace is not none
-
   // Each window's count is published once, and includes each accepted event once.
   claim is_exactly_once(job, result.published)
 

@@ -23,6 +23,14 @@ type State =
   | rewound(Lull)  // it has heard of a new epoch, and only its lull outlasts that
   | reading(Task)
 
+fn State.lull(self) -> Lull? {
+  match self {
+    :unstarted => none
+    :rewound(lull) => lull
+    :reading(task) => task.lull
+  }
+}
+
 pub type SourceMachine { pub readonly mailbox: Mailbox, state: State = :unstarted }
   // It does nothing in an epoch until it's started, and then does just as it was told.
   claim match (@mailbox.popped.of(:coordinator).first(), @state) {
@@ -36,7 +44,7 @@ pub type SourceMachine { pub readonly mailbox: Mailbox, state: State = :unstarte
   claim every pub method except [work] { @state is not :reading(_) or @state == old @state }
 
   // No packet puts off a source's becoming quiet, not even the news of a rewind.
-  claim every pub method except [work, crash] { @lull() == (old self).lull() }
+  claim every pub method except [work, crash] { @state.lull() == (old @state).lull() }
 
   // A source keeps its promise, as long as it's always given the same input.
   claim every pub method except [work] {
@@ -48,17 +56,9 @@ pub type SourceMachine { pub readonly mailbox: Mailbox, state: State = :unstarte
   }
 
 pub fn SourceMachine.new(index: Size) -> SourceMachine {
-  claim result.lull() is none
+  claim result.state.lull() is none
 
   SourceMachine { mailbox: Mailbox(:source(index)) }
-}
-
-fn SourceMachine.lull(self) -> Lull? {
-  match @state {
-    :unstarted => none
-    :rewound(lull) => lull
-    :reading(task) => task.lull
-  }
 }
 
 // Where it will read on from: its position, or the one that it has just been sent back to.
@@ -109,15 +109,19 @@ pub fn SourceMachine.work(
   claim if @state is :reading(task) {
     (old self).next_position() is some(was)
       and task.lull.since
-        == if task.position.offset == was.offset { (old self).lull()?.since else now } else { now }
+        == if task.position.offset == was.offset {
+          (old @state).lull()?.since else now
+        } else {
+          now
+        }
   } else {
-    @lull() == (old self).lull()
+    @state.lull() == (old @state).lull()
   }
 
   // It follows the clock only once that lull is long enough, and so not in a tick when it reads.
   claim before Position.follow_clock(position, present, _, _) {
     (old self).next_position()?.offset == position.offset
-      and (old self).lull() is some(lull)
+      and (old @state).lull() is some(lull)
       and idling is some(given)
       and now >= lull.since + given.quiet_after
       and present == given.present
@@ -150,7 +154,7 @@ fn SourceMachine.start(edit self, now: Tick) {
   :start_reading(position, workers) = message else panic("a source's link opens with its start")
 
   // Its links are new, so it has all its leeway again, but a rewind doesn't end its lull.
-  @state = :reading(Task { position, workers, lull: Lull(@lull()?.since else now) })
+  @state = :reading(Task { position, workers, lull: Lull(@state.lull()?.since else now) })
 }
 
 pub fn SourceMachine.flush(edit self, now: Tick, timeout: Tick) -> List<Packet> {
