@@ -20,11 +20,10 @@ pub type Meter {
 
 pub fn Meter.new(take arrivals: Frozen<Arrivals>) -> Meter { Meter { arrivals } }
 
-// Call this at the end of each tick, with the results that it published.
-pub fn Meter.add_tick(edit self, workers: WorkerCount, results: [Tally], now: Tick) {
-  @figures.cost += workers
+pub fn Meter.add_tick(edit self, workers: WorkerCount) { @figures.cost += workers }
 
-  // The end of the inputs closes windows before they end, so a result may not have waited at all.
+// The end of the inputs closes windows before they end, so a result may not have waited at all.
+pub fn Meter.add_results(edit self, results: [Tally], now: Tick) {
   for tally in results {
     @figures.wait = max(@figures.wait, now - @arrivals.tick_of(tally.window.end))
   }

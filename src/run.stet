@@ -161,19 +161,25 @@ fn apply(edit cluster: Cluster, action: Action) -> Happening {
 fn Run.tick(edit self) -> Progress? {
   (now, published_before) = (@cluster.now, @cluster.publisher.published.size)
   progress = @cluster.tick()
-  coordinator = @cluster.coordinator
-  results = @cluster.publisher.published[published_before..]
-  if edit @pacing is some(pacing) {
-    pacing.meter.add_tick(coordinator.workers, results, now)
-    if progress == :checkpoint_completed { pacing.meter.add_checkpoint(coordinator.latest, now) }
-  }
-
-  if not results.is_empty() { @timeline.push((now, :published(results.size))) }
-  if progress is some(made) {
-    @timeline.push((now, describe(made, coordinator, @pacing?.meter.backlog)))
-  }
-
+  if edit @pacing is some(pacing) { pacing.meter.add_tick(@cluster.coordinator.workers) }
+  if @cluster.publisher.published.size > published_before { @note_results(published_before, now) }
+  if progress is some(made) { @note_progress(made, now) }
   progress
+}
+
+// The tick's results are those from `first` on.
+fn Run.note_results(edit self, first: Size, now: Tick) {
+  results = @cluster.publisher.published[first..]
+  if edit @pacing is some(pacing) { pacing.meter.add_results(results, now) }
+  @timeline.push((now, :published(results.size)))
+}
+
+fn Run.note_progress(edit self, progress: Progress, now: Tick) {
+  if progress == :checkpoint_completed and edit @pacing is some(pacing) {
+    pacing.meter.add_checkpoint(@cluster.coordinator.latest, now)
+  }
+
+  @timeline.push((now, describe(progress, @cluster.coordinator, @pacing?.meter.backlog)))
 }
 
 // Call this after a tick that completed a checkpoint, and before the next one's disturbances.
