@@ -1,5 +1,6 @@
 #!/bin/sh
-# Runs README.md's example of busy hours, which has to print what README.md shows.
+# Runs README.md's example of busy hours, with 2 workers and with 5. Each has to agree with
+# README.md.
 set -eu
 
 awk 'BEGIN { for (t = 0; t < 24000; t++) for (i = (t >= 9000 && t < 12000) ? 20 : 2; i; i--) {
