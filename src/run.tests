@@ -134,7 +134,7 @@ fn account_of(outcome: Outcome) -> Account {
   account
 }
 
-// Drives a cluster by the words of NOTES.md, slowly and forgetting nothing.
+// Drives a cluster by the words of README.md and NOTES.md, slowly and forgetting nothing.
 fn model_account(
   job: Job,
   chosen: [Disturbance],
