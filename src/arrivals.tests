@@ -1,6 +1,6 @@
 import random
 import ./fixtures { events_at }
-import ./model { arrived_by, random_job }
+import ./model { arrived_by, random_inputs }
 
 fn arrivals_of(times: [List<Time>], pace: Pace) -> Arrivals {
   Arrivals(times.map(input => events_at(input)), pace)
@@ -32,7 +32,7 @@ expect arrivals_of([], 1).last_tick() == 0 and arrivals_of([[], [9]], 1).ticks =
 
 test "the counts are the model's" (seed: u32) {
   var rng = random.new(seed)
-  inputs = random_job(edit rng).inputs
+  inputs = random_inputs(edit rng)
   pace = rng.between(1, 30)
   arrivals = Arrivals(inputs, pace)
   for now in -1..=arrivals.last_tick() {

@@ -1,10 +1,11 @@
-import ./model { all_counts, in_order, random_faults, random_job }
+import ./model { all_counts, in_order, random_faults, random_inputs, random_job }
 import ./run
 import ./windows { Windowing }
 
 test "a run under chaos publishes the model's counts" (seed: u32) {
   var rng = random.new(seed)
-  job = random_job(edit rng)
+  inputs = random_inputs(edit rng)
+  job = random_job(inputs, edit rng)
   ticks = run.undisturbed(job).ticks
   chosen = disturbances(job, [], 10, ticks, seed)
   expect chosen.size == 10 and chosen.all(disturbance => disturbance.at < ticks)

@@ -1,6 +1,7 @@
 import random
 import ./model {
-  all_counts, arrived_by, counts_up_to, in_order, random_busy_job, random_faults, random_job,
+  all_counts, arrived_by, counts_up_to, in_order, random_busy_inputs, random_faults, random_inputs,
+  random_job, random_paced_job,
 }
 import ./windows { Event, Tally, Windowing }
 
@@ -51,7 +52,8 @@ fn Cluster.running_nodes(self) -> List<Node> {
 
 test "a pipeline publishes the model's counts over a faulty network" (seed: u32) {
   var rng = random.new(seed)
-  job = random_job(edit rng)
+  inputs = random_inputs(edit rng)
+  job = random_job(inputs, edit rng)
   var cluster = Cluster(job, random_faults(edit rng), seed)
   cluster.finish_checked((edit _) => {})
 }
@@ -74,19 +76,22 @@ fn disturb_at_random(job: Job, edit rng: random.Rng, seed: Int) {
 
 test "crashes and resizes at random, even several at once, change nothing" (seed: u32) {
   var rng = random.new(seed)
-  job = random_job(edit rng)
+  inputs = random_inputs(edit rng)
+  job = random_job(inputs, edit rng)
   disturb_at_random(job, edit rng, seed)
 }
 
 test "a pace changes nothing, and no checkpoint has an event that hadn't arrived" (seed: u32) {
   var rng = random.new(seed)
-  job = Job { ..random_job(edit rng), pace: rng.between(1, 6) }
+  inputs = random_inputs(edit rng)
+  job = Job { ..random_job(inputs, edit rng), pace: rng.between(1, 6) }
   disturb_at_random(job, edit rng, seed)
 }
 
 test "following the clock changes nothing, though sources are backed up and rewound" (seed: u32) {
   var rng = random.new(seed)
-  job = Job { ..random_busy_job(edit rng), idle: rng.between(1, 8) }
+  inputs = random_busy_inputs(edit rng)
+  job = Job { ..random_paced_job(inputs, edit rng), idle: rng.between(1, 8) }
   disturb_at_random(job, edit rng, seed)
 }
 
@@ -113,7 +118,8 @@ fn expect_no_turn_is_missed(job: Job, faults: Faults, seed: Int, one_in: Int) {
 
 test "passing over the nodes that aren't due changes nothing" (seed: u32) {
   var rng = random.new(seed)
-  var job = random_busy_job(edit rng)
+  inputs = random_busy_inputs(edit rng)
+  var job = random_paced_job(inputs, edit rng)
   match rng.below(4) {
     0 => job.pace = none
     1 => {}
@@ -135,15 +141,15 @@ test "passing over nodes changes nothing when a slow network backs up quiet sour
   expect_no_turn_is_missed(job, Faults { max_delay: rng.between(30, 150) }, seed, 500)
 }
 
+const small_inputs = List.filled_by(2, source => List.filled_by(400, index => Event {
+  customer: (index + source) % 5,
+  time: index + index * 7 % 11,
+}))
+
 // Two sources and two workers, with several checkpoints and a few late events.
 fn small_job() -> Job {
-  inputs = List.filled_by(2, source => List.filled_by(400, index => Event {
-    customer: (index + source) % 5,
-    time: index + index * 7 % 11,
-  }))
-
   Job {
-    inputs,
+    inputs: small_inputs,
     windowing: Windowing { width: 12, lateness: 4 },
     workers: 2,
     checkpoint_interval: 2,

@@ -3,8 +3,9 @@ import ./arrivals { Arrivals, Pace }
 import ./quiet { IdleTicks }
 import ./windows { Event, Positive, Windowing, WorkerCount }
 
+// The events are most of the program's memory, so a job only borrows them.
 pub data Job {
-  inputs: List<List<Event>>,  // one for each source
+  inputs: [List<Event>],  // one for each source
   windowing: Windowing,
   workers: WorkerCount,
   checkpoint_interval: Positive,

@@ -40,7 +40,7 @@ pub fn arrived_by(inputs: [List<Event>], pace: Int, now: Int) -> List<Size> {
 }
 
 // The sources' clocks run at different speeds, and their events are out of order.
-pub fn random_job(edit rng: random.Rng) -> Job {
+pub fn random_inputs(edit rng: random.Rng) -> List<List<Event>> {
   customers = rng.between(1, 9)
   var inputs = List<List<Event>>()
   for _ in 0..rng.between(1, 4) {
@@ -53,6 +53,10 @@ pub fn random_job(edit rng: random.Rng) -> Job {
     inputs.push(input)
   }
 
+  inputs
+}
+
+pub fn random_job(inputs: [List<Event>], edit rng: random.Rng) -> Job {
   Job {
     inputs,
     windowing: Windowing { width: rng.between(1, 40), lateness: rng.below(15) },
@@ -62,7 +66,7 @@ pub fn random_job(edit rng: random.Rng) -> Job {
 }
 
 // Each source has busy spells, of many events in each unit of time, and quiet ones.
-pub fn random_busy_job(edit rng: random.Rng) -> Job {
+pub fn random_busy_inputs(edit rng: random.Rng) -> List<List<Event>> {
   var inputs = List<List<Event>>()
   for _ in 0..rng.between(1, 4) {
     var input = List<Event>(), start = rng.below(100)
@@ -78,6 +82,10 @@ pub fn random_busy_job(edit rng: random.Rng) -> Job {
     inputs.push(input)
   }
 
+  inputs
+}
+
+pub fn random_paced_job(inputs: [List<Event>], edit rng: random.Rng) -> Job {
   Job {
     inputs,
     windowing: Windowing { width: rng.between(1, 80), lateness: rng.below(15) },

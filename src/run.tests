@@ -2,15 +2,18 @@ import random
 import ./chaos
 import ./fixtures { events_at }
 import ./model {
-  all_counts, arrived_by, in_order, origin, random_busy_job, random_faults, random_job,
+  all_counts, arrived_by, in_order, origin, random_busy_inputs, random_faults, random_inputs,
+  random_job, random_paced_job,
 }
 import ./windows { Event, Time, Windowing, max_time }
 
+const busy_input = List.filled_by(2000, index => Event { customer: index % 12, time: index })
+const busy_inputs = List.filled(3, busy_input)
+
 // Three sources, which two workers can't keep up with.
 fn busy_job() -> Job {
-  input = List.filled_by(2000, index => Event { customer: index % 12, time: index })
   windowing = Windowing { width: 100, lateness: 0 }
-  Job { inputs: List.filled(3, input), windowing, workers: 2, checkpoint_interval: 20 }
+  Job { inputs: busy_inputs, windowing, workers: 2, checkpoint_interval: 20 }
 }
 
 test "more workers publish the same results sooner" {
@@ -91,7 +94,8 @@ test "an undisturbed run has the starting workers and a perfect network" {
 
 test "each event is either counted or late, however the run is disturbed" (seed: u32) {
   var rng = random.new(seed)
-  job = random_job(edit rng)
+  inputs = random_inputs(edit rng)
+  job = random_job(inputs, edit rng)
   resize = Disturbance { at: rng.below(100), action: :resize(3) }
   outcome = disturbed(job, [resize], Faults {}, seed)
   counted = all_counts(job).sum(tally => tally.count)
@@ -189,7 +193,8 @@ fn model_account(
 
 test "under chaos, the figures, the autoscaling and the results are the model's" (seed: u32) {
   var rng = random.new(seed)
-  var job = random_busy_job(edit rng)
+  inputs = random_busy_inputs(edit rng)
+  var job = random_paced_job(inputs, edit rng)
   if rng.below(2) == 0 { job.idle = rng.between(1, 40) }
   faults = random_faults(edit rng)
   fewest = rng.between(1, 3)
@@ -226,14 +231,14 @@ test "a pace at which everything arrives at once changes nothing but the figures
   expect Outcome { ..paced, timeline: flat_out.timeline, figures: none } == flat_out
 }
 
-// One source and one worker, at a pace of 1. The source is quiet at each tick that it doesn't read.
-fn idle_job(times: [Time], windowing: Windowing) -> Job {
-  inputs = [events_at(times)]
+// One worker, at a pace of 1. A source is quiet at each tick that it doesn't read.
+fn idle_job(inputs: [List<Event>], windowing: Windowing) -> Job {
   Job { inputs, windowing, workers: 1, checkpoint_interval: 20, pace: 1, idle: 1 }
 }
 
 test "a burst that takes longer than its window to read loses nothing to the clock" {
-  job = idle_job(List.filled(1000, 0) + [900], Windowing { width: 10, lateness: 0 })
+  inputs = [events_at(List.filled(1000, 0) + [900])]
+  job = idle_job(inputs, Windowing { width: 10, lateness: 0 })
   outcome = disturbed(job, [], Faults { max_delay: each(1, 30) }, 1)
   expect outcome.published.map(tally => tally.count) == [1000, 1] and outcome.late == 0
 }
@@ -243,7 +248,8 @@ test "a source's own declarations don't keep it from reading on over a slow netw
   origin = 2_000_000_000_000
   var times: List<Time> = List.filled(each(1, 64), origin)
   if each(false, true) { times.push(origin + 2000) }
-  job = Job { ..idle_job(times, Windowing { width: 1, lateness: origin / 2 }), workers: 8 }
+  inputs = [events_at(times)]
+  job = Job { ..idle_job(inputs, Windowing { width: 1, lateness: origin / 2 }), workers: 8 }
   var cluster = Cluster(job, Faults { max_delay: 300 }, 1)
   while not cluster.is_done() {
     expect cluster.now < 10_000
@@ -254,14 +260,16 @@ test "a source's own declarations don't keep it from reading on over a slow netw
 }
 
 test "a source can be quiet when the clock has passed the last time" {
-  job = idle_job([0] + List.filled(1000, max_time), Windowing { width: 10, lateness: 0 })
+  inputs = [events_at([0] + List.filled(1000, max_time))]
+  job = idle_job(inputs, Windowing { width: 10, lateness: 0 })
   outcome = undisturbed(Job { ..job, pace: each(max_time / 3, max_time) })
   expect outcome.published.map(tally => tally.count) == [1, 1000]
 }
 
 test "if no source is ever quiet, --idle changes nothing" (seed: u32) {
   var rng = random.new(seed)
-  job = random_busy_job(edit rng)
+  inputs = random_busy_inputs(edit rng)
+  job = random_paced_job(inputs, edit rng)
   faults = random_faults(edit rng)
   plain = disturbed(job, [], faults, seed)
   expect disturbed(Job { ..job, idle: plain.ticks }, [], faults, seed) == plain

@@ -1,6 +1,6 @@
 import random
 import ./fixtures { events_at, first_batch, sent_to }
-import ./model { arrived_by, origin, random_busy_job }
+import ./model { arrived_by, origin, random_busy_inputs, random_paced_job }
 import ./source { end_of_time }
 import ./windows { Time }
 
@@ -161,8 +161,9 @@ test "a rewind gives a backed-up source its 64 declarations again" {
 // Drives a source whose one worker acknowledges everything at once, and holds its position and its
 // declarations to a plain model. With `one_in`, it's rewound that often, and sometimes crashes.
 fn expect_source_matches_model(edit rng: random.Rng, quiet_after: Int, ticks: Int, one_in: Int?) {
-  job = random_busy_job(edit rng)
-  (input, pace) = (job.inputs[0], rng.between(1, 9))
+  inputs = random_busy_inputs(edit rng)
+  job = random_paced_job(inputs, edit rng)
+  (input, pace) = (inputs[0], rng.between(1, 9))
   Windowing { width, lateness } = job.windowing
   var machine = SourceMachine(0), epoch = 0, sent = 0, saved = Position {}
   var offset = 0, watermark = 0, lull_since: Int? = none, down_until = 0
@@ -177,8 +178,8 @@ fn expect_source_matches_model(edit rng: random.Rng, quiet_after: Int, ticks: In
       if lull_since is none { lull_since = now }
     }
 
-    present = origin(job.inputs) + now * pace
-    arrived = arrived_by(job.inputs, pace, now)[0]
+    present = origin(inputs) + now * pace
+    arrived = arrived_by(inputs, pace, now)[0]
     next = min(offset + 8, arrived)
     if next == input.size { break }
 
