@@ -24,3 +24,7 @@ disturbed:   400,008 results counting 9,896,219 events (103,781 late), in 1,240,
 network:     1,979,515 packets sent, 0 lost, 0 repeated
 The published results are the same.
 END
+
+# The timeline of ten million ticks is 42 MB of text.
+printf 'web ada 0\nweb ada 10000000\n' > slow
+takes_about 159 slow --pace 1
