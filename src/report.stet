@@ -22,11 +22,16 @@ pub fn whole(
   legend: Legend,
   sections: Sections,
 ) -> Text {
-  var texts = List<Text>()
-  if sections.timeline { texts.push(timeline(disturbed, legend.sources)) }
-  if sections.results { texts.push(results(disturbed.published, legend)) }
-  texts.push(summary(undisturbed, disturbed) + verdict(differences, legend))
-  texts.filter(text => not text.is_empty()).join("\n")
+  // A timeline can be tens of megabytes, so the rest is added to it and it's never copied.
+  var text = if sections.timeline { timeline(disturbed, legend.sources) } else { "" }
+  if sections.results { add_section(edit text, results(disturbed.published, legend)) }
+  add_section(edit text, summary(undisturbed, disturbed) + verdict(differences, legend))
+  text
+}
+
+fn add_section(edit text: Text, section: Str) {
+  if not text.is_empty() and not section.is_empty() { text.add("\n") }
+  text.add(section)
 }
 
 fn Legend.describe(self, tally: Tally) -> Text {
