@@ -19,6 +19,8 @@ None.
 9. No source follows the clock before it has been without an event for `--idle`'s ticks, and only
    its own reading or crash puts off its becoming quiet.
 10. Byte order marks at the very start of a line, however many, change nothing that's printed.
+11. A large input needs no more memory than test/memory.sh records for it, give or take a tenth. The
+    events are held only once, and so is the timeline's text.
 
 ## Other rules
 These are the ones that neither SPEC.md nor README.md gives.

@@ -184,6 +184,13 @@ With `--pace`, an input with an arrival after tick 10,000,000 is refused, with e
   U+FEFF are printed as escapes, as in `ada\u{200b}`. Other names that differ can still look alike,
   such as the two Unicode forms of `café`.
 
+### Memory
+Only memory limits how many events you can check, since they're all held at once. A million events
+from `generate` take about 23 MB, or 35 MB with `--pace`. Ten million take about 210 MB, or 270 MB
+with `--pace`. Those have one result for each 25 events, and more results or customers take more: a
+million events take about 125 MB if each has a window of its own, and 275 MB if each has a customer
+of its own. Printing the timeline adds about the size of its text.
+
 ### What's slow
 A million events from a few sources take about a second, even with a million windows open. Ten
 million ticks with a few sources and workers take about 4 seconds and 150 MB. Neither open windows
@@ -274,6 +281,8 @@ with an internal error rather than publish a wrong result. No test has made a ru
 - The report is right in its words and escapes, its timeline, its count of late events, and the
   cost, the backlog and the wait.
 - The network is as faulty as was asked, `--chaos` chooses as it should, and long runs stay quick.
+- Events from `generate` take about the memory given above, and a run holds its events and its
+  timeline's text only once. Those scripts need GNU time, and are skipped without it.
 - Skipping the nodes that have nothing to do, to save time, changes no tick or packet.
 
 The tests crash each node, and resize, at every tick of a small job. They compare random jobs under

@@ -2,8 +2,8 @@
 # However the events are read, run and reported, the program has to hold them only once.
 #
 # An event takes 16 bytes, and with a pace its arrival takes 8 more. A list that has just doubled
-# can waste up to half as much again, or a little more, so a run may take 28 bytes for each event, or
-# 44 with a pace. The windows are wide, so that the results take next to nothing.
+# can waste up to half as much again, or a little more, so a run may take 28 bytes for each event,
+# or 44 with a pace. The windows are wide, so that the results take next to nothing.
 set -eu
 . "$(dirname "$0")/measuring"
 
